@@ -1,0 +1,35 @@
+pub fn parse(text: Str) -> Scenario {
+  var reader = Reader()
+  for line in text.lines() { reader.add_line(line) }
+  reader.finish()
+}
+
+fn problem(text: Str) -> Text {
+  _ = parse(text) catch e { return e.message }
+  "accepted"
+}
+
+test "reads settings and records in any order, and skips comments" {
+  scenario = parse("7 click c#1 d1 delay 2 # why\n\n  keep\t5\n3 display d1\n# note\nwindow 30")
+  expect scenario.window == Window { length: 30, keep: 5 }
+  expect scenario.displays == [Delayed { record: Display { time: 3, id: "d1" }, delay: 0 }]
+  expect scenario.clicks
+    == [Delayed { record: Click { time: 7, id: "c#1", display_id: "d1" }, delay: 2 }]
+}
+
+test problem {
+  ""                           => "the scenario needs a line such as: window 30"
+  "window 1\nwindow 1"         => "window is given twice"
+  "window"                     => "expected: window TICKS"
+  "keep 1 2"                   => "expected: keep TICKS"
+  "window -1"                  => "-1 isn't a whole number from 0 to 10^18"
+  "window 1000000000000000001" => "1000000000000000001 isn't a whole number from 0 to 10^18"
+  "1 display"                  => "expected: TIME display ID [delay TICKS]"
+  "1 click c"                  => "expected: TIME click ID DISPLAY [delay TICKS]"
+  "1 click c d 5"              => "only `delay TICKS` can follow a record"
+  "1 display d\n2 display d"   => "there's already a display d"
+  "1 click c d\n1 click c d"   => "there's already a click c"
+  "1 display d\u{1b}"          => "the line has a control character"
+}
+
+expect words_of([0xff]) fails Invalid { message: "the line isn't UTF-8" }
