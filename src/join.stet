@@ -134,3 +134,32 @@ pub fn Join.forget_displays(edit self, marker: Int) {
     @oldest_displays.pop(is_older)
   }
 }
+
+// Removes all the displays, so that they can be handed over.
+pub fn Join.take_displays(edit self) -> Map<Text, Ticks> {
+  claim @window == old @window and identical(@waiting, old @waiting)
+  claim identical(result, old @displays) and @displays.is_empty()
+
+  @oldest_displays.clear()
+  replace(edit @displays, Map())
+}
+
+// Removes all the waiting clicks, so that they can be handed over.
+pub fn Join.take_clicks(edit self) -> List<Click> {
+  claim @window == old @window and identical(@displays, old @displays)
+  claim every click: Click {
+    not @waiting.has(click) and result.count(each => each == click) == (old self).times_held(click)
+  }
+
+  @awaiting_display.clear()
+  var clicks = List<Click>()
+  while @waiting.pop_first() is some(entry) {
+    invariant every click: Click {
+      clicks.count(each => each == click) + @times_held(click) == (old self).times_held(click)
+    }
+
+    clicks.push(entry.key)
+  }
+
+  clicks
+}

@@ -1,0 +1,193 @@
+// The handover protocol.
+//
+// A tenure is one worker's spell as the owner of one partition. A partition's tenures form a chain,
+// and each stream moves down that chain at its own pace, taking its records and its marker along.
+// So the displays may be several owners ahead of the clicks, or behind them. A match is final
+// wherever the two records meet, but a tenure gives up on a record only while it has both streams.
+import ./join { Join, is_fair, times_judged }
+import ./matching { Click, Display, Ticks, Verdict, Window }
+
+pub type Stream = displays | clicks
+
+// A stream's marker says that all of its records with earlier times have been sent.
+pub type Marker = Int
+
+// A record may come from its source or in a handover. Each sender's events arrive once, in order.
+pub type Event =
+  | display(Display)
+  | click(Click)
+  | progress(Stream, Marker)      // The source's marker has advanced.
+  | switched(Stream, next: Text)  // The source has sent this tenure its last record.
+  | handed_over(Stream, Marker)   // So has the previous owner, and this was its marker.
+
+// One stream's place in a tenure.
+pub data Lane {
+  is_inherited: Bool,  // The previous owner's handover is complete, or there's no such owner.
+  marker: Marker = 0,
+  next_owner: Text? = none,
+}
+
+// Whether the records before the marker have all come here, and the rest are still coming.
+pub fn Lane.is_here(self) -> Bool { @is_inherited and @next_owner is none }
+
+// Whether nothing more will come, which is when the stream is handed over.
+pub fn Lane.is_over(self) -> Bool { @is_inherited and @next_owner is not none }
+
+// One stream's records and marker, on their way to the next owner.
+pub data Handover {
+  to: Text,
+  stream: Stream,
+  marker: Marker,
+  displays: Map<Text, Ticks> = Map(),
+  clicks: List<Click> = [],
+}
+
+pub data Effects { verdicts: List<Verdict> = [], handover: Handover? = none }
+
+pub type Tenure {
+  pub readonly join: Join,
+  pub readonly display_lane: Lane,
+  pub readonly click_lane: Lane,
+}
+
+pub fn Tenure.new(window: Window, is_first: Bool) -> Tenure {
+  lane = Lane { is_inherited: is_first }
+  Tenure { join: Join(window), display_lane: lane, click_lane: lane }
+}
+
+pub fn Tenure.is_over(self) -> Bool { @display_lane.is_over() and @click_lane.is_over() }
+
+fn Tenure.lane(self, stream: Stream) -> edit Lane {
+  match stream {
+    :displays => @display_lane
+    :clicks => @click_lane
+  }
+}
+
+spec fn Effects.times_handed_over(self, click: Click) -> Int {
+  if @handover is some(handover) { handover.clicks.count(each => each == click) } else { 0 }
+}
+
+// Returns the time of a display that's held, or that comes in `event`.
+spec fn Tenure.shown(self, event: Event, id: Text) -> Ticks? {
+  if event is :display(display) and display.id == id {
+    display.time
+  } else {
+    @join.displays.get(id)
+  }
+}
+
+spec fn Tenure.has_both_streams(self) -> Bool {
+  [@display_lane, @click_lane].all(lane => lane.is_inherited and lane.next_owner is none)
+}
+
+// Says that a lane has learned what `event` says about its stream, and nothing else.
+spec fn Lane.follows(self, before: Lane, stream: Stream, event: Event) -> Bool {
+  match event {
+    :progress(of, marker) if of == stream => self
+      == Lane { ..before, marker: max(before.marker, marker) }
+    :switched(of, next) if of == stream => self == Lane { ..before, next_owner: next }
+    :handed_over(of, marker) if of == stream => self
+      == Lane { ..before, is_inherited: true, marker: max(before.marker, marker) }
+    else => self == before
+  }
+}
+
+pub fn Tenure.handle(edit self, event: Event) -> Effects {
+  spec window = old @join.window
+
+  claim @join.window == window
+  claim @display_lane.follows(old @display_lane, :displays, event)
+  claim @click_lane.follows(old @click_lane, :clicks, event)
+
+  // A click that's held or arrives goes one way: it's judged, it's handed over or it's kept.
+  claim every click: Click {
+    judged = times_judged(result.verdicts, click)
+    arrived = if event == :click(click) { 1 } else { 0 }
+    before = (old @join).times_held(click) + arrived
+    if before <= 1 {
+      judged + result.times_handed_over(click) + @join.times_held(click) == before
+    }
+  }
+
+  // A verdict follows the matching rule, for the displays that this tenure has.
+  claim every verdict in result.verdicts {
+    shown = (old self).shown(event, verdict.click.display_id)
+    verdict.outcome == window.judge(verdict.click.time, shown)
+  }
+
+  // No click is given up on while a handover is pending or its display could still come.
+  claim every verdict in result.verdicts {
+    verdict.outcome == :matched
+      or (@has_both_streams() and verdict.click.time < @display_lane.marker)
+  }
+
+  // After that, it doesn't wait.
+  claim every click: Click {
+    if @has_both_streams() and @join.waiting.has(click) { click.time >= @display_lane.marker }
+  }
+
+  // A display is kept or handed over, unless no click that's waiting or still to come can use it.
+  claim every id: Text {
+    if (old self).shown(event, id) is some(shown) {
+      @join.displays.get(id) == shown
+        or (result.handover is some(handover) and handover.displays.get(id) == shown)
+        or (@has_both_streams()
+          and window.has_forgotten(shown, @click_lane.marker)
+          and every click: Click {
+            if @join.waiting.has(click) { window.has_forgotten(shown, click.time) }
+          })
+    }
+  }
+
+  var verdicts = List<Verdict>()
+  match event {
+    :display(display) => verdicts = @join.add_display(display)
+    :click(click) => verdicts = @join.add_click(click)
+    :progress(stream, marker) => @lane(stream).advance(marker)
+    :switched(stream, next) => {
+      @lane(stream).next_owner = next
+      if @lane(stream).is_over() { return Effects { handover: @hand_over(stream, next) } }
+    }
+    :handed_over(stream, marker) => {
+      @lane(stream).advance(marker)
+      @lane(stream).is_inherited = true
+      if @lane(stream).next_owner is some(next) {
+        return Effects { handover: @hand_over(stream, next) }
+      }
+    }
+  }
+
+  if @display_lane.is_here() and @click_lane.is_here() {
+    verdicts.append(@join.judge_clicks_before(@display_lane.marker))
+
+    // The clicks that are still waiting are no earlier than the displays' marker.
+    @join.forget_displays(min(@display_lane.marker, @click_lane.marker))
+  }
+
+  Effects { verdicts }
+}
+
+// The source's marker may overtake the one in a handover, so the later of them counts.
+fn Lane.advance(edit self, marker: Marker) { @marker = max(@marker, marker) }
+
+fn Tenure.hand_over(edit self, stream: Stream, to: Str) -> Handover {
+  marker = @lane(stream).marker
+  match stream {
+    :displays => Handover { to, stream, marker, displays: @join.take_displays() }
+    :clicks => Handover { to, stream, marker, clicks: @join.take_clicks() }
+  }
+}
+
+// Returns the events that the next owner has to be sent, in order.
+pub fn Handover.events(self) -> List<Event> {
+  claim result.size == @displays.size + @clicks.size + 1
+  claim every id, time in @displays { result.has(:display(Display { time, id })) }
+  claim every click in @clicks { result.has(:click(click)) }
+  claim result.last() == :handed_over(@stream, @marker)
+
+  var events = @displays.map((id, time) => Event.display(Display { time, id }))
+  for click in @clicks { events.push(:click(click)) }
+  events.push(:handed_over(@stream, @marker))
+  events
+}
