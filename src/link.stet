@@ -1,0 +1,98 @@
+// Delivers messages once each and in order, over a network that loses, repeats and reorders
+// packets.
+//
+// Messages are numbered from 0. A packet carries all that haven't been acknowledged, so it never
+// leaves a gap, and the receiver only has to skip the ones that it already has.
+
+pub data Packet<T> {
+  first: Size,  // the number of the first message
+  messages: List<T>,
+  received: Size,  // how many of the other end's messages this end has
+}
+
+// The number after the last message's.
+pub fn Packet.end(self) -> Size { @first + @messages.size }
+
+// One node's end of its link with another.
+pub type Link<T> {
+  pub readonly acknowledged: Size = 0,
+  pub readonly unacknowledged: List<T> = [],
+  pub readonly received: Size = 0,
+  pub readonly sent: ProofOnly<List<T>> = proof_only([]),
+
+  // While a packet is unanswered, this is its end, and new messages wait to go in the next one.
+  awaited: Size? = none,
+  owes_reply: Bool = false,
+}
+  // A message is kept until it has been acknowledged.
+  claim @acknowledged <= @sent.size and @unacknowledged == @sent[@acknowledged..]
+
+pub fn Link.new<T>() -> Link<T> { Link<T> {} }
+
+pub fn Link.send<T: Owned>(edit self, take message: T) {
+  claim @sent == old @sent + [old message]
+
+  @sent = proof_only(@sent + [message])
+  @unacknowledged.push(message)
+}
+
+// Returns the packet that should go out now, if there's anything to say.
+pub fn Link.next_packet<T: Copy>(edit self) -> Packet<T>? {
+  claim @sent == old @sent and @received == old @received
+  claim if result is some(packet) {
+    is_part(@sent, packet.first, packet.messages) and packet.received == @received
+  }
+
+  is_sending = @awaited is none and not @unacknowledged.is_empty()
+  if not is_sending and not @owes_reply { return none }
+
+  @owes_reply = false
+  if not is_sending {
+    return Packet { first: @acknowledged, messages: [], received: @received }
+  }
+
+  @awaited = @acknowledged + @unacknowledged.size
+  Packet { first: @acknowledged, messages: @unacknowledged, received: @received }
+}
+
+// Says that `sent` has these messages, starting at `first`.
+pub spec fn is_part<T: Exact>(sent: [T], first: Int, messages: [T]) -> Bool {
+  0 <= first <= sent.size - messages.size and messages == sent[first..first + messages.size]
+}
+
+// Returns the packet's messages that are new.
+pub fn Link.receive<T: Copy + Equal>(edit self, packet: Packet<T>) -> List<T> {
+  // Either of these would mean that a crash took back something that the other end was told.
+  require packet.first <= @received
+  require packet.received <= @acknowledged + @unacknowledged.size
+
+  claim @sent == old @sent and @acknowledged == max(old @acknowledged, packet.received)
+  claim @received == max(old @received, packet.first + packet.messages.size)
+
+  // Whichever of the other end's packets this is, the messages carry on just where they left off.
+  claim every sent: List<T> {
+    if is_part(sent, packet.first, packet.messages) and old @received <= sent.size {
+      result == sent[old @received..@received]
+    }
+  }
+
+  if packet.received > @acknowledged {
+    @unacknowledged.remove_range(0, packet.received - @acknowledged)
+    @acknowledged = packet.received
+  }
+
+  if @awaited is some(end) and end <= @acknowledged { @awaited = none }
+
+  // A repeat is answered too, since it may mean that the last answer was lost.
+  if not packet.messages.is_empty() { @owes_reply = true }
+  if packet.end() <= @received { return [] }
+  known = @received - packet.first
+  @received = packet.end()
+  copy packet.messages[known..]
+}
+
+// Whether the packet with this end is still unanswered.
+pub fn Link.awaits(self, end: Size) -> Bool { @awaited == end }
+
+// Gives up on an answer, so that the unacknowledged messages are sent again.
+pub fn Link.retry(edit self) { @awaited = none }
