@@ -1,0 +1,16 @@
+// The nodes, and what they say to each other.
+import ./matching { Verdict }
+import ./tenure { Event, Marker, Stream }
+
+pub type Address = source(Stream) | worker(Text) | collector
+
+// A partition's terms count its changes of owner. So a worker that gets a partition back has a new
+// tenure, and the old one may still be waiting for the slower stream.
+pub data TenureId { partition: Size, term: Size }
+
+pub type Message =
+  | event(TenureId, Event)
+  | progress(List<TenureId>, Stream, Marker)  // One message stands for an event for each tenure.
+  | verdict(Verdict)
+
+pub data Outgoing { to: Address, message: Message }
