@@ -12,7 +12,7 @@ type Route { owner: Text, tenure: TenureId }
 
 pub type Source {
   stream: Stream,
-  partitions: PartitionCount,
+  pub readonly partitions: PartitionCount,
   routes: List<Route>,                  // by partition
   by_owner: Map<Text, List<TenureId>>,  // the same routes, grouped for sending a marker
 }
