@@ -1,7 +1,7 @@
 // These tests run the real main on a simulated machine.
 import server/scenarios { CommandResult, run_command }
 
-const setup = "window 30\n"
+const setup = "window 30\nworkers ann,bo\n108 workers bo,cy click-lag 20\n"
 const displays = "100 display d1\n105 display d2 delay 40\n"
 const clicks = "140 click c4 d1\n120 click c3 d9\n110 click c2 d2\n110 click c1 d1\n"
 const expected = "matched c1 d1\nmatched c2 d2\nlate c4 d1\nno-display c3 d9\n"

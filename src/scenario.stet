@@ -1,11 +1,20 @@
 // Reads what the operator supplies. README.md describes the format.
 import ./matching { Click, Display, Ticks, Window, max_ticks }
+import ./placement { PartitionCount, Workers, max_partitions }
+
+const default_partitions = 16
 
 // A record, which reaches the exchange `delay` ticks after it happened.
 pub data Delayed<T> { record: T, delay: Ticks }
 
+// A new set of workers. Each stream switches to it after a lag of its own.
+pub data Change { time: Ticks, workers: Workers, display_lag: Ticks = 0, click_lag: Ticks = 0 }
+
 pub data Scenario {
   window: Window,
+  workers: Workers,
+  partitions: PartitionCount = default_partitions,
+  changes: List<Change> = [],
   displays: List<Delayed<Display>> = [],
   clicks: List<Delayed<Click>> = [],
 }
@@ -18,6 +27,9 @@ fn invalid(message: Str) -> Invalid { Invalid { message } }
 pub type Reader {
   length: Ticks? = none,
   keep: Ticks? = none,
+  workers: Workers? = none,
+  partitions: PartitionCount? = none,
+  changes: List<Change> = [],
   displays: List<Delayed<Display>> = [],
   clicks: List<Delayed<Click>> = [],
   display_ids: Set<Text> = Set(),
@@ -32,6 +44,9 @@ pub fn Reader.add_line(edit self, line: [u8]) {
     [] => {}
     ["window", length] => set_once(edit @length, "window", parse_ticks(length))
     ["keep", keep] => set_once(edit @keep, "keep", parse_ticks(keep))
+    ["workers", names] => set_once(edit @workers, "workers", parse_workers(names))
+    ["partitions", count] => set_once(edit @partitions, "partitions", parse_partitions(count))
+    [time, "workers", names, ..] => @changes.push(parse_change(time, names, words[3..]))
     [time, "display", id, ..] => {
       record = Display { time: parse_ticks(time), id }
       if not @display_ids.add(id) { fail invalid("there's already a display {id}") }
@@ -48,7 +63,15 @@ pub fn Reader.add_line(edit self, line: [u8]) {
 
 pub fn Reader.finish(take self) -> Scenario {
   length = @length else fail invalid("the scenario needs a line such as: window 30")
-  Scenario { window: Window { length, keep: @keep }, displays: @displays, clicks: @clicks }
+  workers = @workers else fail invalid("the scenario needs a line such as: workers ann,bo")
+  Scenario {
+    window: Window { length, keep: @keep },
+    workers,
+    partitions: @partitions else default_partitions,
+    changes: @changes,
+    displays: @displays,
+    clicks: @clicks,
+  }
 }
 
 // Splits a line into the words before its comment.
@@ -72,9 +95,13 @@ fn expected_form(words: [Str]) -> Str {
   match words {
     ["window", ..] => "expected: window TICKS"
     ["keep", ..] => "expected: keep TICKS"
+    ["workers", ..] => "expected: workers NAME,NAME,..."
+    ["partitions", ..] => "expected: partitions COUNT"
+    [_, "workers", ..] =>
+      "expected: TIME workers NAME,NAME,... [display-lag TICKS] [click-lag TICKS]"
     [_, "display", ..] => "expected: TIME display ID [delay TICKS]"
     [_, "click", ..] => "expected: TIME click ID DISPLAY [delay TICKS]"
-    else => "expected window or keep, or a time and then display or click"
+    else => "expected window, keep, workers or partitions, or a time and then what happens"
   }
 }
 
@@ -93,5 +120,38 @@ fn parse_delay(words: [Str]) -> Ticks {
     [] => 0
     ["delay", ticks] => parse_ticks(ticks)
     else => fail invalid("only `delay TICKS` can follow a record")
+  }
+}
+
+fn parse_partitions(word: Str) -> PartitionCount {
+  if word.parse_digits(10) is some(number) and 1 <= number <= max_partitions { return number }
+  fail invalid("{word} isn't a number of partitions from 1 to {max_partitions}")
+}
+
+fn parse_workers(word: Str) -> Workers {
+  var names = Set<Text>()
+  for name in word.split(',') {
+    if name.is_empty() { fail invalid("a worker's name is missing from {word}") }
+    if not names.add(name) { fail invalid("the worker {name} is listed twice") }
+  }
+
+  names.into_list()
+}
+
+fn parse_change(time: Str, names: Str, lags: [Str]) -> Change {
+  var display_lag: Ticks? = none, click_lag: Ticks? = none
+  for pair in lags.chunks(2) {
+    match pair {
+      ["display-lag", ticks] => set_once(edit display_lag, "display-lag", parse_ticks(ticks))
+      ["click-lag", ticks] => set_once(edit click_lag, "click-lag", parse_ticks(ticks))
+      else => fail invalid("only `display-lag TICKS` and `click-lag TICKS` can follow the workers")
+    }
+  }
+
+  Change {
+    time: parse_ticks(time),
+    workers: parse_workers(names),
+    display_lag: display_lag else 0,
+    click_lag: click_lag else 0,
   }
 }

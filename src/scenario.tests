@@ -10,14 +10,26 @@ fn problem(text: Str) -> Text {
 }
 
 test "reads settings and records in any order, and skips comments" {
-  scenario = parse("7 click c#1 d1 delay 2 # why\n\n  keep\t5\n3 display d1\n# note\nwindow 30")
+  scenario = parse("7 click c#1 d1 delay 2 # why\n\n  keep\t5\n3 display d1\nworkers a\nwindow 30")
   expect scenario.window == Window { length: 30, keep: 5 }
   expect scenario.displays == [Delayed { record: Display { time: 3, id: "d1" }, delay: 0 }]
   expect scenario.clicks
     == [Delayed { record: Click { time: 7, id: "c#1", display_id: "d1" }, delay: 2 }]
 }
 
+test "reads the workers and their changes" {
+  scenario = parse("window 1\nworkers a,b\npartitions 3\n9 workers c click-lag 4 display-lag 2")
+  expect scenario.workers == ["a", "b"] and scenario.partitions == 3
+  expect scenario.changes == [Change { time: 9, workers: ["c"], display_lag: 2, click_lag: 4 }]
+}
+
 test problem {
+  "window 1"                   => "the scenario needs a line such as: workers ann,bo"
+  "workers a b"                => "expected: workers NAME,NAME,..."
+  "workers a,"                 => "a worker's name is missing from a,"
+  "1 workers a,a"              => "the worker a is listed twice"
+  "1 workers a click-lag"      => "only `display-lag TICKS` and `click-lag TICKS` can follow the workers"
+  "partitions 0"               => "0 isn't a number of partitions from 1 to 4096"
   ""                           => "the scenario needs a line such as: window 30"
   "window 1\nwindow 1"         => "window is given twice"
   "window"                     => "expected: window TICKS"

@@ -1,0 +1,32 @@
+import ./matching { Display, Window }
+import ./scenario { Delayed }
+
+const empty = Scenario { window: Window { length: 1 }, workers: ["ann"] }
+
+test "a delayed record holds the marker back until it has arrived" {
+  slow = Display { time: 10, id: "slow" }
+  quick = Display { time: 20, id: "quick" }
+  last = Display { time: 50, id: "last" }
+  displays = [(last, 0), (slow, 15), (quick, 0)].map(((record, delay)) => Delayed { record, delay })
+  expect log_of(Scenario { ..empty, displays }, :displays) == [
+    Timed { tick: 0, entry: :progress(10) },
+    Timed { tick: 20, entry: :display(quick) },
+    Timed { tick: 25, entry: :display(slow) },
+    Timed { tick: 25, entry: :progress(50) },
+    Timed { tick: 50, entry: :display(last) },
+    Timed { tick: 50, entry: :progress(end_marker) },
+  ]
+}
+
+test "each stream makes the changes in order, at its own pace" {
+  first = Change { time: 10, workers: ["bo"], click_lag: 30 }
+  second = Change { time: 20, workers: ["cy"], display_lag: 1 }
+  plan = Scenario { ..empty, changes: [second, first] }
+  for (stream, ticks) in [(Stream.displays, [10, 21]), (:clicks, [40, 40])] {
+    expect log_of(plan, stream) == [
+      Timed { tick: 0, entry: :progress(end_marker) },
+      Timed { tick: ticks[0], entry: :change(["bo"]) },
+      Timed { tick: ticks[1], entry: :change(["cy"]) },
+    ]
+  }
+}
