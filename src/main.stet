@@ -2,13 +2,17 @@
 import cli
 import io
 import system
-import ./matching
+import ./matching { Verdict }
+import ./network { Conditions, Latency }
 import ./report
 import ./scenario { Invalid, Scenario }
+import ./simulation
 
 // Matches clicks to ad displays on simulated workers.
 data Options {
   files: List<cli.File>,  // the scenario, which is read from standard input if there's no file
+  seed: Int = 1,          // chooses what the network does
+  latency: Latency = 5,   // a packet takes from 1 to N ticks
 }
 
 Options is cli.Cli { files as "FILE" }
@@ -30,6 +34,16 @@ fn read_scenario(files: [cli.File]) -> Scenario {
   reader.finish()
 }
 
+// A report that differs from one worker's is a bug in the nodes' rules, and is never printed.
+fn checked_report(plan: Scenario, take verdicts: List<Verdict>) -> Text {
+  displays = plan.displays.map(display => display.record)
+  clicks = plan.clicks.map(click => click.record)
+  expected = report.of_verdicts(matching.join_on_one_worker(plan.window, displays, clicks))
+  text = report.of_verdicts(verdicts)
+  if text != expected { panic("the workers' verdicts differ from a single worker's") }
+  text
+}
+
 fn main() -> u8 {
   options = cli.read<Options>("clickjoin") catch e { return cli.report(e) }
   plan = read_scenario(options.files) catch e {
@@ -39,12 +53,8 @@ fn main() -> u8 {
     }
   }
 
-  verdicts = matching.join_on_one_worker(
-    plan.window,
-    plan.displays.map(display => display.record),
-    plan.clicks.map(click => click.record),
-  )
-  io.write_stdout(report.of_verdicts(verdicts)) catch e {
+  verdicts = simulation.run(plan, Conditions { seed: options.seed, latency: options.latency })
+  io.write_stdout(checked_report(plan, verdicts)) catch e {
     return io.report(3, "clickjoin: the output is incomplete: {e}")
   }
 

@@ -19,6 +19,13 @@ pub data Scenario {
   clicks: List<Delayed<Click>> = [],
 }
 
+// Returns every worker that's named, at the start or in a change.
+pub fn Scenario.worker_names(self) -> Set<Text> {
+  var names = Set.of(@workers)
+  for change in @changes { names.extend(change.workers) }
+  names
+}
+
 pub data Invalid { message: Text }
 
 fn invalid(message: Str) -> Invalid { Invalid { message } }

@@ -1,0 +1,116 @@
+// Runs a scenario on simulated nodes. It owns the clock and the network, and none of the rules.
+import ./feed { Timed }
+import ./matching { Verdict }
+import ./messages { Address }
+import ./network { Conditions, Network }
+import ./node { Envelope, Node, Role }
+import ./scenario { Scenario }
+import ./source { Source }
+import ./tenure { Stream }
+import ./worker { Worker }
+
+// How long a node gathers inputs before it saves them.
+const flush_delay = 2
+
+type Timer = read_log | flush
+type Action = arrive(Envelope) | timer(Address, Timer)
+
+// Actions in the same tick happen in the order in which they were scheduled.
+type Scheduled { tick: Int, order: Int, action: Action }
+
+fn is_sooner(a: Scheduled, b: Scheduled) -> Bool { (a.tick, a.order) < (b.tick, b.order) }
+
+// The machine that a node runs on.
+type Host { node: Node, log: List<Timed> = [], is_flush_due: Bool = false }
+
+type Simulation {
+  hosts: Map<Address, Host> = Map(),
+  network: Network,
+  agenda: Heap<Scheduled> = Heap.of([], is_sooner),
+  scheduled_count: Int = 0,
+  now: Int = 0,
+}
+
+// Runs until every message has been acknowledged, and returns the verdicts that were collected.
+pub fn run(scenario: Scenario, conditions: Conditions) -> List<Verdict> {
+  var simulation = Simulation(scenario, conditions)
+  simulation.run_to_end()
+  simulation.verdicts()
+}
+
+fn Simulation.new(scenario: Scenario, conditions: Conditions) -> Simulation {
+  var simulation = Simulation { network: Network(conditions) }
+  simulation.add_host(:collector, :collector([]))
+  for name in scenario.worker_names() {
+    simulation.add_host(:worker(name), :worker(Worker(scenario.window)))
+  }
+
+  for stream in Stream.all {
+    source = Source(stream, scenario.partitions, scenario.workers)
+    simulation.add_host(:source(stream), :source(source), feed.log_of(scenario, stream))
+    simulation.set_timer(:source(stream), 0, :read_log)
+  }
+
+  simulation
+}
+
+fn Simulation.add_host(edit self, address: Address, role: Role, take log: List<Timed> = []) {
+  @hosts[address] = Host { node: Node(address, role), log }
+}
+
+fn Simulation.verdicts(self) -> List<Verdict> {
+  :collector(verdicts) = @hosts[:collector].node.state.role else panic("that's its role")
+  verdicts
+}
+
+fn Simulation.run_to_end(edit self) {
+  while @agenda.pop(is_sooner) is some(next) {
+    @now = next.tick
+    match next.action {
+      :arrive(envelope) => @deliver(envelope)
+      :timer(address, :read_log) => @read_log(address)
+      :timer(address, :flush) => @flush(address)
+    }
+  }
+}
+
+fn Simulation.schedule(edit self, tick: Int, take action: Action) {
+  @agenda.push(Scheduled { tick, order: @scheduled_count, action }, is_sooner)
+  @scheduled_count += 1
+}
+
+fn Simulation.set_timer(edit self, address: Address, tick: Int, timer: Timer) {
+  @schedule(tick, :timer(address, timer))
+}
+
+// Gives a source the entries that are due, and wakes it again for the next.
+fn Simulation.read_log(edit self, address: Address) {
+  edit host = @hosts[address]
+  while host.log.get(host.node.state.entries_read) is some(timed) and timed.tick <= @now {
+    host.node.read(timed.entry)
+  }
+
+  next_tick = host.log.get(host.node.state.entries_read)?.tick
+  if next_tick is some(tick) { @set_timer(address, tick, :read_log) }
+  @flush_soon(address)
+}
+
+fn Simulation.deliver(edit self, envelope: Envelope) {
+  _ = @hosts[envelope.to].node.receive(envelope)
+  @flush_soon(envelope.to)
+}
+
+fn Simulation.flush_soon(edit self, address: Address) {
+  if @hosts[address].is_flush_due { return }
+  @hosts[address].is_flush_due = true
+  @set_timer(address, @now + flush_delay, :flush)
+}
+
+fn Simulation.flush(edit self, address: Address) {
+  @hosts[address].is_flush_due = false
+  envelopes = @hosts[address].node.flush()
+  for envelope in envelopes {
+    delay = @network.delay()
+    @schedule(@now + delay, :arrive(envelope))
+  }
+}
