@@ -3,19 +3,25 @@ import cli
 import io
 import system
 import ./matching { Verdict }
-import ./network { Conditions, Latency }
+import ./network { Conditions, Latency, LossPercent, Percent }
 import ./report
 import ./scenario { Invalid, Scenario }
 import ./simulation
 
 // Matches clicks to ad displays on simulated workers.
 data Options {
-  files: List<cli.File>,  // the scenario, which is read from standard input if there's no file
-  seed: Int = 1,          // chooses what the network does
-  latency: Latency = 5,   // a packet takes from 1 to N ticks
+  files: List<cli.File>,   // the scenario, which is read from standard input if there's no file
+  seed: Int = 1,           // chooses what the network does
+  latency: Latency = 5,    // a packet takes from 1 to N ticks
+  loss: LossPercent = 10,  // lose N percent of the packets
+  repeat: Percent = 10,    // deliver N percent of the others twice
 }
 
 Options is cli.Cli { files as "FILE" }
+
+fn Options.conditions(self) -> Conditions {
+  Conditions { seed: @seed, latency: @latency, loss: @loss, repeat: @repeat }
+}
 
 fn read_lines(edit reader: scenario.Reader, name: Str, take input: io.Reader) {
   var line_number = 0
@@ -53,7 +59,7 @@ fn main() -> u8 {
     }
   }
 
-  verdicts = simulation.run(plan, Conditions { seed: options.seed, latency: options.latency })
+  verdicts = simulation.run(plan, options.conditions())
   io.write_stdout(checked_report(plan, verdicts)) catch e {
     return io.report(3, "clickjoin: the output is incomplete: {e}")
   }

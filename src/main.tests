@@ -30,3 +30,17 @@ test "says what's wrong with the input, and where" with scenarios {
       == CommandResult { exit_code: 2, stderr: "clickjoin: \"missing\": no such file or folder\n" }
   })
 }
+
+test "the network's faults don't change the report" with scenarios {
+  with_tool(() => {
+    for options in [
+      "--loss 0 --repeat 0",
+      "--loss 90 --seed -7",
+      "--repeat 100 --latency 1000000000",
+    ] {
+      expect run_command("setup displays clicks {options}") == CommandResult { stdout: expected }
+    }
+
+    expect run_command("setup --loss 100").exit_code == 2
+  })
+}

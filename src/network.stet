@@ -1,9 +1,21 @@
-// The simulated network, which decides when each packet arrives.
+// The simulated network, which decides when each packet arrives, and how many times.
 import random
 
 pub type Latency = Int where 1 <= it <= 1_000_000_000
 
-pub data Conditions { seed: Int = 1, latency: Latency = 5 }
+// A network that lost every packet would never let a run finish.
+pub type LossPercent = Int where 0 <= it <= 99
+pub type Percent = Int where 0 <= it <= 100
+
+pub data Conditions {
+  seed: Int = 1,
+  latency: Latency = 5,
+  loss: LossPercent = 0,
+  repeat: Percent = 0,
+}
+
+// A repeat may take this many times as long as a packet, so that it can be thoroughly stale.
+const repeat_slowness = 10
 
 pub type Network { pub readonly conditions: Conditions, rng: random.Rng }
 
@@ -11,5 +23,10 @@ pub fn Network.new(conditions: Conditions) -> Network {
   Network { conditions, rng: random.new(conditions.seed) }
 }
 
-// Returns how long a packet takes. Each takes its own time, so packets overtake each other.
-pub fn Network.delay(edit self) -> Int { @rng.between(1, @conditions.latency) }
+// Returns how long each copy of a packet takes to arrive. There's none if it's lost.
+pub fn Network.delays(edit self) -> List<Int> {
+  if @rng.below(100) < @conditions.loss { return [] }
+  delay = @rng.between(1, @conditions.latency)
+  if @rng.below(100) >= @conditions.repeat { return [delay] }
+  [delay, @rng.between(delay, repeat_slowness * @conditions.latency)]
+}

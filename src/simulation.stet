@@ -12,7 +12,7 @@ import ./worker { Worker }
 // How long a node gathers inputs before it saves them.
 const flush_delay = 2
 
-type Timer = read_log | flush
+type Timer = read_log | flush | timeout(peer: Address, end: Size)
 type Action = arrive(Envelope) | timer(Address, Timer)
 
 // Actions in the same tick happen in the order in which they were scheduled.
@@ -70,6 +70,7 @@ fn Simulation.run_to_end(edit self) {
       :arrive(envelope) => @deliver(envelope)
       :timer(address, :read_log) => @read_log(address)
       :timer(address, :flush) => @flush(address)
+      :timer(address, :timeout(peer, end)) => @time_out(address, peer, end)
     }
   }
 }
@@ -109,8 +110,24 @@ fn Simulation.flush_soon(edit self, address: Address) {
 fn Simulation.flush(edit self, address: Address) {
   @hosts[address].is_flush_due = false
   envelopes = @hosts[address].node.flush()
-  for envelope in envelopes {
-    delay = @network.delay()
-    @schedule(@now + delay, :arrive(envelope))
-  }
+  for envelope in envelopes { @transmit(envelope) }
+}
+
+fn Simulation.transmit(edit self, envelope: Envelope) {
+  delays = @network.delays()
+  for delay in delays { @schedule(@now + delay, :arrive(envelope)) }
+  if envelope.packet.messages.is_empty() { return }
+
+  round_trip = 2 * @network.conditions.latency + flush_delay
+  @set_timer(
+    envelope.from,
+    @now + round_trip + 1,
+    :timeout(envelope.to, envelope.packet.value.end()),
+  )
+}
+
+fn Simulation.time_out(edit self, address: Address, peer: Address, end: Size) {
+  if not @hosts[address].node.awaits(peer, end) { return }
+  @hosts[address].node.retry(peer)
+  @flush_soon(address)
 }

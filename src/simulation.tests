@@ -53,7 +53,7 @@ fn some_workers(edit rng: random.Rng) -> List<Text> {
 
 fn some_conditions(seed: Int) -> Conditions {
   var rng = random.stream(seed, 1)
-  Conditions { seed, latency: rng.between(1, 30) }
+  Conditions { seed, latency: rng.between(1, 30), loss: rng.below(60), repeat: rng.below(101) }
 }
 
 // The model: a single worker that looks through every display. It shares no code with the program.
