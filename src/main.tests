@@ -44,3 +44,15 @@ test "the network's faults don't change the report" with scenarios {
     expect run_command("setup --loss 100").exit_code == 2
   })
 }
+
+test "the longest outages don't change the report, or take long to run" with scenarios {
+  most = "1000000000000000000"
+  outages = ["crash bo", "crash clicks", "crash collector", "cut ann cy"].map(
+    fault => "109 {fault} for {most}\n"
+  )
+  last = "{most} display d3 delay {most}\n{most} crash displays for {most}\n"
+  with_tool(() => {
+    expect run_command("", input: setup + displays + clicks + outages.join("") + last)
+      == CommandResult { stdout: expected }
+  })
+}

@@ -1,5 +1,6 @@
 // Reads what the operator supplies. README.md describes the format.
 import ./matching { Click, Display, Ticks, Window, max_ticks }
+import ./messages { Address }
 import ./placement { PartitionCount, Workers, max_partitions }
 
 const default_partitions = 16
@@ -10,11 +11,16 @@ pub data Delayed<T> { record: T, delay: Ticks }
 // A new set of workers. Each stream switches to it after a lag of its own.
 pub data Change { time: Ticks, workers: Workers, display_lag: Ticks = 0, click_lag: Ticks = 0 }
 
+// A node crashes and restarts, or two nodes can't reach each other for a while.
+pub type Fault = crash(Address) | cut(Address, Address)
+pub data Outage { time: Ticks, fault: Fault, duration: Ticks }
+
 pub data Scenario {
   window: Window,
   workers: Workers,
   partitions: PartitionCount = default_partitions,
   changes: List<Change> = [],
+  outages: List<Outage> = [],
   displays: List<Delayed<Display>> = [],
   clicks: List<Delayed<Click>> = [],
 }
@@ -37,6 +43,7 @@ pub type Reader {
   workers: Workers? = none,
   partitions: PartitionCount? = none,
   changes: List<Change> = [],
+  outages: List<Outage> = [],
   displays: List<Delayed<Display>> = [],
   clicks: List<Delayed<Click>> = [],
   display_ids: Set<Text> = Set(),
@@ -54,6 +61,14 @@ pub fn Reader.add_line(edit self, line: [u8]) {
     ["workers", names] => set_once(edit @workers, "workers", parse_workers(names))
     ["partitions", count] => set_once(edit @partitions, "partitions", parse_partitions(count))
     [time, "workers", names, ..] => @changes.push(parse_change(time, names, words[3..]))
+    [time, "crash", node, "for", duration] => {
+      @outages.push(parse_outage(time, :crash(Address.of_name(node)), duration))
+    }
+    [time, "cut", one, other, "for", duration] => {
+      @outages.push(
+        parse_outage(time, :cut(Address.of_name(one), Address.of_name(other)), duration)
+      )
+    }
     [time, "display", id, ..] => {
       record = Display { time: parse_ticks(time), id }
       if not @display_ids.add(id) { fail invalid("there's already a display {id}") }
@@ -71,13 +86,32 @@ pub fn Reader.add_line(edit self, line: [u8]) {
 pub fn Reader.finish(take self) -> Scenario {
   length = @length else fail invalid("the scenario needs a line such as: window 30")
   workers = @workers else fail invalid("the scenario needs a line such as: workers ann,bo")
-  Scenario {
+  scenario = Scenario {
     window: Window { length, keep: @keep },
     workers,
     partitions: @partitions else default_partitions,
     changes: @changes,
+    outages: @outages,
     displays: @displays,
     clicks: @clicks,
+  }
+
+  check_outages(scenario.outages, scenario.worker_names())
+  scenario
+}
+
+fn check_outages(outages: [Outage], workers: Set<Text>) {
+  for outage in outages {
+    nodes: List<Address> = match outage.fault {
+      :crash(node) => [node]
+      :cut(one, other) => [one, other]
+    }
+
+    for node in nodes {
+      if node is :worker(name) and not workers.has(name) {
+        fail invalid("the crash or cut at {outage.time} names {name}, which is never a worker")
+      }
+    }
   }
 }
 
@@ -106,6 +140,8 @@ fn expected_form(words: [Str]) -> Str {
     ["partitions", ..] => "expected: partitions COUNT"
     [_, "workers", ..] =>
       "expected: TIME workers NAME,NAME,... [display-lag TICKS] [click-lag TICKS]"
+    [_, "crash", ..] => "expected: TIME crash NODE for TICKS"
+    [_, "cut", ..] => "expected: TIME cut NODE NODE for TICKS"
     [_, "display", ..] => "expected: TIME display ID [delay TICKS]"
     [_, "click", ..] => "expected: TIME click ID DISPLAY [delay TICKS]"
     else => "expected window, keep, workers or partitions, or a time and then what happens"
@@ -139,6 +175,7 @@ fn parse_workers(word: Str) -> Workers {
   var names = Set<Text>()
   for name in word.split(',') {
     if name.is_empty() { fail invalid("a worker's name is missing from {word}") }
+    if Address.of_name(name) is not :worker(_) { fail invalid("{name} can't be a worker's name") }
     if not names.add(name) { fail invalid("the worker {name} is listed twice") }
   }
 
@@ -161,4 +198,8 @@ fn parse_change(time: Str, names: Str, lags: [Str]) -> Change {
     display_lag: display_lag else 0,
     click_lag: click_lag else 0,
   }
+}
+
+fn parse_outage(time: Str, fault: Fault, duration: Str) -> Outage {
+  Outage { time: parse_ticks(time), fault, duration: parse_ticks(duration) }
 }

@@ -23,25 +23,38 @@ test "reads the workers and their changes" {
   expect scenario.changes == [Change { time: 9, workers: ["c"], display_lag: 2, click_lag: 4 }]
 }
 
+test "reads crashes and cuts" {
+  scenario =
+    parse("window 1\nworkers a\n5 crash clicks for 2\n6 cut b collector for 3\n7 workers b")
+  expect scenario.outages == [
+    Outage { time: 5, fault: :crash(:source(:clicks)), duration: 2 },
+    Outage { time: 6, fault: :cut(:worker("b"), :collector), duration: 3 },
+  ]
+}
+
 test problem {
-  "window 1"                   => "the scenario needs a line such as: workers ann,bo"
-  "workers a b"                => "expected: workers NAME,NAME,..."
-  "workers a,"                 => "a worker's name is missing from a,"
-  "1 workers a,a"              => "the worker a is listed twice"
-  "1 workers a click-lag"      => "only `display-lag TICKS` and `click-lag TICKS` can follow the workers"
-  "partitions 0"               => "0 isn't a number of partitions from 1 to 4096"
-  ""                           => "the scenario needs a line such as: window 30"
-  "window 1\nwindow 1"         => "window is given twice"
-  "window"                     => "expected: window TICKS"
-  "keep 1 2"                   => "expected: keep TICKS"
-  "window -1"                  => "-1 isn't a whole number from 0 to 10^18"
-  "window 1000000000000000001" => "1000000000000000001 isn't a whole number from 0 to 10^18"
-  "1 display"                  => "expected: TIME display ID [delay TICKS]"
-  "1 click c"                  => "expected: TIME click ID DISPLAY [delay TICKS]"
-  "1 click c d 5"              => "only `delay TICKS` can follow a record"
-  "1 display d\n2 display d"   => "there's already a display d"
-  "1 click c d\n1 click c d"   => "there's already a click c"
-  "1 display d\u{1b}"          => "the line has a control character"
+  "workers displays"                     => "displays can't be a worker's name"
+  "1 crash a"                            => "expected: TIME crash NODE for TICKS"
+  "1 cut a for 2"                        => "expected: TIME cut NODE NODE for TICKS"
+  "window 1\nworkers a\n5 cut a b for 2" => "the crash or cut at 5 names b, which is never a worker"
+  "window 1"                             => "the scenario needs a line such as: workers ann,bo"
+  "workers a b"                          => "expected: workers NAME,NAME,..."
+  "workers a,"                           => "a worker's name is missing from a,"
+  "1 workers a,a"                        => "the worker a is listed twice"
+  "1 workers a click-lag"                => "only `display-lag TICKS` and `click-lag TICKS` can follow the workers"
+  "partitions 0"                         => "0 isn't a number of partitions from 1 to 4096"
+  ""                                     => "the scenario needs a line such as: window 30"
+  "window 1\nwindow 1"                   => "window is given twice"
+  "window"                               => "expected: window TICKS"
+  "keep 1 2"                             => "expected: keep TICKS"
+  "window -1"                            => "-1 isn't a whole number from 0 to 10^18"
+  "window 1000000000000000001"           => "1000000000000000001 isn't a whole number from 0 to 10^18"
+  "1 display"                            => "expected: TIME display ID [delay TICKS]"
+  "1 click c"                            => "expected: TIME click ID DISPLAY [delay TICKS]"
+  "1 click c d 5"                        => "only `delay TICKS` can follow a record"
+  "1 display d\n2 display d"             => "there's already a display d"
+  "1 click c d\n1 click c d"             => "there's already a click c"
+  "1 display d\u{1b}"                    => "the line has a control character"
 }
 
 expect words_of([0xff]) fails Invalid { message: "the line isn't UTF-8" }

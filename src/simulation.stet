@@ -4,7 +4,7 @@ import ./matching { Verdict }
 import ./messages { Address }
 import ./network { Conditions, Network }
 import ./node { Envelope, Node, Role }
-import ./scenario { Scenario }
+import ./scenario { Outage, Scenario }
 import ./source { Source }
 import ./tenure { Stream }
 import ./worker { Worker }
@@ -12,8 +12,10 @@ import ./worker { Worker }
 // How long a node gathers inputs before it saves them.
 const flush_delay = 2
 
-type Timer = read_log | flush | timeout(peer: Address, end: Size)
-type Action = arrive(Envelope) | timer(Address, Timer)
+type Timer = restart | read_log | flush | timeout(peer: Address, end: Size)
+
+// A timer only fires if its node hasn't crashed since it was set.
+type Action = arrive(Envelope) | outage(Outage) | timer(Address, crash_count: Int, Timer)
 
 // Actions in the same tick happen in the order in which they were scheduled.
 type Scheduled { tick: Int, order: Int, action: Action }
@@ -21,7 +23,13 @@ type Scheduled { tick: Int, order: Int, action: Action }
 fn is_sooner(a: Scheduled, b: Scheduled) -> Bool { (a.tick, a.order) < (b.tick, b.order) }
 
 // The machine that a node runs on.
-type Host { node: Node, log: List<Timed> = [], is_flush_due: Bool = false }
+type Host {
+  node: Node,
+  log: List<Timed> = [],
+  is_flush_due: Bool = false,
+  crash_count: Int = 0,
+  down_until: Int? = none,
+}
 
 type Simulation {
   hosts: Map<Address, Host> = Map(),
@@ -51,6 +59,7 @@ fn Simulation.new(scenario: Scenario, conditions: Conditions) -> Simulation {
     simulation.set_timer(:source(stream), 0, :read_log)
   }
 
+  for outage in scenario.outages { simulation.schedule(outage.time, :outage(outage)) }
   simulation
 }
 
@@ -68,11 +77,51 @@ fn Simulation.run_to_end(edit self) {
     @now = next.tick
     match next.action {
       :arrive(envelope) => @deliver(envelope)
-      :timer(address, :read_log) => @read_log(address)
-      :timer(address, :flush) => @flush(address)
-      :timer(address, :timeout(peer, end)) => @time_out(address, peer, end)
+      :outage(outage) => @begin_outage(outage)
+      :timer(address, crash_count, timer) => if crash_count == @hosts[address].crash_count {
+        @fire(address, timer)
+      }
     }
   }
+}
+
+fn Simulation.fire(edit self, address: Address, timer: Timer) {
+  match timer {
+    :restart => @restart(address)
+    :read_log => @read_log(address)
+    :flush => @flush(address)
+    :timeout(peer, end) => @time_out(address, peer, end)
+  }
+}
+
+fn Simulation.begin_outage(edit self, outage: Outage) {
+  until = outage.time + outage.duration
+  match outage.fault {
+    :crash(address) => @crash(address, until)
+    :cut(one, other) => @network.cut(one, other, until)
+  }
+}
+
+// A node that's already down stays down until the later of the two restarts.
+fn Simulation.crash(edit self, address: Address, until: Int) {
+  edit host = @hosts[address]
+  restart_tick = max(until, host.down_until else until)
+  host.node.crash()
+  host.crash_count += 1
+  host.is_flush_due = false
+  host.down_until = restart_tick
+  @set_timer(address, restart_tick, :restart)
+}
+
+fn Simulation.restart(edit self, address: Address) {
+  @hosts[address].down_until = none
+  if address is :source(_) { @read_log(address) }
+  @flush_soon(address)
+}
+
+// Returns the first tick at which a packet could get through, given the outages so far.
+fn Simulation.reachable_at(self, from: Address, to: Address) -> Int {
+  max(@network.mended_at(from, to), @hosts[to].down_until else 0)
 }
 
 fn Simulation.schedule(edit self, tick: Int, take action: Action) {
@@ -81,7 +130,7 @@ fn Simulation.schedule(edit self, tick: Int, take action: Action) {
 }
 
 fn Simulation.set_timer(edit self, address: Address, tick: Int, timer: Timer) {
-  @schedule(tick, :timer(address, timer))
+  @schedule(tick, :timer(address, @hosts[address].crash_count, timer))
 }
 
 // Gives a source the entries that are due, and wakes it again for the next.
@@ -97,6 +146,8 @@ fn Simulation.read_log(edit self, address: Address) {
 }
 
 fn Simulation.deliver(edit self, envelope: Envelope) {
+  is_cut_off = @network.mended_at(envelope.from, envelope.to) > @now
+  if is_cut_off or @hosts[envelope.to].down_until is not none { return }
   _ = @hosts[envelope.to].node.receive(envelope)
   @flush_soon(envelope.to)
 }
@@ -128,6 +179,12 @@ fn Simulation.transmit(edit self, envelope: Envelope) {
 
 fn Simulation.time_out(edit self, address: Address, peer: Address, end: Size) {
   if not @hosts[address].node.awaits(peer, end) { return }
+
+  // A real node would keep trying. Those packets would be lost, so skipping them lets a long outage
+  // pass in one step.
+  tick = @reachable_at(address, peer)
+  if tick > @now { return @set_timer(address, tick, :timeout(peer, end)) }
+
   @hosts[address].node.retry(peer)
   @flush_soon(address)
 }

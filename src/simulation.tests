@@ -1,6 +1,6 @@
 import random
 import ./matching { Click, Display, Outcome, Window }
-import ./scenario { Change, Delayed }
+import ./scenario { Change, Delayed, Fault }
 
 const names = ["ann", "bo", "cy", "di"]
 
@@ -24,6 +24,19 @@ fn busy_scenario(seed: Int) -> Scenario {
       workers: some_workers(edit rng),
       display_lag: some_ticks(edit rng, span),
       click_lag: some_ticks(edit rng, span),
+    })
+  }
+
+  nodes = (plan.worker_names().keys() + ["displays", "clicks", "collector"]).map(
+    name => Address.of_name(name)
+  )
+  for _ in 0..rng.below(20) {
+    pair = rng.sample(nodes, 2)
+    fault: Fault = if rng.chance(0.7) { :crash(pair[0]) } else { :cut(pair[0], pair[1]) }
+    plan.outages.push(Outage {
+      time: rng.below(2 * span),
+      fault,
+      duration: some_ticks(edit rng, span),
     })
   }
 
