@@ -15,6 +15,7 @@ data Options {
   latency: Latency = 5,    // a packet takes from 1 to N ticks
   loss: LossPercent = 10,  // lose N percent of the packets
   repeat: Percent = 10,    // deliver N percent of the others twice
+  trace: Bool,             // print every message and fault before the report
 }
 
 Options is cli.Cli { files as "FILE" }
@@ -59,8 +60,13 @@ fn main() -> u8 {
     }
   }
 
-  verdicts = simulation.run(plan, options.conditions())
-  io.write_stdout(checked_report(plan, verdicts)) catch e {
+  io.with_stdout(print => {
+    verdicts = simulation.run(plan, options.conditions(), (tick, note) => {
+      if options.trace { print(note.lines(tick)) }
+    })
+
+    print(checked_report(plan, verdicts))
+  }) catch e {
     return io.report(3, "clickjoin: the output is incomplete: {e}")
   }
 

@@ -56,3 +56,56 @@ test "the longest outages don't change the report, or take long to run" with sce
       == CommandResult { stdout: expected }
   })
 }
+
+test "the trace follows a click and its display through separate handovers" with scenarios {
+  input = """
+    window 30
+    keep 60
+    partitions 1
+    workers ann
+    100 display d1
+    104 click c1 d2
+    105 workers bo click-lag 20
+    106 cut ann bo for 40
+    110 click c2 d1
+    126 crash bo for 5
+    """
+  lines = """
+    3 displays > ann: displays have reached 100 [0.0]
+    3 clicks > ann: clicks have reached 104 [0.0]
+    103 displays > ann: display d1 at 100 [0.0]
+    103 displays > ann: displays have ended [0.0]
+    106 ann is cut off from bo until 146
+    107 clicks > ann: click c1 on d2 at 104 [0.0]
+    107 clicks > ann: clicks have reached 110 [0.0]
+    108 displays > ann: displays switch to bo [0.0]
+    110 ann > collector: no-display c1 d2
+    110 ann > bo: a packet is lost
+    113 clicks > ann: click c2 on d1 at 110 [0.0]
+    113 clicks > ann: clicks have ended [0.0]
+    126 bo crashes, and loses 0 unsaved inputs
+    128 clicks > ann: clicks switch to bo [0.0]
+    131 bo restarts
+    149 ann > bo: display d1 at 100 [0.1]
+    149 ann > bo: handover done, displays have ended [0.1]
+    149 ann > bo: click c2 on d1 at 110 [0.1]
+    149 ann > bo: handover done, clicks have ended [0.1]
+    152 bo > collector: matched c2 d1
+    matched c2 d1
+    no-display c1 d2
+    """
+  with_tool(() => {
+    expect run_command("--trace --latency 1 --loss 0 --repeat 0", input: input)
+      == CommandResult { stdout: "{lines}\n" }
+  })
+}
+
+test "a seed repeats its run exactly, and another gives a different one" with scenarios {
+  with_tool(() => {
+    command = "setup displays clicks --trace --repeat 50"
+    first = run_command("{command} --seed 1")
+    expect first.stdout.contains("repeated message") and first.stdout.ends_with(expected)
+    expect run_command("{command} --seed 1") == first
+    expect run_command("{command} --seed 2") != first
+  })
+}

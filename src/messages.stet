@@ -10,6 +10,14 @@ pub fn Address.of_name(name: Str) -> Address {
   if name == "collector" { :collector } else { :worker(name) }
 }
 
+pub fn Address.name(self) -> Text {
+  match self {
+    :source(stream) => stream.name
+    :worker(name) => name
+    :collector => "collector"
+  }
+}
+
 // A partition's terms count its changes of owner. So a worker that gets a partition back has a new
 // tenure, and the old one may still be waiting for the slower stream.
 pub data TenureId { partition: Size, term: Size }

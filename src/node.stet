@@ -15,7 +15,7 @@ pub type Role = source(Source) | worker(Worker) | collector(List<Verdict>)
 // The packet is shared, since the network may repeat it and the journal keeps it.
 pub data Envelope { from: Address, to: Address, packet: Frozen<Packet<Message>> }
 
-type Input = entry(Entry) | packet(from: Address, Frozen<Packet<Message>>)
+pub type Input = entry(Entry) | packet(from: Address, Frozen<Packet<Message>>)
 
 pub type State {
   pub readonly role: Role,
@@ -104,7 +104,7 @@ fn Storage.recover(self) -> State {
 pub type Node {
   address: Address,
   pub readonly state: State,
-  unsaved: List<Input> = [],
+  pub readonly unsaved: List<Input> = [],
   storage: Storage,
 }
 

@@ -7,6 +7,7 @@ import ./node { Envelope, Node, Role }
 import ./scenario { Outage, Scenario }
 import ./source { Source }
 import ./tenure { Stream }
+import ./trace { Note }
 import ./worker { Worker }
 
 // How long a node gathers inputs before it saves them.
@@ -37,12 +38,18 @@ type Simulation {
   agenda: Heap<Scheduled> = Heap.of([], is_sooner),
   scheduled_count: Int = 0,
   now: Int = 0,
+  notes: List<Note> = [],  // what has happened in the current action
 }
 
 // Runs until every message has been acknowledged, and returns the verdicts that were collected.
-pub fn run(scenario: Scenario, conditions: Conditions) -> List<Verdict> {
+// `observe` is told what happens, and at which tick.
+pub fn run<E>(
+  scenario: Scenario,
+  conditions: Conditions,
+  observe: fn(Int, Note) fails E,
+) -> List<Verdict> {
   var simulation = Simulation(scenario, conditions)
-  simulation.run_to_end()
+  simulation.run_to_end(observe)
   simulation.verdicts()
 }
 
@@ -72,7 +79,7 @@ fn Simulation.verdicts(self) -> List<Verdict> {
   verdicts
 }
 
-fn Simulation.run_to_end(edit self) {
+fn Simulation.run_to_end<E>(edit self, observe: fn(Int, Note) fails E) {
   while @agenda.pop(is_sooner) is some(next) {
     @now = next.tick
     match next.action {
@@ -82,6 +89,9 @@ fn Simulation.run_to_end(edit self) {
         @fire(address, timer)
       }
     }
+
+    for note in @notes { observe(@now, note) }
+    @notes.clear()
   }
 }
 
@@ -98,7 +108,10 @@ fn Simulation.begin_outage(edit self, outage: Outage) {
   until = outage.time + outage.duration
   match outage.fault {
     :crash(address) => @crash(address, until)
-    :cut(one, other) => @network.cut(one, other, until)
+    :cut(one, other) => {
+      @network.cut(one, other, until)
+      @notes.push(:cut(one, other, until))
+    }
   }
 }
 
@@ -106,6 +119,7 @@ fn Simulation.begin_outage(edit self, outage: Outage) {
 fn Simulation.crash(edit self, address: Address, until: Int) {
   edit host = @hosts[address]
   restart_tick = max(until, host.down_until else until)
+  @notes.push(:crashed(address, host.node.unsaved.size))
   host.node.crash()
   host.crash_count += 1
   host.is_flush_due = false
@@ -115,6 +129,7 @@ fn Simulation.crash(edit self, address: Address, until: Int) {
 
 fn Simulation.restart(edit self, address: Address) {
   @hosts[address].down_until = none
+  @notes.push(:restarted(address))
   if address is :source(_) { @read_log(address) }
   @flush_soon(address)
 }
@@ -147,8 +162,14 @@ fn Simulation.read_log(edit self, address: Address) {
 
 fn Simulation.deliver(edit self, envelope: Envelope) {
   is_cut_off = @network.mended_at(envelope.from, envelope.to) > @now
-  if is_cut_off or @hosts[envelope.to].down_until is not none { return }
-  _ = @hosts[envelope.to].node.receive(envelope)
+  if is_cut_off or @hosts[envelope.to].down_until is not none {
+    return @notes.push(:lost(envelope.from, envelope.to))
+  }
+
+  messages = @hosts[envelope.to].node.receive(envelope)
+  repeats = envelope.packet.messages.size - messages.size
+  if repeats > 0 { @notes.push(:skipped(envelope.from, envelope.to, repeats)) }
+  if not messages.is_empty() { @notes.push(:received(envelope.from, envelope.to, messages)) }
   @flush_soon(envelope.to)
 }
 
@@ -166,6 +187,7 @@ fn Simulation.flush(edit self, address: Address) {
 
 fn Simulation.transmit(edit self, envelope: Envelope) {
   delays = @network.delays()
+  if delays.is_empty() { @notes.push(:lost(envelope.from, envelope.to)) }
   for delay in delays { @schedule(@now + delay, :arrive(envelope)) }
   if envelope.packet.messages.is_empty() { return }
 

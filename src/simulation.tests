@@ -105,7 +105,7 @@ fn Simulation.expect_nothing_left_over(self, plan: Scenario) {
 test "each click gets the one verdict that a single worker would give" (seed: u32) {
   plan = busy_scenario(seed)
   var simulation = Simulation(plan, some_conditions(seed))
-  simulation.run_to_end()
+  simulation.run_to_end((_, _) => {})
   expect_one_right_verdict_each(plan, simulation.verdicts())
   simulation.expect_nothing_left_over(plan)
 }
