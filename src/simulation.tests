@@ -1,5 +1,6 @@
 import random
 import ./matching { Click, Display, Outcome, Window }
+import ./placement { partition_of }
 import ./scenario { Change, Delayed, Fault }
 
 const names = ["ann", "bo", "cy", "di"]
@@ -108,4 +109,107 @@ test "each click gets the one verdict that a single worker would give" (seed: u3
   simulation.run_to_end((_, _) => {})
   expect_one_right_verdict_each(plan, simulation.verdicts())
   simulation.expect_nothing_left_over(plan)
+}
+
+// This looks only at the messages between the nodes, and not at their markers.
+test "a worker gives up on a click only after it was sent every earlier display" (seed: u32) {
+  var plan = busy_scenario(seed)
+  plan.window.keep = none  // Otherwise an earlier owner may rightly have forgotten a display.
+
+  var seen = Set<(Address, Text)>()
+  _ = run(plan, some_conditions(seed), (_, note) => {
+    :received(from, to, messages) = note else return
+    for message in messages {
+      if message is :event(_, :display(display)) { seen.add((to, display.id)) }
+      if message is :verdict(verdict) and verdict.outcome != :matched {
+        partition = partition_of(verdict.click.display_id, plan.partitions)
+        for display in plan.displays {
+          is_relevant = partition_of(display.record.id, plan.partitions) == partition
+            and display.record.time <= verdict.click.time
+          if is_relevant { expect seen.has((from, display.record.id)) }
+        }
+      }
+    }
+  })
+}
+
+// Returns the tick at which the collector hears of the one click.
+fn verdict_tick(plan: Scenario) -> Int {
+  var ticks = List<Int>()
+  _ = run(plan, Conditions { latency: 1 }, (tick, note) => {
+    if note is :received(_, :collector, _) { ticks.push(tick) }
+  })
+
+  expect ticks.size == 1
+  ticks[0]
+}
+
+test "an unmatched click waits for a slow display or handover, and not for the stream's end" {
+  click = Delayed { record: Click { time: 100, id: "c", display_id: "absent" }, delay: 0 }
+  last = Delayed { record: Display { time: 9000, id: "last" }, delay: 0 }
+  plan = Scenario {
+    window: Window { length: 30 },
+    workers: ["ann"],
+    displays: [last],
+    clicks: [click],
+  }
+
+  expect 100 < verdict_tick(plan) < 120
+
+  slow = Delayed { record: Display { time: 100, id: "slow" }, delay: 400 }
+  expect 500 < verdict_tick(Scenario { ..plan, displays: [slow, last] }) < 520
+
+  changes: List<Change> = [Change { time: 50, workers: ["bo"] }]
+  cut = Outage { time: 0, fault: :cut(:worker("ann"), :worker("bo")), duration: 700 }
+  expect 700 < verdict_tick(Scenario { ..plan, changes, outages: [cut] }) < 720
+}
+
+test "any node can crash at any tick of a handover" {
+  shown = [(10, "d1", 0), (12, "d2", 20)]
+  clicked = [(14, "d2"), (22, "d1"), (24, "d3"), (31, "d1")]
+  plan = Scenario {
+    window: Window { length: 15, keep: 10 },
+    workers: ["ann"],
+    partitions: 1,
+    changes: [
+      Change { time: 15, workers: ["bo"], click_lag: 8 },
+      Change { time: 20, workers: ["ann"], display_lag: 15 },
+    ],
+    outages: [
+      Outage {
+        time: each(0..60),
+        fault: :crash(Address.of_name(each("ann", "bo", "displays", "clicks", "collector"))),
+        duration: each(0, 9),
+      },
+    ],
+    displays: shown.map(((time, id, delay)) => Delayed { record: Display { time, id }, delay }),
+    clicks: clicked.map(((time, display_id)) => {
+      Delayed { record: Click { time, id: "c{time}", display_id }, delay: 0 }
+    }),
+  }
+
+  expect_one_right_verdict_each(plan, run(plan, Conditions { latency: 2 }, (_, _) => {}))
+}
+
+// The generated tests would pass without showing much if their scenarios were all quiet.
+test "the generated scenarios reach the hard cases" {
+  var counts = Map<Text, Int>()
+  for seed in 0..50 {
+    _ = run(busy_scenario(seed), some_conditions(seed), (_, note) => match note {
+      :received(from, _, messages) => for message in messages {
+        match message {
+          :event(_, :display(_)) if from is :worker(_) => counts.increment("display handed over")
+          :event(_, :click(_)) if from is :worker(_) => counts.increment("click handed over")
+          :verdict(verdict) => counts.increment(verdict.outcome.word)
+          else => {}
+        }
+      }
+      :crashed(_, unsaved) => if unsaved > 0 { counts.increment("input lost in a crash") }
+      :skipped(_, _, _) => counts.increment("repeat")
+      :lost(_, _) => counts.increment("loss")
+      :restarted(_) | :cut(_, _, _) => {}
+    })
+  }
+
+  expect counts.size == 8 and counts.all((_, count) => count >= 20)
 }
