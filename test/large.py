@@ -1,0 +1,64 @@
+#!/usr/bin/env python3
+"""Runs the built program on large scenarios, and compares each report with a plain join's."""
+import os
+import random
+import subprocess
+
+WINDOW = 500
+WORKERS = [f"w{number}" for number in range(8)]
+
+
+def check(name, displays, clicks, keep=None, partitions=16, options=()):
+    """displays holds (time, id, delay), and clicks holds (time, id, display's id, delay)."""
+    rng = random.Random(name)
+    span = 1 + max(click[0] for click in clicks)
+    lines = [f"window {WINDOW}", "workers " + ",".join(WORKERS), f"partitions {partitions}"]
+    if keep is not None:
+        lines.append(f"keep {keep}")
+
+    nodes = WORKERS + ["displays", "clicks", "collector"]
+    for _ in range(30):
+        workers = ",".join(rng.sample(WORKERS, rng.randint(1, len(WORKERS))))
+        lags = f"display-lag {rng.randrange(2000)} click-lag {rng.randrange(2000)}"
+        lines.append(f"{rng.randrange(span)} workers {workers} {lags}")
+        lines.append(f"{rng.randrange(span)} crash {rng.choice(nodes)} for {rng.randrange(300)}")
+        lines.append(f"{rng.randrange(span)} cut {' '.join(rng.sample(nodes, 2))} for 300")
+
+    lines += [f"{time} display {id} delay {delay}" for time, id, delay in displays]
+    lines += [f"{time} click {id} {display} delay {delay}" for time, id, display, delay in clicks]
+    rng.shuffle(lines)
+
+    shown = {id: time for time, id, _ in displays}
+    matched, late, no_display = [], [], []
+    for time, id, display, _ in sorted(clicks):
+        gap = time - shown[display] if display in shown else -1
+        if 0 <= gap <= WINDOW:
+            matched.append(f"matched {id} {display}\n")
+        elif gap > WINDOW and (keep is None or gap <= WINDOW + keep):
+            late.append(f"late {id} {display}\n")
+        else:
+            no_display.append(f"no-display {id} {display}\n")
+
+    command = [os.environ["PROGRAM"], *options]
+    run = subprocess.run(command, input="\n".join(lines), capture_output=True, text=True)
+    assert (run.returncode, run.stderr) == (0, ""), f"{name}: {run.returncode} {run.stderr}"
+    assert run.stdout == "".join(matched + late + no_display), f"{name}: the report is wrong"
+
+
+def streams(count):
+    rng = random.Random(count)
+    displays = [(n + 50, f"d{n}", rng.randrange(100)) for n in range(count) if rng.random() < 0.9]
+    clicks = [(n + rng.randrange(1200), f"c{n}", f"d{n}", rng.randrange(100)) for n in range(count)]
+    return displays, clicks
+
+
+check("long streams", *streams(200_000), keep=500)
+check("displays kept for ever", *streams(50_000))
+check("the most partitions", *streams(5_000), keep=0, partitions=4096)
+check("the worst network", *streams(100), options=["--loss", "99", "--repeat", "100"])
+check(
+    "every click waits for one display",
+    [(1000, "hot", 10**18)],
+    [(n // 20, f"c{n}", "hot", 0) for n in range(50_000)],
+    keep=500,
+)
