@@ -22,3 +22,16 @@
 4. Nothing that could still match is thrown away.
 5. A crash never takes back something that another node has already been told.
 6. The same input and seed give the same run.
+
+## Other rules
+- Two displays, or two clicks, with the same id are refused, and so is a setting that's given twice.
+- A source reads a finished log, so its marker looks ahead: it's the time of the earliest record
+  that hasn't arrived, or the stream's end if there's none.
+- Each stream makes the worker changes in order of their times, or of their lines in a tie. A change
+  with a short lag waits for an earlier one with a long lag.
+- A worker that's removed keeps running until it has handed over, and may be added again.
+- A crash or a cut may name any worker that appears anywhere in the scenario. Crashes of one node
+  that overlap last until the later restart, and cuts do likewise.
+- A node saves its inputs 2 ticks after the first of them, so a crash loses at most that much.
+- The trace shows a message again if a crash lost it and it was sent again. It doesn't show
+  acknowledgments, except as packets that are lost.

@@ -109,3 +109,12 @@ test "a seed repeats its run exactly, and another gives a different one" with sc
     expect run_command("{command} --seed 2") != first
   })
 }
+
+const example: [u8] = embed "../examples/rebalance.txt"
+
+test "the example in README.md" with scenarios {
+  with_tool(() => {
+    expect run_command("", input: example)
+      == CommandResult { stdout: "matched c1 d1\nmatched c2 d2\nlate c4 d3\nno-display c3 d9\n" }
+  })
+}
