@@ -51,8 +51,26 @@ pub type Tenure {
 }
 
 pub fn Tenure.new(window: Window, is_first: Bool) -> Tenure {
+  claim result.is_new(window, is_first)
+
   lane = Lane { is_inherited: is_first }
   Tenure { join: Join(window), display_lane: lane, click_lane: lane }
+}
+
+pub spec fn Tenure.is_new(self, window: Window, is_first: Bool) -> Bool {
+  lane = Lane { is_inherited: is_first, marker: 0, next_owner: none }
+  @join.window == window
+    and @display_lane == lane
+    and @click_lane == lane
+    and @holds_none_of(:displays)
+    and @holds_none_of(:clicks)
+}
+
+pub spec fn Tenure.holds_none_of(self, stream: Stream) -> Bool {
+  match stream {
+    :displays => every id: Text { not @join.displays.has(id) }
+    :clicks => every click: Click { not @join.waiting.has(click) }
+  }
 }
 
 pub fn Tenure.is_over(self) -> Bool { @display_lane.is_over() and @click_lane.is_over() }
@@ -90,6 +108,17 @@ spec fn Lane.follows(self, before: Lane, stream: Stream, event: Event) -> Bool {
     :handed_over(of, marker) if of == stream => self
       == Lane { ..before, is_inherited: true, marker: max(before.marker, marker) }
     else => self == before
+  }
+}
+
+// Says that a stream is handed over just as its lane comes to an end, to the owner that its source
+// named, and with the lane's own marker.
+spec fn Effects.hands_over_when_due(self, stream: Stream, before: Lane, after: Lane) -> Bool {
+  if @handover is some(handover) and handover.stream == stream {
+    after.is_inherited and after.next_owner == handover.to and handover.marker == after.marker
+  } else {
+    not (after.is_inherited and after.next_owner is not none)
+      or (before.is_inherited and before.next_owner is not none)
   }
 }
 
@@ -140,6 +169,25 @@ pub fn Tenure.handle(edit self, event: Event) -> Effects {
     }
   }
 
+  // No display is made up, or has its time changed.
+  claim every id: Text {
+    if @join.displays.get(id) is some(shown) { (old self).shown(event, id) == shown }
+  }
+
+  claim result.hands_over_when_due(:displays, old @display_lane, @display_lane)
+  claim result.hands_over_when_due(:clicks, old @click_lane, @click_lane)
+
+  // Only a sender's last event sets off a handover, which takes all of one stream's records and
+  // none of the other's.
+  claim if result.handover is some(handover) {
+    (event is :switched(stream, _) | :handed_over(stream, _) and stream == handover.stream)
+      and @holds_none_of(handover.stream)
+      and match handover.stream {
+        :displays => identical(handover.displays, old @join.displays) and handover.clicks.is_empty()
+        :clicks => handover.displays.is_empty()
+      }
+  }
+
   var verdicts = List<Verdict>()
   match event {
     :display(display) => verdicts = @join.add_display(display)
@@ -184,7 +232,15 @@ pub fn Handover.events(self) -> List<Event> {
   claim result.size == @displays.size + @clicks.size + 1
   claim every id, time in @displays { result.has(:display(Display { time, id })) }
   claim every click in @clicks { result.has(:click(click)) }
+  claim every click: Click { result.count_of(:click(click)) == @clicks.count_of(click) }
   claim result.last() == :handed_over(@stream, @marker)
+  claim every at in 0..result.size - 1 {
+    match result[at] {
+      :display(display) => @displays.get(display.id) == display.time
+      :click(click) => @clicks.has(click)
+      else => false
+    }
+  }
 
   var events = @displays.map((id, time) => Event.display(Display { time, id }))
   for click in @clicks { events.push(:click(click)) }
