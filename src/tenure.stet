@@ -82,7 +82,7 @@ fn Tenure.lane(self, stream: Stream) -> edit Lane {
   }
 }
 
-spec fn Effects.times_handed_over(self, click: Click) -> Int {
+pub spec fn Effects.times_handed_over(self, click: Click) -> Int {
   if @handover is some(handover) { handover.clicks.count(each => each == click) } else { 0 }
 }
 
@@ -95,19 +95,19 @@ spec fn Tenure.shown(self, event: Event, id: Text) -> Ticks? {
   }
 }
 
-spec fn Tenure.has_both_streams(self) -> Bool {
+pub spec fn Tenure.has_both_streams(self) -> Bool {
   [@display_lane, @click_lane].all(lane => lane.is_inherited and lane.next_owner is none)
 }
 
-// Says that a lane has learned what `event` says about its stream, and nothing else.
-spec fn Lane.follows(self, before: Lane, stream: Stream, event: Event) -> Bool {
+// Returns the lane once it has learned what `event` says about its stream, and nothing else.
+pub spec fn Lane.after(self, stream: Stream, event: Event) -> Lane {
   match event {
-    :progress(of, marker) if of == stream => self
-      == Lane { ..before, marker: max(before.marker, marker) }
-    :switched(of, next) if of == stream => self == Lane { ..before, next_owner: next }
-    :handed_over(of, marker) if of == stream => self
-      == Lane { ..before, is_inherited: true, marker: max(before.marker, marker) }
-    else => self == before
+    :progress(of, marker) if of == stream => Lane { ..self, marker: max(@marker, marker) }
+    :switched(of, next) if of == stream => Lane { ..self, next_owner: next }
+    :handed_over(of, marker) if of == stream => {
+      Lane { ..self, is_inherited: true, marker: max(@marker, marker) }
+    }
+    else => self
   }
 }
 
@@ -126,8 +126,8 @@ pub fn Tenure.handle(edit self, event: Event) -> Effects {
   spec window = old @join.window
 
   claim @join.window == window
-  claim @display_lane.follows(old @display_lane, :displays, event)
-  claim @click_lane.follows(old @click_lane, :clicks, event)
+  claim @display_lane == (old @display_lane).after(:displays, event)
+  claim @click_lane == (old @click_lane).after(:clicks, event)
 
   // A click that's held or arrives goes one way: it's judged, it's handed over or it's kept.
   claim every click: Click {
@@ -232,7 +232,10 @@ pub fn Handover.events(self) -> List<Event> {
   claim result.size == @displays.size + @clicks.size + 1
   claim every id, time in @displays { result.has(:display(Display { time, id })) }
   claim every click in @clicks { result.has(:click(click)) }
-  claim every click: Click { result.count_of(:click(click)) == @clicks.count_of(click) }
+  claim every click: Click {
+    result.count_of(:click(click)) == @clicks.count(each => each == click)
+  }
+
   claim result.last() == :handed_over(@stream, @marker)
   claim every at in 0..result.size - 1 {
     match result[at] {
