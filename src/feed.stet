@@ -12,20 +12,94 @@ pub const end_marker: Marker = max_ticks + 1
 pub data Timed { tick: Int, entry: Entry }
 
 type Arrival { tick: Int, time: Ticks, entry: Entry }
+  claim @entry.is_record() and not @entry.is_before(@time)
+
+// Counts the scenario's lines that give this record of the stream.
+pub spec fn times_given(scenario: Scenario, stream: Stream, record: Entry) -> Int {
+  match stream {
+    :displays => scenario.displays.count(each => record == :display(each.record))
+    :clicks => scenario.clicks.count(each => record == :click(each.record))
+  }
+}
+
+pub spec fn times_logged(log: [Timed], entry: Entry) -> Int {
+  log.count(timed => timed.entry == entry)
+}
+
+pub spec fn entries_of(log: [Timed]) -> [Entry] { log.map(timed => timed.entry) }
+
+pub spec fn changes_in(log: [Timed]) -> [Timed] { log.filter(timed => timed.entry is :change(_)) }
+
+pub spec fn as_entries(changes: [Change]) -> [Entry] {
+  changes.map(change => Entry.change(change.workers))
+}
+
+// Says that no record comes after a marker that has passed it.
+pub spec fn has_safe_markers(log: [Timed]) -> Bool {
+  every later in 0..log.size {
+    every at in 0..later {
+      if log[at].entry is :progress(marker) { not log[later].entry.is_before(marker) }
+    }
+  }
+}
 
 pub fn log_of(scenario: Scenario, stream: Stream) -> List<Timed> {
-  var log = switches(scenario.changes, stream)
-  log.append(with_markers(arrivals(scenario, stream)))
+  claim has_safe_markers(result)
+  claim times_logged(result, :progress(end_marker)) > 0
+  claim every entry: Entry {
+    if entry.is_record() {
+      times_logged(result, entry) == times_given(scenario, stream, entry)
+    }
+  }
 
-  // The sort is stable, so a change applies to the records of its own tick.
-  log.sort_by_int(timed => timed.tick)
+  // Both streams make the same changes in the same order.
+  claim entries_of(changes_in(result)) == as_entries(in_order(scenario.changes))
+
+  merged(switches(scenario.changes, stream), with_markers(arrivals(scenario, stream)))
+}
+
+// Merges two logs by their ticks. A change goes first in a tie, so it applies to its tick's
+// records.
+fn merged(changes: [Timed], take others: List<Timed>) -> List<Timed> {
+  proved require every timed in changes { timed.entry is :change(_) }
+  proved require every timed in others { timed.entry is not :change(_) }
+  proved require has_safe_markers(others)
+  claim has_safe_markers(result) and changes_in(result) == changes
+  claim every entry: Entry {
+    entry is :change(_) or times_logged(result, entry) == times_logged(others, entry)
+  }
+
+  var log = List<Timed>(), made = 0
+  for at, timed in take others {
+    invariant made <= changes.size and changes_in(log) == changes[..made]
+    invariant has_safe_markers(log + (old others)[at..])
+    invariant every entry: Entry {
+      entry is :change(_) or times_logged(log, entry) == times_logged((old others)[..at], entry)
+    }
+
+    rest = changes[made..]
+    due = rest.find_where(change => change.tick > timed.tick) else rest.size
+    log.extend(rest[..due])
+    made += due
+    log.push(timed)
+  }
+
+  log.extend(changes[made..])
   log
 }
 
+pub fn in_order(changes: [Change]) -> List<Change> { changes.sorted_by(change => change.time) }
+
 // Both streams must make the same changes in the same order, so a change waits for earlier ones.
 fn switches(changes: [Change], stream: Stream) -> List<Timed> {
+  claim entries_of(result) == as_entries(in_order(changes))
+  claim every timed in result { timed.entry is :change(_) }
+
   var log = List<Timed>(), tick = 0
-  for change in changes.sorted_by(change => change.time) {
+  ordered = in_order(changes)
+  for at, change in ordered {
+    invariant entries_of(log) == as_entries(ordered[..at])
+
     lag = match stream {
       :displays => change.display_lag
       :clicks => change.click_lag
@@ -39,6 +113,10 @@ fn switches(changes: [Change], stream: Stream) -> List<Timed> {
 }
 
 fn arrivals(scenario: Scenario, stream: Stream) -> List<Arrival> {
+  claim every entry: Entry {
+    result.count(each => each.entry == entry) == times_given(scenario, stream, entry)
+  }
+
   match stream {
     :displays => scenario.displays.map(each => {
       Arrival {
@@ -59,10 +137,34 @@ fn arrivals(scenario: Scenario, stream: Stream) -> List<Arrival> {
 
 // Puts the records in order of arrival, with a marker after each tick that lets it advance.
 fn with_markers(take records: List<Arrival>) -> List<Timed> {
+  claim has_safe_markers(result)
+  claim times_logged(result, :progress(end_marker)) > 0
+  claim every timed in result { timed.entry is not :change(_) }
+  claim every entry: Entry {
+    if entry.is_record() {
+      times_logged(result, entry) == records.count(each => each.entry == entry)
+    }
+  }
+
   records.sort_by_int(record => record.tick)
   markers = earliest_times(records.map(record => record.time))
   var marker = markers[0], log: List<Timed> = [Timed { tick: 0, entry: :progress(markers[0]) }]
   for at, record in records {
+    invariant has_safe_markers(log)
+    invariant every timed in log {
+      if timed.entry is :progress(sent) { sent <= marker }
+    }
+
+    invariant every later in at..records.size { marker <= records[later].time }
+    invariant times_logged(log, :progress(marker)) > 0
+    invariant at < records.size or marker == end_marker
+    invariant every timed in log { timed.entry is not :change(_) }
+    invariant every entry: Entry {
+      if entry.is_record() {
+        times_logged(log, entry) == records[..at].count(each => each.entry == entry)
+      }
+    }
+
     log.push(Timed { tick: record.tick, entry: record.entry })
     ends_tick = records.get(at + 1)?.tick != record.tick
     if ends_tick and markers[at + 1] > marker {

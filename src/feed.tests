@@ -30,3 +30,21 @@ test "each stream makes the changes in order, at its own pace" {
     ]
   }
 }
+
+test "a log is in order of its ticks, and a change applies to its own tick's records" (
+  shown: [(u8, u8)],
+  changed: [(u8, u8)],
+) {
+  var plan = copy empty
+  for at, (time, delay) in shown {
+    plan.displays.push(Delayed { record: Display { time, id: "d{at}" }, delay })
+  }
+
+  for (time, lag) in changed {
+    plan.changes.push(Change { time, workers: ["bo"], display_lag: lag })
+  }
+
+  expect log_of(plan, :displays)
+    .map(timed => (timed.tick, timed.entry is not :change(_)))
+    .is_sorted()
+}

@@ -8,6 +8,16 @@ import ./tenure { Event, Marker, Stream }
 // An entry in the log that a source reads.
 pub type Entry = display(Display) | click(Click) | progress(Marker) | change(Workers)
 
+pub spec fn Entry.is_before(self, marker: Int) -> Bool {
+  match self {
+    :display(display) => display.time < marker
+    :click(click) => click.time < marker
+    :progress(_) | :change(_) => false
+  }
+}
+
+pub spec fn Entry.is_record(self) -> Bool { self is :display(_) | :click(_) }
+
 type Route { owner: Text, tenure: TenureId }
 
 pub type Source {
