@@ -28,3 +28,25 @@ pub type Message =
   | verdict(Verdict)
 
 pub data Outgoing { to: Address, message: Message }
+
+// Counts the times that a message gives this event to this tenure.
+pub spec fn Message.times_told(self, id: TenureId, event: Event) -> Int {
+  match self {
+    :event(to, told) => Int(to == id and told == event)
+    :progress(ids, stream, marker) => if event == :progress(stream, marker) {
+      ids.count(each => each == id)
+    } else {
+      0
+    }
+    :verdict(_) => 0
+  }
+}
+
+// The same, for all the messages that go to one worker.
+pub spec fn times_sent(outgoing: [Outgoing], worker: Text, id: TenureId, event: Event) -> Int {
+  outgoing.sum(item => if item.to == :worker(worker) {
+    item.message.times_told(id, event)
+  } else {
+    0
+  })
+}
