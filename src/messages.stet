@@ -22,12 +22,26 @@ pub fn Address.name(self) -> Text {
 // tenure, and the old one may still be waiting for the slower stream.
 pub data TenureId { partition: Size, term: Size }
 
+pub fn TenureId.next(self) -> TenureId {
+  claim result.partition == @partition and result.term == @term + 1
+
+  TenureId { ..self, term: @term + 1 }
+}
+
 pub type Message =
   | event(TenureId, Event)
   | progress(List<TenureId>, Stream, Marker)  // One message stands for an event for each tenure.
   | verdict(Verdict)
 
 pub data Outgoing { to: Address, message: Message }
+
+pub spec fn Message.is_for(self, id: TenureId) -> Bool {
+  match self {
+    :event(to, _) => to == id
+    :progress(ids, _, _) => ids.has(id)
+    :verdict(_) => false
+  }
+}
 
 // Counts the times that a message gives this event to this tenure.
 pub spec fn Message.times_told(self, id: TenureId, event: Event) -> Int {

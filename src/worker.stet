@@ -1,43 +1,113 @@
 // The rules of a worker, which runs a tenure for each partition that it owns or is handing over.
 import ./matching { Window }
 import ./messages { Message, Outgoing, TenureId }
-import ./tenure { Event, Tenure }
+import ./tenure { Effects, Event, Tenure }
 
 pub type Worker { window: Window, pub readonly tenures: Map<TenureId, Tenure> = Map() }
 
-pub fn Worker.new(window: Window) -> Worker { Worker { window } }
+pub fn Worker.new(window: Window) -> Worker {
+  claim result.window == window and result.tenures.is_empty()
+
+  Worker { window }
+}
 
 // Counts the displays and clicks that it holds.
 pub fn Worker.record_count(self) -> Int {
   @tenures.map((_, tenure) => tenure.join.displays.size + tenure.join.waiting.size).sum()
 }
 
+// For the claims: what an event does to the tenure with this id, and what that then sends. A tenure
+// that isn't there yet is started, and only a partition's first has no handovers to wait for.
+fn step(window: Window, held: Tenure?, id: TenureId, event: Event) -> (Tenure, List<Outgoing>)? {
+  var tenure = held else Tenure(window, is_first: id.term == 0)
+  effects = tenure.handle(event)
+  (tenure, addressed(effects, id))
+}
+
+// Says that this tenure has handled the event, and is kept unless that ended it.
+spec fn Worker.has_stepped(self, before: Worker, id: TenureId, event: Event) -> Bool {
+  (tenure, _) = step(before.window, before.tenures.get(id), id, event) else return false
+  if tenure.is_over() { not @tenures.has(id) } else { identical(@tenures.get(id), some(tenure)) }
+}
+
+spec fn Worker.replies(self, id: TenureId, event: Event) -> [Outgoing] {
+  (_, outgoing) = step(@window, @tenures.get(id), id, event) else return []
+  outgoing
+}
+
+spec fn Worker.has_stepped_each(
+  self,
+  before: Worker,
+  ids: [TenureId],
+  event: Event,
+  sent: [Outgoing],
+) -> Bool {
+  (every id in ids { @has_stepped(before, id, event) })
+    and sent == ids.flat_map(id => before.replies(id, event))
+}
+
+spec fn are_distinct(ids: [TenureId]) -> Bool {
+  every later in 0..ids.size {
+    every at in 0..later { ids[at] != ids[later] }
+  }
+}
+
 pub fn Worker.handle(edit self, message: Message) -> List<Outgoing> {
-  var outgoing = List<Outgoing>()
+  claim @window == old @window
+  claim if message is :event(id, event) {
+    @has_stepped(old self, id, event) and result == (old self).replies(id, event)
+  }
+
+  // A source never lists a tenure twice.
+  claim if message is :progress(ids, stream, marker) and are_distinct(ids) {
+    @has_stepped_each(old self, ids, :progress(stream, marker), result)
+  }
+
+  claim every id: TenureId {
+    message.is_for(id) or identical(@tenures.get(id), (old @tenures).get(id))
+  }
+
   match message {
-    :event(id, event) => @handle_event(id, event, edit outgoing)
-    :progress(ids, stream, marker) => for id in ids {
-      @handle_event(id, :progress(stream, marker), edit outgoing)
-    }
+    :event(id, event) => @handle_event(id, event)
+    :progress(ids, stream, marker) => @handle_for_each(ids, :progress(stream, marker))
     :verdict(_) => panic("verdicts are only sent to the collector")
+  }
+}
+
+fn Worker.handle_for_each(edit self, ids: [TenureId], event: Event) -> List<Outgoing> {
+  claim @window == old @window
+  claim every id: TenureId {
+    ids.has(id) or identical(@tenures.get(id), (old @tenures).get(id))
+  }
+
+  claim if are_distinct(ids) { @has_stepped_each(old self, ids, event, result) }
+
+  var outgoing = List<Outgoing>()
+  for at, id in ids {
+    invariant @window == old @window
+    invariant every other: TenureId {
+      ids[..at].has(other) or identical(@tenures.get(other), (old @tenures).get(other))
+    }
+
+    invariant if are_distinct(ids) { @has_stepped_each(old self, ids[..at], event, outgoing) }
+
+    prove if are_distinct(ids) { identical(@tenures.get(id), (old @tenures).get(id)) }
+    outgoing.append(@handle_event(id, event))
   }
 
   outgoing
 }
 
-fn Worker.handle_event(edit self, id: TenureId, event: Event, edit outgoing: List<Outgoing>) {
+fn Worker.handle_event(edit self, id: TenureId, event: Event) -> List<Outgoing> {
+  claim @window == old @window
+  claim @has_stepped(old self, id, event) and result == (old self).replies(id, event)
+  claim every other: TenureId {
+    other == id or identical(@tenures.get(other), (old @tenures).get(other))
+  }
+
   if not @tenures.has(id) { @tenures[id] = Tenure(@window, is_first: id.term == 0) }
   edit tenure = @tenures[id]
   effects = tenure.handle(event)
-  for verdict in effects.verdicts {
-    outgoing.push(Outgoing { to: :collector, message: :verdict(verdict) })
-  }
-
-  handover = effects.handover else return
-  next = TenureId { partition: id.partition, term: id.term + 1 }
-  for each_event in handover.events() {
-    outgoing.push(Outgoing { to: :worker(handover.to), message: :event(next, each_event) })
-  }
 
   // Both sources and the previous owner have finished with it, so no message can bring it back.
   if tenure.is_over() {
@@ -47,4 +117,30 @@ fn Worker.handle_event(edit self, id: TenureId, event: Event, edit outgoing: Lis
 
     @tenures.swap_remove(id)
   }
+
+  addressed(effects, id)
+}
+
+fn addressed(effects: Effects, id: TenureId) -> List<Outgoing> {
+  spec verdicts =
+    effects.verdicts.map(verdict => Outgoing { to: :collector, message: :verdict(verdict) })
+
+  // Verdicts go to the collector, and a handover to the same partition's next owner and term.
+  claim if effects.handover is some(handover) {
+    result
+      == verdicts + handover.events()
+        .map(event => Outgoing { to: :worker(handover.to), message: :event(id.next(), event) })
+  } else {
+    result == verdicts
+  }
+
+  var outgoing =
+    effects.verdicts.map(verdict => Outgoing { to: :collector, message: :verdict(verdict) })
+  handover = effects.handover else return outgoing
+  next = id.next()
+  for event in handover.events() {
+    outgoing.push(Outgoing { to: :worker(handover.to), message: :event(next, event) })
+  }
+
+  outgoing
 }
