@@ -4,7 +4,7 @@ import io
 import system
 import ./matching { Verdict }
 import ./network { Conditions, Latency, LossPercent, Percent }
-import ./report
+import ./report { Report }
 import ./scenario { Invalid, Scenario }
 import ./simulation
 
@@ -41,17 +41,27 @@ fn read_scenario(files: [cli.File]) -> Scenario {
   reader.finish()
 }
 
-// A report that differs from one worker's is a bug in the nodes' rules, and is never printed.
-fn checked_report(plan: Scenario, take verdicts: List<Verdict>) -> Text {
+// Returns none unless the verdicts are the ones that a single worker gives.
+fn checked_report(plan: Scenario, take verdicts: List<Verdict>) -> Report? {
+  // Each of the scenario's clicks is in the report once, whatever the workers did.
+  claim if result is some(checked) {
+    is_permutation(
+      checked.verdicts.map(verdict => verdict.click),
+      plan.clicks.map(click => click.record),
+    )
+  }
+
   displays = plan.displays.map(display => display.record)
   clicks = plan.clicks.map(click => click.record)
-  expected = report.of_verdicts(matching.join_on_one_worker(plan.window, displays, clicks))
-  text = report.of_verdicts(verdicts)
-  if text != expected { panic("the workers' verdicts differ from a single worker's") }
-  text
+  expected = Report(matching.join_on_one_worker(plan.window, displays, clicks))
+  actual = Report(verdicts)
+  if actual == expected { actual } else { none }
 }
 
 fn main() -> u8 {
+  claim before Report.lines(printed) { last checked_report returned checked and checked == printed }
+  claim Report.lines.calls.size <= 1
+
   options = cli.read<Options>("clickjoin") catch e { return cli.report(e) }
   plan = read_scenario(options.files) catch e {
     return match e {
@@ -65,7 +75,10 @@ fn main() -> u8 {
       if options.trace { print(note.lines(tick)) }
     })
 
-    print(checked_report(plan, verdicts))
+    // A difference would be a bug in the nodes' rules, so that report is never printed.
+    checked = checked_report(plan, verdicts)
+      else panic("the workers' verdicts differ from a single worker's")
+    print(checked.lines())
   }) catch e {
     return io.report(3, "clickjoin: the output is incomplete: {e}")
   }

@@ -1,5 +1,7 @@
 // These tests run the real main on a simulated machine.
 import server/scenarios { CommandResult, run_command }
+import ./matching { Click, Display, Window }
+import ./scenario { Delayed }
 
 const setup = "window 30\nworkers ann,bo\n108 workers bo,cy click-lag 20\n"
 const displays = "100 display d1\n105 display d2 delay 40\n"
@@ -117,4 +119,26 @@ test "the example in README.md" with scenarios {
     expect run_command("", input: example)
       == CommandResult { stdout: "matched c1 d1\nmatched c2 d2\nlate c4 d3\nno-display c3 d9\n" }
   })
+}
+
+test "the check on every run refuses a verdict that's missing, repeated, wrong or made up" {
+  hit = Verdict { click: Click { time: 110, id: "c1", display_id: "d" }, outcome: :matched }
+  miss = Verdict { click: Click { time: 140, id: "c2", display_id: "d" }, outcome: :late }
+  plan = Scenario {
+    window: Window { length: 30 },
+    workers: ["ann"],
+    displays: [Delayed { record: Display { time: 100, id: "d" }, delay: 0 }],
+    clicks: [hit, miss].map(verdict => Delayed { record: verdict.click, delay: 0 }),
+  }
+
+  expect checked_report(plan, [miss, hit])?.lines() == "matched c1 d\nlate c2 d\n"
+  expect checked_report(plan, [hit]) is none
+  expect checked_report(plan, [hit, hit]) is none
+  expect checked_report(plan, [hit, hit, miss]) is none
+  expect checked_report(plan, [hit, Verdict { ..miss, outcome: :no_display }]) is none
+  expect checked_report(plan, [
+    hit,
+    miss,
+    Verdict { ..hit, click: Click { ..hit.click, id: "c3" } },
+  ]) is none
 }

@@ -55,9 +55,32 @@ pub proof fn later_display_is_irrelevant(window: Window, shown: Ticks, clicked: 
   claim window.judge(clicked, shown) == window.judge(clicked, none)
 }
 
+pub spec fn have_unique_ids(displays: [Display]) -> Bool {
+  every later in 0..displays.size {
+    every at in 0..later { displays[at].id != displays[later].id }
+  }
+}
+
+// Returns each display's time, by its id.
+pub fn display_times(displays: [Display]) -> Map<Text, Ticks> {
+  claim every id, time in result { displays.has(Display { time, id }) }
+  claim if have_unique_ids(displays) {
+    every display in displays { result.get(display.id) == display.time }
+  }
+
+  Map.of(displays, display => (display.id, display.time))
+}
+
 // Joins the two streams in one place, with all of their records at hand.
 pub fn join_on_one_worker(window: Window, displays: [Display], clicks: [Click]) -> List<Verdict> {
-  shown = Map.of(displays, display => (display.id, display.time))
+  claim result.size == clicks.size
+  claim every at, click in clicks {
+    result[at].click == click
+      and result[at].outcome
+        == window.judge(click.time, display_times(displays).get(click.display_id))
+  }
+
+  shown = display_times(displays)
   clicks.map(click => Verdict {
     click,
     outcome: window.judge(click.time, shown.get(click.display_id)),

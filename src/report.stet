@@ -1,12 +1,28 @@
 // Writes the results of a run.
 import ./matching { Verdict }
 
-// Lists the matched clicks, then the late ones, and then those with no display. The order doesn't
-// depend on when the verdicts came, so the reports of two runs can be compared as text.
-pub fn of_verdicts(take verdicts: List<Verdict>) -> Text {
+// The matched clicks, then the late ones, and then those with no display. The order doesn't depend
+// on when the verdicts came, so the reports of two runs can be compared.
+pub type Report { pub readonly verdicts: List<Verdict> }
+
+pub fn Report.new(take verdicts: List<Verdict>) -> Report {
+  // No verdict is lost, repeated or changed.
+  claim is_permutation(result.verdicts, verdicts)
+
   verdicts.sort_by(verdict => (Int(verdict.outcome), verdict.click.time, verdict.click.id[..]))
+  Report { verdicts }
+}
+
+spec fn line_of(verdict: Verdict) -> [u8] {
+  "{verdict.outcome.word} {verdict.click.id} {verdict.click.display_id}\n".bytes
+}
+
+pub fn Report.lines(self) -> Text {
+  // There's one line for each verdict, and nothing else.
+  claim result.bytes == @verdicts.flat_map(verdict => line_of(verdict))
+
   var text = ""
-  for verdict in verdicts {
+  for verdict in @verdicts {
     text.add("{verdict.outcome.word} {verdict.click.id} {verdict.click.display_id}\n")
   }
 

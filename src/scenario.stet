@@ -25,6 +25,17 @@ pub data Scenario {
   clicks: List<Delayed<Click>> = [],
 }
 
+pub spec fn Scenario.has_unique_ids(self) -> Bool { are_ids_unique(@displays, @clicks) }
+
+spec fn are_ids_unique(displays: [Delayed<Display>], clicks: [Delayed<Click>]) -> Bool {
+  (every later in 0..displays.size {
+    every at in 0..later { displays[at].record.id != displays[later].record.id }
+  })
+    and every later in 0..clicks.size {
+      every at in 0..later { clicks[at].record.id != clicks[later].record.id }
+    }
+}
+
 // Returns every worker that's named, at the start or in a change.
 pub fn Scenario.worker_names(self) -> Set<Text> {
   var names = Set.of(@workers)
@@ -49,6 +60,9 @@ pub type Reader {
   display_ids: Set<Text> = Set(),
   click_ids: Set<Text> = Set(),
 }
+  claim are_ids_unique(@displays, @clicks)
+  claim every display in @displays { @display_ids.has(display.record.id) }
+  claim every click in @clicks { @click_ids.has(click.record.id) }
 
 pub fn Reader.new() -> Reader { Reader {} }
 
@@ -84,6 +98,8 @@ pub fn Reader.add_line(edit self, line: [u8]) {
 }
 
 pub fn Reader.finish(take self) -> Scenario {
+  claim if succeeds { result.has_unique_ids() }
+
   length = @length else fail invalid("the scenario needs a line such as: window 30")
   workers = @workers else fail invalid("the scenario needs a line such as: workers ann,bo")
   scenario = Scenario {
