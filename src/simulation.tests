@@ -1,5 +1,6 @@
 import random
 import ./matching { Click, Display, Outcome, Window }
+import ./model/inputs { chain_for }
 import ./placement { partition_of }
 import ./scenario { Change, Delayed, Fault }
 
@@ -109,6 +110,26 @@ test "each click gets the one verdict that a single worker would give" (seed: u3
   simulation.run_to_end((_, _) => {})
   expect_one_right_verdict_each(plan, simulation.verdicts())
   simulation.expect_nothing_left_over(plan)
+}
+
+// The proof's chain and the simulation are put together separately, from the same parts.
+test "the proof's chains come to rest with those verdicts too, in any order of steps" (seed: u32) {
+  plan = busy_scenario(seed)
+  var rng = random.stream(seed, 2), verdicts = List<Verdict>()
+  for partition in 0..plan.partitions {
+    var chain = chain_for(plan, partition)
+    while not chain.is_at_rest() {
+      chain.deliver(
+        Stream.all[rng.below(2)],
+        if rng.chance(0.8) { :source } else { :previous_owner },
+      )
+      chain.start_next_term()
+    }
+
+    verdicts.extend(chain.verdicts)
+  }
+
+  expect_one_right_verdict_each(plan, verdicts)
 }
 
 // This looks only at the messages between the nodes, and not at their markers.

@@ -11,7 +11,7 @@ import ../join { is_fair, times_judged }
 import ../matching { Click, Display, Ticks, Verdict, Window }
 import ../tenure { Event, Stream, Tenure }
 
-// All of one partition's records, as a single worker would have them.
+// All the displays, as a single worker would have them, and one partition's clicks.
 pub data Records { window: Window, shown: Map<Text, Ticks>, clicks: Set<Click> }
 
 pub type Chain {
@@ -70,7 +70,11 @@ spec fn Chain.could_use(self, click: Click, shown: Ticks) -> Bool {
 // `displays` and `clicks` are all that the two sources will say about the partition.
 pub fn Chain.new(records: Records, displays: [Event], clicks: [Event]) -> Chain {
   proved require is_log(displays, :displays, records.shown), is_log(clicks, :clicks, records.shown)
-  proved require every id, time in records.shown { displays.has(:display(Display { time, id })) }
+  proved require every click in records.clicks {
+    id = click.display_id
+    if records.shown.get(id) is some(time) { displays.has(:display(Display { time, id })) }
+  }
+
   proved require every click: Click {
     clicks.count_of(:click(click)) == Int(records.clicks.has(click))
   }

@@ -38,13 +38,17 @@ spec fn is_before(event: Event, marker: Int) -> Bool {
   }
 }
 
-// Says that these events are all that stream's source's, and that no record is behind a marker.
-pub spec fn is_log(log: [Event], stream: Stream, shown: DisplayTimes) -> Bool {
-  (every event in log { is_from_source(event, stream, shown) }) and every later in 0..log.size {
+// Says that no record comes after a marker that has passed it.
+pub spec fn has_safe_markers(log: [Event]) -> Bool {
+  every later in 0..log.size {
     every at in 0..later {
       if log[at] is :progress(_, marker) { not is_before(log[later], marker) }
     }
   }
+}
+
+pub spec fn is_log(log: [Event], stream: Stream, shown: DisplayTimes) -> Bool {
+  has_safe_markers(log) and every event in log { is_from_source(event, stream, shown) }
 }
 
 spec fn is_handover(events: [Event], stream: Stream, shown: DisplayTimes) -> Bool {
