@@ -2,11 +2,16 @@
 import cli
 import io
 import system
+import ./link
 import ./matching { Verdict }
 import ./network { Conditions, Latency, LossPercent, Percent }
+import ./node
 import ./report { Report }
 import ./scenario { Invalid, Scenario }
 import ./simulation
+
+// No packet leaves a node except by a flush, which first saves all that the packet depends on.
+claim never uses link.Link.next_packet except [node.Node.flush]
 
 // Matches clicks to ad displays on simulated workers.
 data Options {

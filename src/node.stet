@@ -4,7 +4,9 @@
 // acknowledgment, until a flush has added that input to the journal on its disk. After a crash it
 // replays the journal. Its rules are deterministic, so that gives the same messages with the same
 // numbers, and its peers skip the ones they have. What it hadn't saved, they send again.
-import ./link { Link, Packet }
+part memory
+
+import ./link { Link, Packet, is_part }
 import ./matching { Verdict }
 import ./messages { Address, Message, Outgoing }
 import ./source { Entry, Source }
@@ -17,35 +19,85 @@ pub data Envelope { from: Address, to: Address, packet: Frozen<Packet<Message>> 
 
 pub type Input = entry(Entry) | packet(from: Address, Frozen<Packet<Message>>)
 
+type Links = Map<Address, Link<Message>>
+
 pub type State {
   pub readonly role: Role,
   pub readonly entries_read: Size = 0,  // a source's position in its log
-  links: Map<Address, Link<Message>> = Map(),
+  links: Links = Map(),
+  memory: ProofOnly<Memory>,
+}
+  claim @memory.describes(@role, @entries_read, @links)
+
+fn State.new(role: Role) -> State {
+  claim identical(result.memory, Memory { role })
+
+  State { role, memory: proof_only(Memory { role }) }
 }
 
 // Returns the messages in the input that were new.
 fn State.apply(edit self, input: Input) -> List<Message> {
+  claim identical(@memory, (old @memory).after(input))
+  claim every peer: Address { ledger_of(@links, peer).extends(ledger_of(old @links, peer)) }
+
   match input {
     :entry(entry) => {
       outgoing = @role.handle_entry(entry)
-      @send(outgoing)
       @entries_read += 1
+      @memory =
+        proof_only(Memory { ..@memory.with_step(@role, outgoing), entries_read: @entries_read })
+      send(edit @links, outgoing)
       []
     }
     :packet(from, packet) => {
-      messages = @links.get_or_insert(from, Link.new()).receive(packet.value)
-      for message in messages {
+      messages = receive(edit @links, from, packet.value)
+      spec start = @memory.after_receipt(from, packet.value)
+      prove messages == @memory.ledger(from).new_messages(packet.value)
+      spec var memory = start
+      for at, message in messages {
+        invariant identical(memory, start.after_messages(messages[..at]))
+        invariant memory.describes(@role, @entries_read, @links)
+        invariant every peer: Address {
+          ledger_of(@links, peer).extends(ledger_of(old @links, peer))
+        }
+
         outgoing = @role.handle_message(message)
-        @send(outgoing)
+        spec memory = memory.with_step(@role, outgoing)
+        send(edit @links, outgoing)
       }
 
+      @memory = proof_only(memory)
       messages
     }
   }
 }
 
-fn State.send(edit self, take outgoing: List<Outgoing>) {
-  for item in take outgoing { @links.get_or_insert(item.to, Link.new()).send(item.message) }
+fn receive(edit links: Links, from: Address, packet: Packet<Message>) -> List<Message> {
+  spec before = ledger_of(old links, from)
+
+  claim result == before.new_messages(packet) and ledger_of(links, from) == before.after(packet)
+  claim every peer: Address {
+    peer == from or ledger_of(links, peer) == ledger_of(old links, peer)
+  }
+
+  links.get_or_insert(from, Link.new()).receive(packet)
+}
+
+fn send(edit links: Links, take outgoing: List<Outgoing>) {
+  claim every peer: Address {
+    before = ledger_of(old links, peer)
+    ledger_of(links, peer) == Ledger { ..before, sent: before.sent + messages_to(peer, outgoing) }
+  }
+
+  for at, item in take outgoing {
+    invariant every peer: Address {
+      before = ledger_of(old links, peer)
+      ledger_of(links, peer)
+        == Ledger { ..before, sent: before.sent + messages_to(peer, (old outgoing)[..at]) }
+    }
+
+    links.get_or_insert(item.to, Link.new()).send(item.message)
+  }
 }
 
 fn Role.handle_entry(edit self, entry: Entry) -> List<Outgoing> {
@@ -53,6 +105,10 @@ fn Role.handle_entry(edit self, entry: Entry) -> List<Outgoing> {
 }
 
 fn Role.handle_message(edit self, message: Message) -> List<Outgoing> {
+  claim if old self is :collector(before) {
+    self is :collector(after) and message is :verdict(verdict) and after == before + [verdict]
+  }
+
   match edit self {
     :source(_) => panic("a source is only sent acknowledgments")
     :worker(worker) => worker.handle(message)
@@ -89,15 +145,28 @@ type Storage {
   room: Int = 0,
 }
 
+spec fn Storage.memory(self) -> Memory { @snapshot.memory.after_all(@journal) }
+
 fn Storage.save(edit self, take inputs: List<Input>, current: State) {
+  proved require identical(current.memory, @memory().after_all(inputs))
+  claim identical(@memory(), current.memory)
+
+  proof journals_join(@snapshot.memory, @journal, inputs)
   @room -= inputs.sum(input => input.weight())
   @journal.append(inputs)
   if @room < 0 { self = Storage { snapshot: current, room: current.weight() } }
 }
 
 fn Storage.recover(self) -> State {
+  claim identical(result.memory, @memory())
+
   var state = @snapshot
-  for input in @journal { _ = state.apply(input) }
+  for at, input in @journal {
+    invariant identical(state.memory, @snapshot.memory.after_all(@journal[..at]))
+
+    _ = state.apply(input)
+  }
+
   state
 }
 
@@ -106,10 +175,24 @@ pub type Node {
   pub readonly state: State,
   pub readonly unsaved: List<Input> = [],
   storage: Storage,
+  told: ProofOnly<List<Envelope>> = proof_only([]),  // all that has ever left the node
 }
+  // Nothing that a peer has been told is ever taken back, in memory or on the disk.
+  claim every envelope in @told {
+    ledger_of(@state.links, envelope.to).stands_by(envelope.packet.value)
+  }
+  claim every envelope in @told {
+    @storage.memory().ledger(envelope.to).stands_by(envelope.packet.value)
+  }
+  claim every method except [flush] {
+    identical(@told, old @told) and identical(@storage, old @storage)
+  }
+
+  // The state is what's on the disk, and then the unsaved inputs.
+  claim identical(@state.memory, @storage.memory().after_all(@unsaved))
 
 pub fn Node.new(address: Address, role: Role) -> Node {
-  Node { address, state: State { role }, storage: Storage { snapshot: State { role } } }
+  Node { address, state: State(role), storage: Storage { snapshot: State(role) } }
 }
 
 // Gives a source the next entry in its log.
@@ -121,6 +204,8 @@ pub fn Node.receive(edit self, envelope: Envelope) -> List<Message> {
 }
 
 fn Node.accept(edit self, take input: Input) -> List<Message> {
+  claim identical(@unsaved, old @unsaved + [input])
+
   messages = @state.apply(input)
   @unsaved.push(input)
   messages
@@ -128,11 +213,28 @@ fn Node.accept(edit self, take input: Input) -> List<Message> {
 
 // Saves the inputs so far, and then returns the packets to send. There's no other way to get one.
 pub fn Node.flush(edit self) -> List<Envelope> {
+  claim identical(@told, old @told + result)
+  claim identical(@storage.memory(), old @state.memory) and @unsaved.is_empty()
+
   @storage.save(replace(edit @unsaved, []), @state)
+  envelopes = @state.next_packets(@address)
+  @told = proof_only(@told + envelopes)
+  envelopes
+}
+
+fn State.next_packets(edit self, from: Address) -> List<Envelope> {
+  claim identical(@memory, old @memory)
+  claim every envelope in result { @memory.ledger(envelope.to).stands_by(envelope.packet.value) }
+
   var envelopes = List<Envelope>()
-  for peer, edit link in @state.links {
+  for peer, edit link in @links {
+    invariant every each: Address { ledger_of(@links, each) == @memory.ledger(each) }
+    invariant every envelope in envelopes {
+      @memory.ledger(envelope.to).stands_by(envelope.packet.value)
+    }
+
     packet = link.next_packet() else continue
-    envelopes.push(Envelope { from: @address, to: peer, packet: Frozen.of(packet) })
+    envelopes.push(Envelope { from, to: peer, packet: Frozen.of(packet) })
   }
 
   envelopes
@@ -148,7 +250,19 @@ pub fn Node.retry(edit self, peer: Address) { @state.links[peer].retry() }
 
 // Loses all that's in memory, and starts again from the disk.
 pub fn Node.crash(edit self) {
+  claim identical(@state.memory, @storage.memory()) and @unsaved.is_empty()
+
   @unsaved.clear()
   @state = @storage.recover()
-  for _, edit link in @state.links { link.retry() }
+  @state.retry_all()
+}
+
+fn State.retry_all(edit self) {
+  claim identical(@memory, old @memory)
+
+  for _, edit link in @links {
+    invariant every peer: Address { ledger_of(@links, peer) == @memory.ledger(peer) }
+
+    link.retry()
+  }
 }
