@@ -19,12 +19,12 @@ pub data Envelope { from: Address, to: Address, packet: Frozen<Packet<Message>> 
 
 pub type Input = entry(Entry) | packet(from: Address, Frozen<Packet<Message>>)
 
-type Links = Map<Address, Link<Message>>
+pub type Links = Map<Address, Link<Message>>
 
 pub type State {
   pub readonly role: Role,
   pub readonly entries_read: Size = 0,  // a source's position in its log
-  links: Links = Map(),
+  pub readonly links: Links = Map(),
   memory: ProofOnly<Memory>,
 }
   claim @memory.describes(@role, @entries_read, @links)

@@ -80,19 +80,24 @@ fn Simulation.verdicts(self) -> List<Verdict> {
 }
 
 fn Simulation.run_to_end<E>(edit self, observe: fn(Int, Note) fails E) {
-  while @agenda.pop(is_sooner) is some(next) {
-    @now = next.tick
-    match next.action {
-      :arrive(envelope) => @deliver(envelope)
-      :outage(outage) => @begin_outage(outage)
-      :timer(address, crash_count, timer) => if crash_count == @hosts[address].crash_count {
-        @fire(address, timer)
-      }
-    }
+  while @step(observe) {}
+}
 
-    for note in @notes { observe(@now, note) }
-    @notes.clear()
+// Takes the next action, or returns false if there's none.
+fn Simulation.step<E>(edit self, observe: fn(Int, Note) fails E) -> Bool {
+  next = @agenda.pop(is_sooner) else return false
+  @now = next.tick
+  match next.action {
+    :arrive(envelope) => @deliver(envelope)
+    :outage(outage) => @begin_outage(outage)
+    :timer(address, crash_count, timer) => if crash_count == @hosts[address].crash_count {
+      @fire(address, timer)
+    }
   }
+
+  for note in @notes { observe(@now, note) }
+  @notes.clear()
+  true
 }
 
 fn Simulation.fire(edit self, address: Address, timer: Timer) {

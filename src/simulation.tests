@@ -1,5 +1,6 @@
 import random
 import ./matching { Click, Display, Outcome, Window }
+import ./messages { Message, TenureId }
 import ./model/inputs { chain_for }
 import ./placement { partition_of }
 import ./scenario { Change, Delayed, Fault }
@@ -152,6 +153,132 @@ test "a worker gives up on a click only after it was sent every earlier display"
       }
     }
   })
+}
+
+type Place = unread | sent_to(TenureId) | held_by(TenureId) | judged(Outcome)
+
+// Where everything is between two actions. It reads no marker, so it can't share their mistakes.
+type Census {
+  displays: Map<Display, Place> = Map(),
+  clicks: Map<Click, Place> = Map(),
+  unfinished: Set<TenureId> = Set(),  // running, or with events still to come
+  awaiting_handover: Set<TenureId> = Set(),
+}
+
+fn Census.add_display(edit self, display: Display, place: Place) {
+  expect @displays.put(display, place) is none
+}
+
+fn Census.add_click(edit self, click: Click, place: Place) {
+  expect @clicks.put(click, place) is none
+}
+
+fn Census.add_role(edit self, role: Role) {
+  match role {
+    :source(source) => for route in source.routes { @unfinished.add(route.tenure) }
+    :worker(worker) => for id, tenure in worker.tenures {
+      @unfinished.add(id)
+      for name, time in tenure.join.displays {
+        @add_display(Display { time, id: name }, :held_by(id))
+      }
+
+      for click in tenure.join.waiting.keys() { @add_click(click, :held_by(id)) }
+    }
+    :collector(verdicts) => for verdict in verdicts {
+      @add_click(verdict.click, :judged(verdict.outcome))
+    }
+  }
+}
+
+fn Census.add_message(edit self, from: Address, message: Message) {
+  match message {
+    :event(id, event) => {
+      @unfinished.add(id)
+      if from is :worker(_) { @awaiting_handover.add(id) }
+      if event is :display(display) { @add_display(display, :sent_to(id)) }
+      if event is :click(click) { @add_click(click, :sent_to(id)) }
+    }
+    :progress(_, _, _) => {}
+    :verdict(verdict) => @add_click(verdict.click, :judged(verdict.outcome))
+  }
+}
+
+fn Simulation.census(self) -> Census {
+  var census = Census {}
+  for address, host in @hosts {
+    state = host.node.state
+    census.add_role(state.role)
+    for timed in host.log[state.entries_read..] {
+      if timed.entry is :display(display) { census.add_display(display, :unread) }
+      if timed.entry is :click(click) { census.add_click(click, :unread) }
+    }
+
+    for peer, link in state.links {
+      received = @hosts[peer].node.state.links.get(address)?.received else 0
+      for message in link.unacknowledged[received - link.acknowledged..] {
+        census.add_message(address, message)
+      }
+    }
+  }
+
+  census
+}
+
+// Rule 4. A display may only be gone once it's too old for every click that could yet reach its
+// partition, whichever display that click names.
+fn Census.expect_useful_displays_kept(self, plan: Scenario) {
+  var earliest = List.filled(plan.partitions, Int.max_value())
+  for click, place in @clicks {
+    match place {
+      :unread => for edit time in earliest { time = min(time, click.time) }
+      :sent_to(id) | :held_by(id) =>
+        earliest[id.partition] = min(earliest[id.partition], click.time)
+      :judged(_) => {}
+    }
+  }
+
+  gone = plan.displays.filter(display => not @displays.has(display.record))
+  expect @displays.size + gone.size == plan.displays.size
+  for display in gone {
+    expect plan.window.keep is some(keep)
+      and display.record.time + plan.window.length + keep
+        < earliest[partition_of(display.record.id, plan.partitions)]
+  }
+}
+
+// Rule 3, for a click that the action since `before` has given up on.
+fn Census.expect_nothing_pending_for(self, click: Click, before: Census, plan: Scenario) {
+  (:sent_to(judge) | :held_by(judge)) =
+    before.clicks[click] else panic("only a tenure judges a click")
+  expect not @awaiting_handover.has(judge)
+  expect not @unfinished.any(id => id.partition == judge.partition and id.term < judge.term)
+  for display, place in before.displays {
+    if display.time > click.time or partition_of(display.id, plan.partitions) != judge.partition {
+      continue
+    }
+
+    expect place == :held_by(judge)
+      or (place == :sent_to(judge) and @displays.get(display) != place)
+  }
+}
+
+test "after every action, no record is lost or doubled, or given up on too soon" (seed: u32) {
+  set_time_limit(120s)
+  plan = busy_scenario(seed)
+  var simulation = Simulation(plan, some_conditions(seed)), before = simulation.census()
+  while simulation.step((_, _) => {}) {
+    now = simulation.census()
+    expect now.clicks.size == plan.clicks.size
+      and plan.clicks.all(click => now.clicks.has(click.record))
+    now.expect_useful_displays_kept(plan)
+    for click, place in now.clicks {
+      if place is :judged(:late | :no_display) and before.clicks[click] != place {
+        now.expect_nothing_pending_for(click, before, plan)
+      }
+    }
+
+    before = now
+  }
 }
 
 // Returns the tick at which the collector hears of the one click.
