@@ -142,3 +142,35 @@ test "the check on every run refuses a verdict that's missing, repeated, wrong o
     Verdict { ..hit, click: Click { ..hit.click, id: "c3" } },
   ]) is none
 }
+
+// Few times and ids, so that clicks tie and fall on the edges of the window.
+type Small = Int where 0 <= it <= 7
+
+// The model reads the printed text, and shares no code with the program.
+test "the printed report has each click once, in its group and in order" (
+  shown: [Small?; 3],
+  clicked: [(Small, Small)],
+) with scenarios {
+  var input = "window 2\nkeep 2\nworkers ann\n3 workers bo click-lag 2\n"
+  for number, time in shown {
+    if time is some(tick) { input.add("{tick} display d{number}\n") }
+  }
+
+  var rows = List<(Int, Int, Text)>()
+  for at, (time, choice) in clicked {
+    ids = "c{clicked.size - at} d{choice % 3}"
+    input.add("{time} click {ids}\n")
+    (group, word) = match shown[choice % 3].map(tick => time - tick) {
+      some(0..=2) => (0, "matched")
+      some(3..=4) => (1, "late")
+      else => (2, "no-display")
+    }
+
+    rows.push((group, time, "{word} {ids}\n"))
+  }
+
+  lines = rows.sorted().map(row => row.2)
+  with_tool(() => {
+    expect run_command("", input: input) == CommandResult { stdout: lines.join("") }
+  })
+}

@@ -33,6 +33,9 @@ test "reads crashes and cuts" {
 }
 
 test problem {
+  "partitions"                           => "expected: partitions COUNT"
+  "1 workers"                            => "expected: TIME workers NAME,NAME,... [display-lag TICKS] [click-lag TICKS]"
+  "1 view d"                             => "expected window, keep, workers or partitions, or a time and then what happens"
   "workers displays"                     => "displays can't be a worker's name"
   "1 crash a"                            => "expected: TIME crash NODE for TICKS"
   "1 cut a for 2"                        => "expected: TIME cut NODE NODE for TICKS"

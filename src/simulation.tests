@@ -312,6 +312,26 @@ test "an unmatched click waits for a slow display or handover, and not for the s
   expect 700 < verdict_tick(Scenario { ..plan, changes, outages: [cut] }) < 720
 }
 
+test "crashes or cuts that overlap last until the later end" {
+  fault = each(
+    Fault.crash(:worker("ann")),
+    :cut(:worker("ann"), :collector),
+    :cut(:collector, :worker("ann")),
+  )
+  (first, second) = each((500, 50), (100, 450))
+  plan = Scenario {
+    window: Window { length: 30 },
+    workers: ["ann"],
+    outages: [
+      Outage { time: 0, fault, duration: first },
+      Outage { time: 50, fault, duration: second },
+    ],
+    clicks: [Delayed { record: Click { time: 200, id: "c", display_id: "absent" }, delay: 0 }],
+  }
+
+  expect 500 < verdict_tick(plan) < 520
+}
+
 test "any node can crash at any tick of a handover" {
   shown = [(10, "d1", 0), (12, "d2", 20)]
   clicked = [(14, "d2"), (22, "d1"), (24, "d3"), (31, "d1")]
