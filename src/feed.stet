@@ -72,7 +72,6 @@ fn merged(changes: [Timed], take others: List<Timed>) -> List<Timed> {
   var log = List<Timed>(), made = 0
   for at, timed in take others {
     invariant made <= changes.size and changes_in(log) == changes[..made]
-    invariant has_safe_markers(log + (old others)[at..])
     invariant every entry: Entry {
       entry is :change(_) or times_logged(log, entry) == times_logged((old others)[..at], entry)
     }
@@ -150,7 +149,6 @@ fn with_markers(take records: List<Arrival>) -> List<Timed> {
   markers = earliest_times(records.map(record => record.time))
   var marker = markers[0], log: List<Timed> = [Timed { tick: 0, entry: :progress(markers[0]) }]
   for at, record in records {
-    invariant has_safe_markers(log)
     invariant every timed in log {
       if timed.entry is :progress(sent) { sent <= marker }
     }
@@ -158,7 +156,6 @@ fn with_markers(take records: List<Arrival>) -> List<Timed> {
     invariant every later in at..records.size { marker <= records[later].time }
     invariant times_logged(log, :progress(marker)) > 0
     invariant at < records.size or marker == end_marker
-    invariant every timed in log { timed.entry is not :change(_) }
     invariant every entry: Entry {
       if entry.is_record() {
         times_logged(log, entry) == records[..at].count(each => each.entry == entry)

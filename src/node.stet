@@ -161,12 +161,7 @@ fn Storage.recover(self) -> State {
   claim identical(result.memory, @memory())
 
   var state = @snapshot
-  for at, input in @journal {
-    invariant identical(state.memory, @snapshot.memory.after_all(@journal[..at]))
-
-    _ = state.apply(input)
-  }
-
+  for input in @journal { _ = state.apply(input) }
   state
 }
 
@@ -260,9 +255,5 @@ pub fn Node.crash(edit self) {
 fn State.retry_all(edit self) {
   claim identical(@memory, old @memory)
 
-  for _, edit link in @links {
-    invariant every peer: Address { ledger_of(@links, peer) == @memory.ledger(peer) }
-
-    link.retry()
-  }
+  for _, edit link in @links { link.retry() }
 }

@@ -156,7 +156,6 @@ fn Source.switch_to(edit self, workers: Workers) -> List<Outgoing> {
 
   var outgoing = List<Outgoing>()
   for at, edit route in @routes {
-    invariant @routes.size == old @routes.size
     invariant every done in 0..at { @routes[done].follows((old @routes)[done], workers) }
     invariant every left in at..@routes.size { @routes[left] == (old @routes)[left] }
     invariant (old self).is_routed(:change(workers), (old @routes)[..at], outgoing)

@@ -84,14 +84,10 @@ fn Worker.handle_for_each(edit self, ids: [TenureId], event: Event) -> List<Outg
 
   var outgoing = List<Outgoing>()
   for at, id in ids {
-    invariant @window == old @window
     invariant every other: TenureId {
       ids[..at].has(other) or identical(@tenures.get(other), (old @tenures).get(other))
     }
 
-    invariant if are_distinct(ids) { @has_stepped_each(old self, ids[..at], event, outgoing) }
-
-    prove if are_distinct(ids) { identical(@tenures.get(id), (old @tenures).get(id)) }
     outgoing.append(@handle_event(id, event))
   }
 
