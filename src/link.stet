@@ -43,6 +43,14 @@ pub fn Link.next_packet<T: Copy>(edit self) -> Packet<T>? {
     is_part(@sent, packet.first, packet.messages) and packet.received == @received
   }
 
+  // Unless it's waiting for an answer, it sends all that hasn't been acknowledged.
+  claim if result is some(packet) { packet.first == @acknowledged }
+  claim if old @awaited is none and not @unacknowledged.is_empty() {
+    result is some(packet)
+      and packet.messages == @unacknowledged
+      and @awaited == packet.first + packet.messages.size
+  }
+
   is_sending = @awaited is none and not @unacknowledged.is_empty()
   if not is_sending and not @owes_reply { return none }
 

@@ -209,6 +209,7 @@ fn Node.accept(edit self, take input: Input) -> List<Message> {
 // Saves the inputs so far, and then returns the packets to send. There's no other way to get one.
 pub fn Node.flush(edit self) -> List<Envelope> {
   claim identical(@told, old @told + result)
+  claim every envelope in result { envelope.from == @address }
   claim identical(@storage.memory(), old @state.memory) and @unsaved.is_empty()
 
   @storage.save(replace(edit @unsaved, []), @state)

@@ -332,6 +332,22 @@ test "crashes or cuts that overlap last until the later end" {
   expect 500 < verdict_tick(plan) < 520
 }
 
+test "a short crash doesn't end a longer one" {
+  crash = Outage { time: 0, fault: :crash(:worker("ann")), duration: 500 }
+  plan = Scenario {
+    window: Window { length: 30 },
+    workers: ["ann"],
+    outages: [crash, Outage { ..crash, time: 50, duration: 50 }],
+  }
+
+  var restarts = List<Int>()
+  _ = run(plan, Conditions {}, (tick, note) => {
+    if note is :restarted(_) { restarts.push(tick) }
+  })
+
+  expect restarts == [500]
+}
+
 test "any node can crash at any tick of a handover" {
   shown = [(10, "d1", 0), (12, "d2", 20)]
   clicked = [(14, "d2"), (22, "d1"), (24, "d3"), (31, "d1")]
