@@ -5,6 +5,9 @@
   had closed. It could also mean one that reached the exchange behind its stream's progress marker.
   That can't happen here: a marker never passes a record that's still to come, so a delayed click
   is judged like any other.
+- **When has the display stream "passed a click's window"?** Here it's once the stream has passed
+  the click's own time, since a display can only match a click that isn't before it. Waiting a
+  further `window` ticks would delay verdicts, and change none.
 - **How long is a display remembered after its window?** It takes a remembered display to tell a
   late click from one with no display, and the spec gives no limit. So the default is for ever, and
   an operator who wants workers to forget says when, with `keep`.

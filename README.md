@@ -56,7 +56,8 @@ A node is a worker, one of the sources `displays` and `clicks`, or the `collecto
 - **A worker** (src/worker.stet, src/tenure.stet) hands one stream's records and marker to the next
   owner once that stream has switched away and its own predecessor's handover is in. It matches
   two records whenever they meet. It gives up on a click, or forgets a display, only while it has
-  both streams and no handover to it is pending for that partition.
+  both streams and no handover to it is pending for that partition. Each spell as a partition's
+  owner is a *tenure*, and its *term* counts the changes of owner before it.
 - **Every node** (src/node.stet, src/link.stet) numbers its messages and repeats them until they're
   acknowledged. It saves its inputs in a journal before it sends anything that depends on them.
 
@@ -66,22 +67,48 @@ without. Runs slow down sharply as `--loss` passes 90.
 
 ## What's proved, and what isn't
 
-**Proved,** for each step that a worker takes on a partition:
-- A click that it holds or is sent is judged, handed over or kept, and only one of those.
-- Its verdicts follow the three rules above, for the displays that it has.
-- It calls a click late or without a display only when both handovers to it are complete, neither
-  stream has switched away, and the displays' marker has passed the click. Then it does so at once.
-- It drops a display without handing it over only when that can't change the verdict on a click
-  that's waiting, or on one at or after the clicks' marker.
+The proofs are about calls that return. None says that the program can't panic, or that a run ends.
 
-It's also proved that no marker that's worked out for a stream passes a record that's still to come,
-and that a link takes from any packet just the next messages, with no repeat or gap. Putting the
-markers in a source's log, and a link's recovery from a crash, are only tested.
+**Proved for a partition's whole chain of owners** (src/model/), for every scenario that can be read
+and every order in which an owner's messages can interleave. The model runs the program's own logs,
+sources and tenures, and supposes that each sender's messages arrive once and in order.
+- Every verdict is the one that a single worker would give, by the three rules above.
+- Each click is always in just one place: judged, held or on its way. When no message is left to
+  deliver, each has exactly one verdict.
+- A display is held or on its way for as long as a click without a verdict could use it.
+- An owner gives up on a click, or forgets a display, only while it has both streams. No handover of
+  that partition is pending then, and it holds every display before its marker that a click could
+  still use. It gives up on a click as soon as the displays' marker has passed it, and not before.
 
-**Checked on every run:** the whole report equals a single worker's, so each click is in it once. If
-it didn't, the program would panic and not print it.
+**Proved of each part by itself:**
+- **A log** has each of its stream's records once, and never behind a marker that has passed it. It
+  has a marker that ends the stream, and the same worker changes in the same order as the other log.
+- **A source** sends each record, marker and switch once to the current owner of each partition
+  that it concerns, and sends nothing else. Both sources take a partition through the same owners.
+- **A handover** happens just when the stream has switched away and its previous handover is in. It
+  goes to the owner that the source named, with all of that stream's records and no others, and with
+  the marker that the stream had reached.
+- **A worker** gives an event to the tenure that it names, and leaves the others alone. It sends the
+  verdicts to the collector and a handover to the partition's next term, and drops a tenure only
+  once both streams have left it. The collector adds each verdict that it's given to its list.
+- **A link** keeps a message until it's acknowledged, and takes from any packet just the next
+  messages, with no repeat or gap.
+- **A node** comes back from a crash with the records, messages and place in its log that it had at
+  its last save. Packets only leave just after a save. Every message that has left keeps its number,
+  and every acknowledgment stays true, through any later input or crash.
+- **A report** has one line for each of its verdicts, and nothing else.
 
-**Only tested:** that those steps add up to that result and that a run ends, which takes in routing,
-chains of handovers and crash recovery. The tests compare generated scenarios with a separate model,
-crash each node at each tick of a handover, and run the built program on 200,000 clicks. Reading
-scenarios, and writing the report and the trace, are only tested too.
+**Checked on every run:** the collected verdicts are a single worker's. If they weren't, the program
+would panic and print no report. It's proved that a report which passes has each click once.
+
+**Only tested:**
+- That the parts add up to the model: that links, nodes and workers together give each tenure its
+  events once and in order, and that a run ends. The model also runs a partition's owners one after
+  another. That this leaves out no order is argued in src/model/chain.stet, and not proved. The
+  tests compare generated scenarios with a separate plain join, and find every record after every
+  action, to see that none is lost, doubled or given up on too soon. They also crash each node at
+  each tick of a handover, and run the built program on 200,000 clicks.
+- The clock and the faults: the ticks at which things happen, and that a seed repeats its run.
+- Which worker the hashing picks, and that the worker changes are made in order of their times.
+- Reading a scenario, apart from a proof that its ids are unique.
+- The order of the report's lines, the trace, and getting both to standard output.
