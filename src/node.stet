@@ -25,7 +25,7 @@ pub type State {
   pub readonly role: Role,
   pub readonly entries_read: Size = 0,  // a source's position in its log
   pub readonly links: Links = Map(),
-  memory: ProofOnly<Memory>,
+  memory: ProofOnly<Memory>,  // what a crash mustn't change in those three
 }
   claim @memory.describes(@role, @entries_read, @links)
 

@@ -3,10 +3,11 @@
 import os
 import subprocess
 
+CRASHING = ["ann", "clicks", "bo", "di"] * 3
 LINES = ["window 30", "keep 30", "workers ann,bo,cy", "80 workers bo,di click-lag 40"]
 LINES += [f"{n} display d{n} delay {n % 17}" for n in range(200)]
 LINES += [f"{n + n % 70} click c{n} d{n // 4 * 4}" for n in range(200)]
-LINES += [f"{n * 20} crash {node} for 9" for n, node in enumerate(["ann", "clicks", "bo", "di"] * 3)]
+LINES += [f"{n * 20} crash {node} for 9" for n, node in enumerate(CRASHING)]
 
 
 def run(stdout):

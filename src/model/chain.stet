@@ -106,6 +106,7 @@ pub fn Chain.deliver(edit self, stream: Stream, sender: Sender) {
     queues.outgoing.count_of(:click(click)) == effects.times_handed_over(click)
   }
 
+  // If the tenure gave up on a click, an earlier display would be behind the displays' marker.
   prove every verdict in effects.verdicts { is_fair(verdict, @records.window, @records.shown) } by {
     click = verdict.click
     prove times_judged(effects.verdicts, click) > 0
