@@ -1,3 +1,5 @@
+import sim
+
 const window = Window { length: 30, keep: 10 }
 const display = Display { time: 100, id: "d" }
 
@@ -36,4 +38,22 @@ test "nothing is left once the markers have passed" {
   join.forget_displays(141)
   expect join.displays.is_empty() and join.oldest_displays.is_empty()
   expect join.waiting.is_empty() and join.awaiting_display.is_empty()
+}
+
+fn Join.bytes_to_fill(edit self) -> Int {
+  sim.bytes_allocated(
+    () => for time in 0..1000 {
+      _ = @add_click(Click { time, id: "c{time}", display_id: "absent{time}" })
+      _ = @add_display(Display { time, id: "d{time}" })
+    }
+  )
+}
+
+// If it had kept any room, it would need less the second time.
+test "records that have been handed over leave no memory behind" {
+  var join = Join(window)
+  first = join.bytes_to_fill()
+  _ = join.take_clicks()
+  _ = join.take_displays()
+  expect join.bytes_to_fill() == first
 }
