@@ -135,23 +135,24 @@ pub fn Join.forget_displays(edit self, marker: Int) {
   }
 }
 
-// Removes all the displays, so that they can be handed over.
+// Removes all the displays, so that they can be handed over. It frees their room too, as `clear`
+// wouldn't, since any number of old tenures may be left waiting for the other stream.
 pub fn Join.take_displays(edit self) -> Map<Text, Ticks> {
   claim @window == old @window and identical(@waiting, old @waiting)
   claim identical(result, old @displays) and @displays.is_empty()
 
-  @oldest_displays.clear()
+  @oldest_displays = Heap.of([], is_older)
   replace(edit @displays, Map())
 }
 
-// Removes all the waiting clicks, so that they can be handed over.
+// The same for the waiting clicks.
 pub fn Join.take_clicks(edit self) -> List<Click> {
   claim @window == old @window and identical(@displays, old @displays)
   claim every click: Click {
     not @waiting.has(click) and result.count(each => each == click) == (old self).times_held(click)
   }
 
-  @awaiting_display.clear()
+  @awaiting_display = Map()
   var clicks = List<Click>()
   while @waiting.pop_first() is some(entry) {
     invariant every click: Click {
@@ -161,5 +162,6 @@ pub fn Join.take_clicks(edit self) -> List<Click> {
     clicks.push(entry.key)
   }
 
+  @waiting = SortedMap.new()
   clicks
 }

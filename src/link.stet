@@ -85,7 +85,8 @@ pub fn Link.receive<T: Copy + Equal>(edit self, packet: Packet<T>) -> List<T> {
   }
 
   if packet.received > @acknowledged {
-    @unacknowledged.remove_range(0, packet.received - @acknowledged)
+    // A new list, since the old one has room for the largest handover that it ever held.
+    @unacknowledged = @unacknowledged.split_off(packet.received - @acknowledged)
     @acknowledged = packet.received
   }
 
