@@ -50,3 +50,51 @@ test "a match that's sent again after a crash is collected once" {
   expect collector.state.role is :collector(verdicts)
     and verdicts == [Verdict { click, outcome: :matched }]
 }
+
+// The source of the clicks, and two workers.
+type Cluster { nodes: Map<Address, Node> }
+
+fn Cluster.new() -> Cluster {
+  bo = Node(:worker("bo"), :worker(Worker(Window { length: 30 })))
+  nodes = [source_node(), worker_node(), bo]
+  Cluster { nodes: Map.of(nodes, node => (node.address, node)) }
+}
+
+fn Cluster.read(edit self, entry: Entry) { @nodes[:source(:clicks)].read(entry) }
+
+// These clicks have no display, so they wait.
+fn Cluster.read_clicks(edit self, count: Size) {
+  first = @nodes[:source(:clicks)].state.entries_read
+  for at in 0..count { @read(:click(Click { ..click, id: "c{first + at}" })) }
+}
+
+// Flushes one node and delivers its packets. Returns false if it had none.
+fn Cluster.flush(edit self, address: Address) -> Bool {
+  envelopes = @nodes[address].flush()
+  for envelope in envelopes { _ = @nodes[envelope.to].receive(envelope) }
+  not envelopes.is_empty()
+}
+
+fn Cluster.settle(edit self) {
+  addresses = @nodes.keys()
+  while addresses.any(address => @flush(address)) {}
+}
+
+// Counts the records and messages on a worker's disk.
+fn Cluster.saved_by(self, name: Text) -> Int {
+  storage = @nodes[:worker(name)].storage
+  :worker(worker) = storage.snapshot.role else panic("that's its role")
+  worker.record_count()
+    + storage.snapshot.links.values().sum(link => link.unacknowledged.size)
+    + storage.journal.sum(input => if input is :packet(_, sent) { sent.messages.size } else { 0 })
+}
+
+test "a worker that has handed over doesn't keep the records on its disk" {
+  var cluster = Cluster()
+  cluster.read_clicks(1000)
+  cluster.settle()
+  cluster.read(:change(["bo"]))
+  cluster.settle()
+  expect cluster.saved_by("bo") >= 1000
+  expect cluster.saved_by("ann") < 10
+}
