@@ -1,4 +1,5 @@
 import ./matching { Click, Display, Window }
+import ./tenure { Stream }
 
 const click = Click { time: 110, id: "c", display_id: "d" }
 
@@ -51,21 +52,26 @@ test "a match that's sent again after a crash is collected once" {
     and verdicts == [Verdict { click, outcome: :matched }]
 }
 
-// The source of the clicks, and two workers.
+// The two sources, and two workers.
 type Cluster { nodes: Map<Address, Node> }
 
 fn Cluster.new() -> Cluster {
   bo = Node(:worker("bo"), :worker(Worker(Window { length: 30 })))
-  nodes = [source_node(), worker_node(), bo]
+  displays = Node(:source(:displays), :source(Source(:displays, 1, ["ann"])))
+  nodes = [displays, source_node(), worker_node(), bo]
   Cluster { nodes: Map.of(nodes, node => (node.address, node)) }
 }
 
-fn Cluster.read(edit self, entry: Entry) { @nodes[:source(:clicks)].read(entry) }
+fn Cluster.move_to(edit self, name: Text) {
+  for stream in Stream.all { @nodes[:source(stream)].read(:change([name])) }
+}
 
 // These clicks have no display, so they wait.
 fn Cluster.read_clicks(edit self, count: Size) {
-  first = @nodes[:source(:clicks)].state.entries_read
-  for at in 0..count { @read(:click(Click { ..click, id: "c{first + at}" })) }
+  edit source = @nodes[:source(:clicks)]
+  for _ in 0..count {
+    source.read(:click(Click { ..click, id: "c{source.state.entries_read}" }))
+  }
 }
 
 // Flushes one node and delivers its packets. Returns false if it had none.
@@ -93,8 +99,27 @@ test "a worker that has handed over doesn't keep the records on its disk" {
   var cluster = Cluster()
   cluster.read_clicks(1000)
   cluster.settle()
-  cluster.read(:change(["bo"]))
+  cluster.move_to("bo")
   cluster.settle()
   expect cluster.saved_by("bo") >= 1000
+  expect cluster.saved_by("ann") < 10
+}
+
+type Member = ann | bo
+type Step = read_clicks(u8) | move_to(Member) | flush_source(Stream) | flush(Member)
+
+test "what a removed worker has saved doesn't depend on how much it held" (steps: List<Step>) {
+  var cluster = Cluster()
+  for step in steps {
+    match step {
+      :read_clicks(count) => cluster.read_clicks(count)
+      :move_to(member) => cluster.move_to(member.name)
+      :flush_source(stream) => _ = cluster.flush(:source(stream))
+      :flush(member) => _ = cluster.flush(:worker(member.name))
+    }
+  }
+
+  cluster.move_to("bo")
+  cluster.settle()
   expect cluster.saved_by("ann") < 10
 }
