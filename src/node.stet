@@ -26,6 +26,7 @@ pub type State {
   pub readonly entries_read: Size = 0,  // a source's position in its log
   pub readonly links: Links = Map(),
   memory: ProofOnly<Memory>,  // what a crash mustn't change in those three
+  work: Int = 0,              // the weight of all its inputs so far
 }
   claim @memory.describes(@role, @entries_read, @links)
 
@@ -40,6 +41,7 @@ fn State.apply(edit self, input: Input) -> List<Message> {
   claim identical(@memory, (old @memory).after(input))
   claim every peer: Address { ledger_of(@links, peer).extends(ledger_of(old @links, peer)) }
 
+  @work += input.weight(@links)
   match input {
     :entry(entry) => {
       outgoing = @role.handle_entry(entry)
@@ -132,8 +134,12 @@ fn State.weight(self) -> Int {
   held + @links.map((_, link) => 1 + link.unacknowledged.size).sum()
 }
 
-fn Input.weight(self) -> Int {
-  if self is :packet(_, packet) { 1 + packet.messages.size } else { 1 }
+// A message that's acknowledged weighs more here than it did in the state. So a large snapshot is
+// replaced once its records have been handed over, even if the node never has another input.
+fn Input.weight(self, links: Links) -> Int {
+  :packet(from, packet) = self else return 1
+  acknowledged = max(packet.received - (links.get(from)?.acknowledged else 0), 0)
+  1 + packet.messages.size + 2 * acknowledged
 }
 
 type Storage {
@@ -142,7 +148,7 @@ type Storage {
 
   // A snapshot replaces the journal once that outweighs the last one. So the cost of snapshots is
   // in proportion to the inputs, and the cost of a restart to the state.
-  room: Int = 0,
+  max_work: Int = 0,
 }
 
 spec fn Storage.memory(self) -> Memory { @snapshot.memory.after_all(@journal) }
@@ -152,9 +158,10 @@ fn Storage.save(edit self, take inputs: List<Input>, current: State) {
   claim identical(@memory(), current.memory)
 
   proof journals_join(@snapshot.memory, @journal, inputs)
-  @room -= inputs.sum(input => input.weight())
   @journal.append(inputs)
-  if @room < 0 { self = Storage { snapshot: current, room: current.weight() } }
+  if current.work > @max_work {
+    self = Storage { snapshot: current, max_work: current.work + current.weight() }
+  }
 }
 
 fn Storage.recover(self) -> State {
