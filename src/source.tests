@@ -1,3 +1,5 @@
+import sim
+
 const click = Click { time: 5, id: "c", display_id: "d" }
 
 fn to(worker: Str, term: Size, event: Event) -> Outgoing {
@@ -27,4 +29,13 @@ test "a click is sent to the same tenure as its display" (id: Text) {
   second = clicks.handle(:click(Click { ..click, display_id: id }))[0]
   expect first.to == second.to
   expect first.message is :event(a, _) and second.message is :event(b, _) and a == b
+}
+
+fn bytes_for_marker(partitions: PartitionCount) -> Int {
+  var source = Source(:displays, partitions, ["ann"])
+  sim.bytes_allocated(() => { _ = source.handle(:progress(9)) })
+}
+
+test "a marker takes no more memory for many partitions than for one" {
+  expect bytes_for_marker(4096) == bytes_for_marker(1)
 }
