@@ -45,7 +45,7 @@ def peak_kb(lines):
 
 failures = 0
 for (partitions, changes), names, keep, holdup in itertools.product(
-    [(16, 100)], [2, 1000], ["", "keep 30"], HOLDUPS
+    [(16, 100), (1024, 2)], [2, 1000], ["", "keep 30"], HOLDUPS
 ):
     lines = list(scenario(partitions, changes, names, keep, **holdup))
     used = peak_kb(lines)
