@@ -28,9 +28,12 @@ pub fn TenureId.next(self) -> TenureId {
   TenureId { ..self, term: @term + 1 }
 }
 
+// The list is shared, since a marker for each record may be waiting for a worker that's down.
+pub type TenureIds = Frozen<List<TenureId>>
+
 pub type Message =
   | event(TenureId, Event)
-  | progress(List<TenureId>, Stream, Marker)  // One message stands for an event for each tenure.
+  | progress(TenureIds, Stream, Marker)  // One message stands for an event for each tenure.
   | verdict(Verdict)
 
 pub data Outgoing { to: Address, message: Message }

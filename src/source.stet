@@ -1,7 +1,7 @@
 // The rules of a source, which sends one stream's records to the workers. The two sources are given
 // the same worker changes in the same order, but never wait for each other.
 import ./matching { Click, Display }
-import ./messages { Outgoing, TenureId, times_sent }
+import ./messages { Outgoing, TenureId, TenureIds, times_sent }
 import ./placement { PartitionCount, Workers, owner_of, partition_of }
 import ./tenure { Event, Marker, Stream }
 
@@ -23,8 +23,8 @@ pub data Route { owner: Text, tenure: TenureId }
 pub type Source {
   pub readonly stream: Stream,
   pub readonly partitions: PartitionCount,
-  pub readonly routes: List<Route>,     // by partition
-  by_owner: Map<Text, List<TenureId>>,  // the same routes, grouped for sending a marker
+  pub readonly routes: List<Route>,  // by partition
+  by_owner: Map<Text, TenureIds>,    // the same routes, grouped for sending a marker
 }
   claim @routes.size == @partitions
   claim every partition, route in @routes { route.tenure.partition == partition }
@@ -34,7 +34,7 @@ spec fn has_route(routes: [Route], owner: Text, tenure: TenureId) -> Bool {
   routes.get(tenure.partition) == Route { owner, tenure }
 }
 
-spec fn is_grouping(groups: Map<Text, List<TenureId>>, routes: [Route]) -> Bool {
+spec fn is_grouping(groups: Map<Text, TenureIds>, routes: [Route]) -> Bool {
   every owner: Text {
     every id: TenureId {
       (if groups.get(owner) is some(ids) { ids.count(each => each == id) } else { 0 })
@@ -56,15 +56,15 @@ pub fn Source.new(stream: Stream, partitions: PartitionCount, workers: Workers) 
   Source { stream, partitions, routes, by_owner: group_by_owner(routes) }
 }
 
-fn group_by_owner(routes: [Route]) -> Map<Text, List<TenureId>> {
+fn group_by_owner(routes: [Route]) -> Map<Text, TenureIds> {
   proved require every partition, route in routes { route.tenure.partition == partition }
   claim is_grouping(result, routes)
 
-  var groups = Map<Text, List<TenureId>>()
+  var groups = Map<Text, TenureIds>()
   for at, route in routes {
     invariant is_grouping(groups, routes[..at])
 
-    groups.get_or_insert(route.owner, []).push(route.tenure)
+    groups.get_or_insert(route.owner, Frozen.of([])).edit_value(ids => ids.push(route.tenure))
   }
 
   groups

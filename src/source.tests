@@ -18,7 +18,7 @@ test "a change ends the old tenure, and a worker that returns gets a new one" {
 test "a marker goes to the current tenures" {
   var source = Source(:displays, 2, ["ann"])
   _ = source.handle(:change(["bo"]))
-  tenures = [0, 1].map(partition => TenureId { partition, term: 1 })
+  tenures = Frozen.of([0, 1].map(partition => TenureId { partition, term: 1 }))
   expect source.handle(:progress(9))
     == [Outgoing { to: :worker("bo"), message: :progress(tenures, :displays, 9) }]
 }

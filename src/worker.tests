@@ -12,7 +12,7 @@ fn to_bo(event: Event) -> Outgoing {
 test "a tenure's records go to the next term, and then it's dropped" {
   var ann = Worker(Window { length: 30 })
   expect ann.handle(:event(term(0), :display(display))) == []
-  expect ann.handle(:progress([term(0)], :displays, 101)) == []
+  expect ann.handle(:progress(Frozen.of([term(0)]), :displays, 101)) == []
   expect ann.handle(:event(term(0), :switched(:displays, "bo")))
     == [to_bo(:display(display)), to_bo(:handed_over(:displays, 101))]
   expect ann.tenures.size == 1
@@ -24,7 +24,7 @@ test "a worker that gets a partition back doesn't mistake its old tenure for the
   var ann = Worker(Window { length: 30 })
   expect ann.handle(:event(term(0), :display(display))) == []
   expect ann.handle(:event(term(2), :click(click))) == []
-  expect ann.handle(:progress([term(2)], :displays, 999)) == []
+  expect ann.handle(:progress(Frozen.of([term(2)]), :displays, 999)) == []
   expect ann.record_count() == 2
 
   _ = ann.handle(:event(term(0), :switched(:displays, "bo")))
