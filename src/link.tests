@@ -1,3 +1,5 @@
+import sim
+
 type End = left | right
 
 // The network keeps every packet, and may deliver any of them at any time, or never.
@@ -55,4 +57,17 @@ test "new messages wait for the answer to the last packet" {
   answer = receiver.next_packet() else panic("there's an answer")
   expect sender.receive(answer) == []
   expect sender.next_packet() == Packet { first: 1, messages: [8], received: 0 }
+}
+
+test "packets that are lost don't each copy a backlog that's still growing" {
+  var sender = Link<Int>()
+  used = sim.bytes_allocated(() => {
+    for number in 0..1000 {
+      sender.send(number)
+      sender.retry()
+      _ = sender.next_packet() else panic("there's a message")
+    }
+  })
+
+  expect used < 1000 * 100
 }
