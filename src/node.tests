@@ -1,3 +1,4 @@
+import sim
 import ./matching { Click, Display, Window }
 import ./tenure { Stream }
 
@@ -108,7 +109,7 @@ test "a worker that has handed over doesn't keep the records on its disk" {
 type Member = ann | bo
 type Step = read_clicks(u8) | move_to(Member) | flush_source(Stream) | flush(Member)
 
-test "what a removed worker has saved doesn't depend on how much it held" (steps: List<Step>) {
+fn cluster_after(steps: [Step]) -> Cluster {
   var cluster = Cluster()
   for step in steps {
     match step {
@@ -119,7 +120,23 @@ test "what a removed worker has saved doesn't depend on how much it held" (steps
     }
   }
 
+  cluster
+}
+
+test "what a removed worker has saved doesn't depend on how much it held" (steps: List<Step>) {
+  var cluster = cluster_after(steps)
   cluster.move_to("bo")
   cluster.settle()
   expect cluster.saved_by("ann") < 10
+}
+
+test "what it costs any node to try again doesn't depend on what it has to say" (
+  steps: List<Step>,
+) {
+  var cluster = cluster_after(steps)
+  for _, edit node in cluster.nodes {
+    _ = node.flush()
+    for peer in node.state.links.keys() { node.retry(peer) }
+    expect sim.bytes_allocated(() => { _ = node.flush() }) < 2000
+  }
 }

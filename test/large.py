@@ -55,7 +55,7 @@ def streams(count):
 check("long streams", *streams(200_000), keep=500)
 check("displays kept for ever", *streams(50_000))
 check("the most partitions", *streams(5_000), keep=0, partitions=4096)
-check("the worst network", *streams(100), options=["--loss", "99", "--repeat", "100"])
+check("the worst network", *streams(20_000), options=["--loss", "99", "--repeat", "100"])
 check(
     "every click waits for one display",
     [(1000, "hot", 10**18)],
