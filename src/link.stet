@@ -4,19 +4,19 @@
 // Messages are numbered from 0. A packet carries all that haven't been acknowledged, so it never
 // leaves a gap, and the receiver only has to skip the ones that it already has.
 
-pub data Packet<T> {
-  first: Size,  // the number of the first message
-  messages: List<T>,
-  received: Size,  // how many of the other end's messages this end has
+pub data Packet<T: Owned> {
+  first: Size,                // the number of the first message
+  messages: Frozen<List<T>>,  // shared with the link, so that retries and repeats cost little
+  received: Size,             // how many of the other end's messages this end has
 }
 
 // The number after the last message's.
 pub fn Packet.end(self) -> Size { @first + @messages.size }
 
 // One node's end of its link with another.
-pub type Link<T> {
+pub type Link<T: Owned> {
   pub readonly acknowledged: Size = 0,
-  pub readonly unacknowledged: List<T> = [],
+  pub readonly unacknowledged: Frozen<List<T>> = Frozen.of([]),
   pub readonly received: Size = 0,
   pub readonly sent: ProofOnly<List<T>> = proof_only([]),
 
@@ -25,19 +25,19 @@ pub type Link<T> {
   owes_reply: Bool = false,
 }
   // A message is kept until it has been acknowledged.
-  claim @acknowledged <= @sent.size and @unacknowledged == @sent[@acknowledged..]
+  claim @acknowledged <= @sent.size and @unacknowledged.value == @sent[@acknowledged..]
 
-pub fn Link.new<T>() -> Link<T> { Link<T> {} }
+pub fn Link.new<T: Owned>() -> Link<T> { Link<T> {} }
 
-pub fn Link.send<T: Owned>(edit self, take message: T) {
+pub fn Link.send<T: Copy + Owned>(edit self, take message: T) {
   claim @sent == old @sent + [old message]
 
   @sent = proof_only(@sent + [message])
-  @unacknowledged.push(message)
+  @unacknowledged.edit_value(messages => messages.push(message))
 }
 
 // Returns the packet that should go out now, if there's anything to say.
-pub fn Link.next_packet<T: Copy>(edit self) -> Packet<T>? {
+pub fn Link.next_packet<T: Owned>(edit self) -> Packet<T>? {
   claim @sent == old @sent and @received == old @received
   claim if result is some(packet) {
     is_part(@sent, packet.first, packet.messages) and packet.received == @received
@@ -56,7 +56,7 @@ pub fn Link.next_packet<T: Copy>(edit self) -> Packet<T>? {
 
   @owes_reply = false
   if not is_sending {
-    return Packet { first: @acknowledged, messages: [], received: @received }
+    return Packet { first: @acknowledged, messages: Frozen.of([]), received: @received }
   }
 
   @awaited = @acknowledged + @unacknowledged.size
@@ -69,7 +69,7 @@ pub spec fn is_part<T: Exact>(sent: [T], first: Int, messages: [T]) -> Bool {
 }
 
 // Returns the packet's messages that are new.
-pub fn Link.receive<T: Copy + Equal>(edit self, packet: Packet<T>) -> List<T> {
+pub fn Link.receive<T: Copy + Equal + Owned>(edit self, packet: Packet<T>) -> List<T> {
   // Either of these would mean that a crash took back something that the other end was told.
   require packet.first <= @received
   require packet.received <= @acknowledged + @unacknowledged.size
@@ -86,7 +86,7 @@ pub fn Link.receive<T: Copy + Equal>(edit self, packet: Packet<T>) -> List<T> {
 
   if packet.received > @acknowledged {
     // A new list, since the old one has room for the largest handover that it ever held.
-    @unacknowledged = @unacknowledged.split_off(packet.received - @acknowledged)
+    @unacknowledged = Frozen.of(copy @unacknowledged[packet.received - @acknowledged..])
     @acknowledged = packet.received
   }
 

@@ -101,7 +101,7 @@ spec fn Memory.after(self, input: Input) -> Memory {
       entries_read: @entries_read + 1,
     }
     :packet(from, packet) =>
-      @after_receipt(from, packet.value).after_messages(@ledger(from).new_messages(packet.value))
+      @after_receipt(from, packet).after_messages(@ledger(from).new_messages(packet))
   }
 }
 

@@ -14,10 +14,9 @@ import ./worker { Worker }
 
 pub type Role = source(Source) | worker(Worker) | collector(List<Verdict>)
 
-// The packet is shared, since the network may repeat it and the journal keeps it.
-pub data Envelope { from: Address, to: Address, packet: Frozen<Packet<Message>> }
+pub data Envelope { from: Address, to: Address, packet: Packet<Message> }
 
-pub type Input = entry(Entry) | packet(from: Address, Frozen<Packet<Message>>)
+pub type Input = entry(Entry) | packet(from: Address, Packet<Message>)
 
 pub type Links = Map<Address, Link<Message>>
 
@@ -52,9 +51,9 @@ fn State.apply(edit self, input: Input) -> List<Message> {
       []
     }
     :packet(from, packet) => {
-      messages = receive(edit @links, from, packet.value)
-      spec start = @memory.after_receipt(from, packet.value)
-      prove messages == @memory.ledger(from).new_messages(packet.value)
+      messages = receive(edit @links, from, packet)
+      spec start = @memory.after_receipt(from, packet)
+      prove messages == @memory.ledger(from).new_messages(packet)
       spec var memory = start
       for at, message in messages {
         invariant identical(memory, start.after_messages(messages[..at]))
@@ -181,10 +180,10 @@ pub type Node {
 }
   // Nothing that a peer has been told is ever taken back, in memory or on the disk.
   claim every envelope in @told {
-    ledger_of(@state.links, envelope.to).stands_by(envelope.packet.value)
+    ledger_of(@state.links, envelope.to).stands_by(envelope.packet)
   }
   claim every envelope in @told {
-    @storage.memory().ledger(envelope.to).stands_by(envelope.packet.value)
+    @storage.memory().ledger(envelope.to).stands_by(envelope.packet)
   }
   claim every method except [flush] {
     identical(@told, old @told) and identical(@storage, old @storage)
@@ -227,17 +226,15 @@ pub fn Node.flush(edit self) -> List<Envelope> {
 
 fn State.next_packets(edit self, from: Address) -> List<Envelope> {
   claim identical(@memory, old @memory)
-  claim every envelope in result { @memory.ledger(envelope.to).stands_by(envelope.packet.value) }
+  claim every envelope in result { @memory.ledger(envelope.to).stands_by(envelope.packet) }
 
   var envelopes = List<Envelope>()
   for peer, edit link in @links {
     invariant every each: Address { ledger_of(@links, each) == @memory.ledger(each) }
-    invariant every envelope in envelopes {
-      @memory.ledger(envelope.to).stands_by(envelope.packet.value)
-    }
+    invariant every envelope in envelopes { @memory.ledger(envelope.to).stands_by(envelope.packet) }
 
     packet = link.next_packet() else continue
-    envelopes.push(Envelope { from, to: peer, packet: Frozen.of(packet) })
+    envelopes.push(Envelope { from, to: peer, packet })
   }
 
   envelopes

@@ -197,11 +197,7 @@ fn Simulation.transmit(edit self, envelope: Envelope) {
   if envelope.packet.messages.is_empty() { return }
 
   round_trip = 2 * @network.conditions.latency + flush_delay
-  @set_timer(
-    envelope.from,
-    @now + round_trip + 1,
-    :timeout(envelope.to, envelope.packet.value.end()),
-  )
+  @set_timer(envelope.from, @now + round_trip + 1, :timeout(envelope.to, envelope.packet.end()))
 }
 
 fn Simulation.time_out(edit self, address: Address, peer: Address, end: Size) {
