@@ -33,6 +33,16 @@ test "says what's wrong with the input, and where" with scenarios {
   })
 }
 
+test "a file whose lines end in a bare CR is refused, and not taken for one comment"
+    with scenarios {
+  with_tool(() => {
+    expect run_command("", input: setup + "# exported\r110 click c1 d1\r") == CommandResult {
+      exit_code: 1,
+      stderr: "clickjoin: standard input, line 4: a line has to end with LF or CR LF, and not CR\n",
+    }
+  })
+}
+
 test "the network's faults don't change the report" with scenarios {
   with_tool(() => {
     for options in [
