@@ -61,3 +61,66 @@ test problem {
 }
 
 expect words_of([0xff]) fails Invalid { message: "the line isn't UTF-8" }
+
+type Line =
+  | display(delay: Ticks?)
+  | click(delay: Ticks?)
+  | change(display_lag: Ticks?, click_lag: Ticks?)
+  | crash(duration: Ticks)
+  | cut(duration: Ticks)
+  | blank
+
+fn option(name: Str, value: Ticks?) -> Text { value.map(ticks => " {name}\t{ticks}") else "" }
+
+// Adds what the line means to the scenario, and returns its text.
+fn Line.write(self, time: Ticks, id: Text, edit plan: Scenario) -> Text {
+  match self {
+    :display(delay) => {
+      plan.displays.push(Delayed { record: Display { time, id }, delay: delay else 0 })
+      "{time} display {id}{option("delay", delay)}"
+    }
+    :click(delay) => {
+      plan.clicks.push(Delayed { record: Click { time, id, display_id: "0" }, delay: delay else 0 })
+      "{time} click {id} 0{option("delay", delay)}"
+    }
+    :change(displays, clicks) => {
+      plan.changes.push(Change {
+        time,
+        workers: ["b", "a"],
+        display_lag: displays else 0,
+        click_lag: clicks else 0,
+      })
+
+      "{time} workers b,a{option("display-lag", displays)}{option("click-lag", clicks)}"
+    }
+    :crash(duration) => {
+      plan.outages.push(Outage { time, fault: :crash(:source(:displays)), duration })
+      "{time} crash displays for {duration}"
+    }
+    :cut(duration) => {
+      plan.outages.push(Outage { time, fault: :cut(:collector, :worker("a")), duration })
+      "{time} cut collector a for {duration}"
+    }
+    :blank => ""
+  }
+}
+
+test "every line that's written is read, whatever comments and line ends are between them" (
+  lines: [(Ticks, Line, Bool)],
+) {
+  ending = each("\n", "\r\n", "\r\r\n", "\r")
+  var plan = Scenario { window: Window { length: 1 }, workers: ["a"] }
+  var text = "window 1\nworkers a\n"
+  for at, (time, line, has_comment) in lines {
+    text.add(line.write(time, "{at}", edit plan))
+    if has_comment { text.add(" # 1 click c d") }
+    text.add(ending)
+  }
+
+  scenario = parse(text) catch _ {
+    expect ending == "\r"
+    return
+  }
+
+  expect scenario == plan
+}
