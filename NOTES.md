@@ -28,6 +28,7 @@
 
 ## Other rules
 - Two displays, or two clicks, with the same id are refused, and so is a setting that's given twice.
+- A line ends with LF or CR LF. One that has a CR in the middle is refused, even in its comment.
 - A source reads a finished log, so its marker looks ahead: it's the time of the earliest record
   that hasn't arrived, or the stream's end if there's none.
 - Each stream makes the worker changes in order of their times, or of their lines in a tie. A change

@@ -134,6 +134,12 @@ fn check_outages(outages: [Outage], workers: Set<Text>) {
 // Splits a line into the words before its comment.
 fn words_of(line: [u8]) -> List<Str> {
   text = line.utf8() else fail invalid("the line isn't UTF-8")
+
+  // A file with those line ends comes as one line, and its first comment would hide the rest.
+  if text.trim().has('\r') {
+    fail invalid("a line has to end with LF or CR LF, and not CR")
+  }
+
   var words = List<Str>()
   for word in text.words() {
     if word.starts_with("#") { break }
