@@ -1,4 +1,4 @@
-import ./matching { Display, Window }
+import ./matching { Click, Display, Window }
 import ./scenario { Delayed }
 
 const empty = Scenario { window: Window { length: 1 }, workers: ["ann"] }
@@ -47,4 +47,28 @@ test "a log is in order of its ticks, and a change applies to its own tick's rec
   expect log_of(plan, :displays)
     .map(timed => (timed.tick, timed.entry is not :change(_)))
     .is_sorted()
+}
+
+test "a record arrives after its delay, and a marker is the earliest time still to come" (
+  records: [(u8, u8)],
+  stream: Stream,
+) {
+  var plan = copy empty, due = List<(Int, Timed)>()
+  for at, (time, delay) in records {
+    display = Display { time, id: "d{at}" }
+    click = Click { time, id: "c{at}", display_id: "d" }
+    plan.displays.push(Delayed { record: display, delay })
+    plan.clicks.push(Delayed { record: click, delay })
+    entry: Entry = if stream == :displays { :display(display) } else { :click(click) }
+    due.push((time, Timed { tick: Int(time) + delay, entry }))
+  }
+
+  log = log_of(plan, stream)
+  for (_, arrival) in due {
+    expect log.has(arrival)
+
+    to_come = due.filter(((_, timed)) => timed.tick > arrival.tick).map(((time, _)) => time)
+    latest = log.last_where(timed => timed.tick <= arrival.tick and timed.entry is :progress(_))
+    expect latest?.entry == :progress(to_come.min() else end_marker)
+  }
 }

@@ -57,6 +57,21 @@ test "the network's faults don't change the report" with scenarios {
   })
 }
 
+test "the options choose which faults a run has, and how long its packets take" with scenarios {
+  with_tool(() => {
+    command = "setup displays clicks --trace"
+    calm = run_command("{command} --loss 0 --repeat 0").stdout
+    expect not calm.contains("lost") and not calm.contains("skipped")
+    expect run_command("{command} --loss 50 --repeat 0").stdout.contains("a packet is lost")
+
+    repeating = run_command("{command} --loss 0 --repeat 100").stdout
+    expect repeating.contains("skipped") and not repeating.contains("lost")
+
+    slow = run_command("{command} --loss 0 --latency 1000000").stdout
+    expect slow.cut(' ').0.to_int() is some(first_tick) and 100 < first_tick <= 1_000_002
+  })
+}
+
 test "the longest outages don't change the report, or take long to run" with scenarios {
   most = "1000000000000000000"
   outages = ["crash bo", "crash clicks", "crash collector", "cut ann cy"].map(

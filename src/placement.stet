@@ -30,3 +30,13 @@ test "a new worker only takes partitions for itself, in whatever order it's list
   expect owner == "cy" or owner == owner_of(partition, ["ann", "bo"])
   expect owner == owner_of(partition, ["cy", "bo", "ann"])
 }
+
+test "ids are spread over the partitions, and partitions over the workers" {
+  partitions = List.filled_by(4000, number => partition_of("d{number}", 4))
+  for partition in 0..4 {
+    expect 900 < partitions.count(each => each == partition) < 1100
+  }
+
+  owners = List.filled_by(3000, partition => owner_of(partition, ["w1", "w2", "w3"]))
+  for worker in ["w1", "w2", "w3"] { expect 900 < owners.count(each => each == worker) < 1100 }
+}

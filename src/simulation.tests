@@ -348,6 +348,25 @@ test "a short crash doesn't end a longer one" {
   expect restarts == [500]
 }
 
+// The verdicts would be right even if a crash destroyed nothing.
+test "a crash destroys a message that wasn't saved yet, and no other" {
+  crash_tick = each(104..110)  // The click arrives at 103, and is saved at the end of 105.
+  plan = Scenario {
+    window: Window { length: 30 },
+    workers: ["ann"],
+    outages: [Outage { time: crash_tick, fault: :crash(:worker("ann")), duration: 0 }],
+    clicks: [Delayed { record: Click { time: 100, id: "c", display_id: "absent" }, delay: 0 }],
+  }
+
+  var arrivals = 0
+  _ = run(plan, Conditions { latency: 1 }, (_, note) => {
+    :received(_, _, messages) = note else return
+    arrivals += messages.count(message => message is :event(_, :click(_)))
+  })
+
+  expect arrivals == if crash_tick <= 105 { 2 } else { 1 }
+}
+
 test "any node can crash at any tick of a handover" {
   shown = [(10, "d1", 0), (12, "d2", 20)]
   clicked = [(14, "d2"), (22, "d1"), (24, "d3"), (31, "d1")]
