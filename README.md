@@ -28,6 +28,7 @@ network:
 `--trace` first prints each message and fault, with its tick. `[3.1]` after a message means partition
 3, after its first change of owner. `--help` describes the other options. The exit code is 1 for a
 mistake in the scenario, 2 for a bad option or a file that can't be read, and 3 if output was lost.
+If the reader closes the pipe, as `head` does, the program stops quietly with 141.
 
 ## Scenarios
 

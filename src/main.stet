@@ -2,11 +2,12 @@
 import cli
 import io
 import system
+import ./join { is_fair }
 import ./link
 import ./matching { Verdict }
 import ./network { Conditions, Latency, LossPercent, Percent }
 import ./node
-import ./report { Report }
+import ./report { Report, line_of }
 import ./scenario { Invalid, Scenario }
 import ./simulation
 
@@ -56,6 +57,12 @@ fn checked_report(plan: Scenario, take verdicts: List<Verdict>) -> Report? {
     )
   }
 
+  // Its outcome follows the matching rule, for the display that it names.
+  claim if result is some(checked) {
+    shown = matching.display_times(plan.displays.map(display => display.record))
+    every verdict in checked.verdicts { is_fair(verdict, plan.window, shown) }
+  }
+
   displays = plan.displays.map(display => display.record)
   clicks = plan.clicks.map(click => click.record)
   expected = Report(matching.join_on_one_worker(plan.window, displays, clicks))
@@ -63,9 +70,39 @@ fn checked_report(plan: Scenario, take verdicts: List<Verdict>) -> Report? {
   if actual == expected { actual } else { none }
 }
 
+fn print_report(checked: Report) {
+  claim if succeeds {
+    io.printed() == checked.verdicts.flat_map(verdict => line_of(verdict))
+  }
+
+  io.with_stdout(print => print(checked.lines()))
+}
+
+// Returns the verdicts that were collected, and prints the trace if that was asked for.
+fn collect_verdicts(plan: Scenario, options: Options) -> List<Verdict> {
+  claim if succeeds and not options.trace { io.printed() == "".bytes }
+
+  var verdicts = List<Verdict>()
+  io.with_stdout(print => {
+    verdicts = simulation.run(plan, options.conditions(), (tick, note) => {
+      if options.trace { print(note.lines(tick)) }
+    })
+  })
+
+  verdicts
+}
+
 fn main() -> u8 {
-  claim before Report.lines(printed) { last checked_report returned checked and checked == printed }
-  claim Report.lines.calls.size <= 1
+  // The only report is one that passed the check, against the scenario that was read.
+  claim before checked_report(plan, _) { last read_scenario returned given and given == plan }
+  claim before print_report(printed) { last checked_report returned checked and checked == printed }
+  claim print_report.calls.size <= 1
+  claim never uses Stdout except [collect_verdicts, print_report, cli.read, cli.report]
+
+  // A run doesn't succeed without it.
+  claim if result == 0 {
+    after read_scenario(_) returned _ { print_report returned _ }
+  }
 
   options = cli.read<Options>("clickjoin") catch e { return cli.report(e) }
   plan = read_scenario(options.files) catch e {
@@ -75,16 +112,12 @@ fn main() -> u8 {
     }
   }
 
-  io.with_stdout(print => {
-    verdicts = simulation.run(plan, options.conditions(), (tick, note) => {
-      if options.trace { print(note.lines(tick)) }
-    })
-
+  {
     // A difference would be a bug in the nodes' rules, so that report is never printed.
-    checked = checked_report(plan, verdicts)
+    checked = checked_report(plan, collect_verdicts(plan, options))
       else panic("the workers' verdicts differ from a single worker's")
-    print(checked.lines())
-  }) catch e {
+    print_report(checked)
+  } catch e {
     return io.report(3, "clickjoin: the output is incomplete: {e}")
   }
 

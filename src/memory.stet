@@ -58,6 +58,12 @@ spec fn Ledger.after(self, packet: Packet<Message>) -> Ledger {
   }
 }
 
+// Says that only a packet changes the counts of messages, and only those for its sender.
+spec fn Memory.has_counted(self, before: Memory, input: Input) -> Bool {
+  counted = if input is :packet(from, packet) { before.after_receipt(from, packet) } else { before }
+  identical(@received, counted.received) and identical(@acknowledged, counted.acknowledged)
+}
+
 // These two let a claim name what a role does, since it can't edit one.
 fn entry_step(take role: Role, entry: Entry) -> (Role, List<Outgoing>)? {
   outgoing = role.handle_entry(entry)

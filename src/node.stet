@@ -4,7 +4,7 @@
 // acknowledgment, until a flush has added that input to the journal on its disk. After a crash it
 // replays the journal. Its rules are deterministic, so that gives the same messages with the same
 // numbers, and its peers skip the ones they have. What it hadn't saved, they send again.
-part memory
+part memory, pair
 
 import ./link { Link, Packet, is_part }
 import ./matching { Verdict }
@@ -39,6 +39,10 @@ fn State.new(role: Role) -> State {
 fn State.apply(edit self, input: Input) -> List<Message> {
   claim identical(@memory, (old @memory).after(input))
   claim every peer: Address { ledger_of(@links, peer).extends(ledger_of(old @links, peer)) }
+  claim @memory.has_counted(old @memory, input)
+  claim if input is :packet(from, packet) {
+    result == (old @memory).ledger(from).new_messages(packet)
+  }
 
   @work += input.weight(@links)
   match input {
@@ -191,6 +195,9 @@ pub type Node {
 
   // The state is what's on the disk, and then the unsaved inputs.
   claim identical(@state.memory, @storage.memory().after_all(@unsaved))
+  claim every peer: Address {
+    ledger_of(@state.links, peer).extends(@storage.memory().ledger(peer))
+  }
 
 pub fn Node.new(address: Address, role: Role) -> Node {
   Node { address, state: State(role), storage: Storage { snapshot: State(role) } }
@@ -227,6 +234,9 @@ pub fn Node.flush(edit self) -> List<Envelope> {
 fn State.next_packets(edit self, from: Address) -> List<Envelope> {
   claim identical(@memory, old @memory)
   claim every envelope in result { @memory.ledger(envelope.to).stands_by(envelope.packet) }
+  claim every envelope in result {
+    envelope.packet.first == @memory.ledger(envelope.to).acknowledged
+  }
 
   var envelopes = List<Envelope>()
   for peer, edit link in @links {

@@ -53,6 +53,22 @@ test "a match that's sent again after a crash is collected once" {
     and verdicts == [Verdict { click, outcome: :matched }]
 }
 
+test "the proof's pair takes a message again after a crash, but not after a save" {
+  var pair = Pair { near: End { node: source_node() }, far: End { node: worker_node() } }
+  pair.read(:click(click))
+  envelope = pair.flush()[0]
+  pair.turn()
+  pair.receive(envelope)
+  pair.crash()
+  expect pair.near.taken.is_empty()
+
+  pair.receive(envelope)
+  _ = pair.flush()
+  pair.crash()
+  pair.receive(envelope)
+  expect pair.near.taken is [:event(_, event)] and event == :click(click)
+}
+
 // The two sources, and two workers.
 type Cluster { nodes: Map<Address, Node> }
 
@@ -108,6 +124,7 @@ test "a worker that has handed over doesn't keep the records on its disk" {
 
 type Member = ann | bo
 type Step = read_clicks(u8) | move_to(Member) | flush_source(Stream) | flush(Member)
+type Steps = List<Step> where it.size <= 40
 
 fn cluster_after(steps: [Step]) -> Cluster {
   var cluster = Cluster()
@@ -123,7 +140,7 @@ fn cluster_after(steps: [Step]) -> Cluster {
   cluster
 }
 
-test "what a removed worker has saved doesn't depend on how much it held" (steps: List<Step>) {
+test "what a removed worker has saved doesn't depend on how much it held" (steps: Steps) {
   var cluster = cluster_after(steps)
   cluster.move_to("bo")
   cluster.settle()

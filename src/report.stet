@@ -4,6 +4,12 @@ import ./matching { Verdict }
 // The matched clicks, then the late ones, and then those with no display. The order doesn't depend
 // on when the verdicts came, so the reports of two runs can be compared.
 pub type Report { pub readonly verdicts: List<Verdict> }
+  claim every at in 1..@verdicts.size { may_precede(@verdicts[at - 1], @verdicts[at]) }
+
+spec fn may_precede(a: Verdict, b: Verdict) -> Bool {
+  if a.outcome != b.outcome { return a.outcome == :matched or b.outcome == :no_display }
+  a.click.time < b.click.time or (a.click.time == b.click.time and a.click.id <= b.click.id)
+}
 
 pub fn Report.new(take verdicts: List<Verdict>) -> Report {
   // No verdict is lost, repeated or changed.
@@ -13,7 +19,7 @@ pub fn Report.new(take verdicts: List<Verdict>) -> Report {
   Report { verdicts }
 }
 
-spec fn line_of(verdict: Verdict) -> [u8] {
+pub spec fn line_of(verdict: Verdict) -> [u8] {
   "{verdict.outcome.word} {verdict.click.id} {verdict.click.display_id}\n".bytes
 }
 

@@ -1,6 +1,7 @@
 #!/usr/bin/env python3
 """Checks what only separate runs of the built program can show about its output."""
 import os
+import signal
 import subprocess
 
 CRASHING = ["ann", "clicks", "bo", "di"] * 3
@@ -10,8 +11,8 @@ LINES += [f"{n + n % 70} click c{n} d{n // 4 * 4}" for n in range(200)]
 LINES += [f"{n * 20} crash {node} for 9" for n, node in enumerate(CRASHING)]
 
 
-def run(stdout):
-    command = [os.environ["PROGRAM"], "--trace", "--seed", "7"]
+def run(stdout, options=("--trace", "--seed", "7")):
+    command = [os.environ["PROGRAM"], *options]
     return subprocess.run(
         command, input="\n".join(LINES), stdout=stdout, stderr=subprocess.PIPE, text=True
     )
@@ -23,5 +24,11 @@ assert (first.returncode, first.stderr) == (0, ""), first.stderr
 assert "crashes" in first.stdout and first.stdout == second.stdout, "a seed gave two different runs"
 
 with open("/dev/full", "w") as full:
-    lost = run(full)
-assert lost.returncode == 3 and "the output is incomplete" in lost.stderr, lost
+    for lost in [run(full), run(full, options=())]:
+        assert lost.returncode == 3 and "the output is incomplete" in lost.stderr, lost
+
+# As after `| head`. A shell shows this as 141.
+reader, writer = os.pipe()
+os.close(reader)
+closed = run(writer)
+assert (closed.returncode, closed.stderr) == (-signal.SIGPIPE, ""), closed
