@@ -36,9 +36,15 @@ pub fn Link.send<T: Copy + Owned>(edit self, take message: T) {
   @unacknowledged.edit_value(messages => messages.push(message))
 }
 
+// Says that it owes no reply, and has no message that it's free to send.
+pub spec fn Link.is_quiet(self) -> Bool {
+  not @owes_reply and (@awaited is not none or @unacknowledged.is_empty())
+}
+
 // Returns the packet that should go out now, if there's anything to say.
 pub fn Link.next_packet<T: Owned>(edit self) -> Packet<T>? {
   claim @sent == old @sent and @received == old @received
+  claim (result is none) == (old self).is_quiet() and @is_quiet()
   claim if result is some(packet) {
     is_part(@sent, packet.first, packet.messages) and packet.received == @received
   }

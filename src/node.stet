@@ -26,8 +26,14 @@ pub type State {
   pub readonly links: Links = Map(),
   memory: ProofOnly<Memory>,  // what a crash mustn't change in those three
   work: Int = 0,              // the weight of all its inputs so far
+  touched: Set<Int> = Set(),  // the positions of the links that the next flush has to look at
 }
   claim @memory.describes(@role, @entries_read, @links)
+  claim are_quiet_except(@links, @touched)
+
+spec fn are_quiet_except(links: Links, touched: Set<Int>) -> Bool {
+  every at in 0..links.size { touched.has(at) or links.value_at(at).is_quiet() }
+}
 
 fn State.new(role: Role) -> State {
   claim identical(result.memory, Memory { role })
@@ -51,24 +57,25 @@ fn State.apply(edit self, input: Input) -> List<Message> {
       @entries_read += 1
       @memory =
         proof_only(Memory { ..@memory.with_step(@role, outgoing), entries_read: @entries_read })
-      send(edit @links, outgoing)
+      send(edit @links, edit @touched, outgoing)
       []
     }
     :packet(from, packet) => {
-      messages = receive(edit @links, from, packet)
+      messages = receive(edit @links, edit @touched, from, packet)
       spec start = @memory.after_receipt(from, packet)
       prove messages == @memory.ledger(from).new_messages(packet)
       spec var memory = start
       for at, message in messages {
         invariant identical(memory, start.after_messages(messages[..at]))
         invariant memory.describes(@role, @entries_read, @links)
+        invariant are_quiet_except(@links, @touched)
         invariant every peer: Address {
           ledger_of(@links, peer).extends(ledger_of(old @links, peer))
         }
 
         outgoing = @role.handle_message(message)
         spec memory = memory.with_step(@role, outgoing)
-        send(edit @links, outgoing)
+        send(edit @links, edit @touched, outgoing)
       }
 
       @memory = proof_only(memory)
@@ -77,18 +84,29 @@ fn State.apply(edit self, input: Input) -> List<Message> {
   }
 }
 
-fn receive(edit links: Links, from: Address, packet: Packet<Message>) -> List<Message> {
+fn receive(
+  edit links: Links,
+  edit touched: Set<Int>,
+  from: Address,
+  packet: Packet<Message>,
+) -> List<Message> {
   spec before = ledger_of(old links, from)
 
+  proved require are_quiet_except(links, touched)
+  claim are_quiet_except(links, touched)
   claim result == before.new_messages(packet) and ledger_of(links, from) == before.after(packet)
   claim every peer: Address {
     peer == from or ledger_of(links, peer) == ledger_of(old links, peer)
   }
 
-  links.get_or_insert(from, Link.new()).receive(packet)
+  position = links.position_or_insert(from, Link.new())
+  touched.add(position)
+  links.value_at(position).receive(packet)
 }
 
-fn send(edit links: Links, take outgoing: List<Outgoing>) {
+fn send(edit links: Links, edit touched: Set<Int>, take outgoing: List<Outgoing>) {
+  proved require are_quiet_except(links, touched)
+  claim are_quiet_except(links, touched)
   claim every peer: Address {
     before = ledger_of(old links, peer)
     ledger_of(links, peer) == Ledger { ..before, sent: before.sent + messages_to(peer, outgoing) }
@@ -101,7 +119,9 @@ fn send(edit links: Links, take outgoing: List<Outgoing>) {
         == Ledger { ..before, sent: before.sent + messages_to(peer, (old outgoing)[..at]) }
     }
 
-    links.get_or_insert(item.to, Link.new()).send(item.message)
+    position = links.position_or_insert(item.to, Link.new())
+    touched.add(position)
+    links.value_at(position).send(item.message)
   }
 }
 
@@ -223,6 +243,7 @@ fn Node.accept(edit self, take input: Input) -> List<Message> {
 pub fn Node.flush(edit self) -> List<Envelope> {
   claim identical(@told, old @told + result)
   claim every envelope in result { envelope.from == @address }
+  claim every _, link in @state.links { link.is_quiet() }
   claim identical(@storage.memory(), old @state.memory) and @unsaved.is_empty()
 
   @storage.save(replace(edit @unsaved, []), @state)
@@ -238,13 +259,18 @@ fn State.next_packets(edit self, from: Address) -> List<Envelope> {
     envelope.packet.first == @memory.ledger(envelope.to).acknowledged
   }
 
+  claim every envelope in result { envelope.from == from }
+  claim @touched.is_empty()
+
   var envelopes = List<Envelope>()
-  for peer, edit link in @links {
+  positions = replace(edit @touched, Set())
+  for position in positions {
+    invariant every at in 0..@links.size { _rest.has(at) or @links.value_at(at).is_quiet() }
     invariant every each: Address { ledger_of(@links, each) == @memory.ledger(each) }
     invariant every envelope in envelopes { @memory.ledger(envelope.to).stands_by(envelope.packet) }
 
-    packet = link.next_packet() else continue
-    envelopes.push(Envelope { from, to: peer, packet })
+    packet = @links.value_at(position).next_packet() else continue
+    envelopes.push(Envelope { from, to: @links.key_at(position), packet })
   }
 
   envelopes
@@ -256,7 +282,15 @@ pub fn Node.awaits(self, peer: Address, end: Size) -> Bool {
 }
 
 // Has the next flush repeat what the peer hasn't acknowledged.
-pub fn Node.retry(edit self, peer: Address) { @state.links[peer].retry() }
+pub fn Node.retry(edit self, peer: Address) { @state.retry(peer) }
+
+fn State.retry(edit self, peer: Address) {
+  claim identical(@memory, old @memory)
+
+  position = @links.position(peer) else panic("a retry is for a link that exists")
+  @touched.add(position)
+  @links.value_at(position).retry()
+}
 
 // Loses all that's in memory, and starts again from the disk.
 pub fn Node.crash(edit self) {
@@ -270,5 +304,6 @@ pub fn Node.crash(edit self) {
 fn State.retry_all(edit self) {
   claim identical(@memory, old @memory)
 
-  for _, edit link in @links { link.retry() }
+  peers = @links.keys()
+  for peer in peers { @retry(peer) }
 }
