@@ -15,6 +15,13 @@
   Several clicks may name one display, and each of them can match it.
 - **What does a crash destroy?** Here it's the node's memory, and not its disk, and the node always
   comes back. A node that's lost for good would need replicas, which the spec doesn't ask for.
+- **May a source know its future?** Here it reads a finished log, so its marker looks ahead: it's the
+  time of the earliest record that hasn't arrived, or the stream's end if there's none. A live source
+  couldn't. The operator would have to supply markers or a limit on delays, and records could then
+  arrive behind a marker.
+- **Should ids that only look alike be refused?** Here they're compared byte for byte, and only ASCII
+  white space divides words. So a no-break space after `d1` makes a different id, and its click is
+  reported with no display. Refusing such characters would catch that, but restrict the ids.
 
 ## Rules that must always hold
 1. Every click is reported exactly once, so none is matched twice and none goes missing.
@@ -29,13 +36,13 @@
 ## Other rules
 - Two displays, or two clicks, with the same id are refused, and so is a setting that's given twice.
 - A line ends with LF or CR LF. One that has a CR in the middle is refused, even in its comment.
-- A source reads a finished log, so its marker looks ahead: it's the time of the earliest record
-  that hasn't arrived, or the stream's end if there's none.
 - Each stream makes the worker changes in order of their times, or of their lines in a tie. A change
   with a short lag waits for an earlier one with a long lag.
 - A worker that's removed keeps running until it has handed over, and may be added again.
 - A crash or a cut may name any worker that appears anywhere in the scenario. Crashes of one node
   that overlap last until the later restart, and cuts do likewise.
 - A node saves its inputs 2 ticks after the first of them, so a crash loses at most that much.
+- The second copy of a repeated packet may take up to ten times `--latency`.
+- A node doesn't retry while its peer is down or cut off, and does so as soon as that ends.
 - The trace shows a message again if a crash lost it and it was sent again. It doesn't show
   acknowledgments, except as packets that are lost.

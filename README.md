@@ -63,8 +63,11 @@ A node is a worker, one of the sources `displays` and `clicks`, or the `collecto
   acknowledged. It saves its inputs in a journal before it sends anything that depends on them.
 
 src/simulation.stet supplies the clock and the faults. A million displays and a million clicks, with
-100 worker changes and 200 crashes, take about 13 s and 600 MB with `keep`, and three times that
-without. Runs slow down sharply as `--loss` passes 90.
+100 worker changes and 200 crashes, take about 10 s and 650 MB with `keep`, and 30 s and 900 MB
+without. Three things make a run slower:
+- Every marker goes to every partition, so 20,000 clicks take 5 s with 4096 of them.
+- A crash reloads all of its node's state. 5,000 of the collector, among 100,000 clicks, take 16 s.
+- A record that's waiting for a lagging stream passes through each of its partition's owners in turn.
 
 ## What's proved, and what isn't
 
@@ -97,19 +100,28 @@ sources and tenures, and supposes that each sender's messages arrive once and in
 - **A node** comes back from a crash with the records, messages and place in its log that it had at
   its last save. Packets only leave just after a save. Every message that has left keeps its number,
   and every acknowledgment stays true, through any later input or crash.
-- **A report** has one line for each of its verdicts, and nothing else.
+- **Any two nodes** (src/pair.stet) take each other's messages once and in order, however packets are
+  lost, repeated or reordered, and whenever either crashes. The sender keeps each message until the
+  receiver has saved it.
+- **A report** has one line for each of its verdicts, in the order given above, and nothing else. A
+  run that exits with 0 has printed all of it, and without `--trace` has printed nothing more.
 
 **Checked on every run:** the collected verdicts are a single worker's. If they weren't, the program
-would panic and print no report. It's proved that a report which passes has each click once.
+would panic and print no report. It's proved that a report which passes has each click once, with the
+outcome that the three rules give.
 
 **Only tested:**
-- That the parts add up to the model: that links, nodes and workers together give each tenure its
-  events once and in order, and that a run ends. The model also runs a partition's owners one after
-  another. That this leaves out no order is argued in src/model/chain.stet, and not proved. The
-  tests compare generated scenarios with a separate plain join, and find every record after every
-  action, to see that none is lost, doubled or given up on too soon. They also crash each node at
-  each tick of a handover, and run the built program on 200,000 clicks.
-- The clock and the faults: the ticks at which things happen, and that a seed repeats its run.
+- That the parts add up to the model: that packets go to the right node, that a node passes messages
+  to and from its worker or source unchanged, and that a run ends. The model also runs a partition's
+  owners one after another. That this leaves out no order is argued in src/model/chain.stet, and not
+  proved. The tests compare generated scenarios with a separate plain join, and find every record
+  after every action, to see that none is lost, doubled or given up on too soon. They also crash
+  each node at each tick of a handover, and run the built program on 200,000 clicks.
+- That markers advance, records match and displays are forgotten as soon as they can be.
+- The clock and the faults: the ticks at which things happen, that packets are lost, repeated and
+  delayed as the options say, that a crash destroys what wasn't saved, and that a seed repeats its
+  run.
 - Which worker the hashing picks, and that the worker changes are made in order of their times.
 - Reading a scenario, apart from a proof that its ids are unique.
-- The order of the report's lines, the trace, and getting both to standard output.
+- The trace, and the exit codes.
+- Time and memory. Peak memory is checked by hand, with `slow/memory.py tmp/main`.
