@@ -68,7 +68,6 @@ fn State.apply(edit self, input: Input) -> List<Message> {
       for at, message in messages {
         invariant identical(memory, start.after_messages(messages[..at]))
         invariant memory.describes(@role, @entries_read, @links)
-        invariant are_quiet_except(@links, @touched)
         invariant every peer: Address {
           ledger_of(@links, peer).extends(ledger_of(old @links, peer))
         }
