@@ -1,39 +1,31 @@
 # Notes
 
 ## Open questions about the spec
-- **What is a click that "came too late"?** Here it's one that happened after its display's window
-  had closed. It could also mean one that reached the exchange behind its stream's progress marker.
-  That can't happen here: a marker never passes a record that's still to come, so a delayed click
-  is judged like any other.
-- **When has the display stream "passed a click's window"?** Here it's once the stream has passed
-  the click's own time, since a display can only match a click that isn't before it. Waiting a
-  further `window` ticks would delay verdicts, and change none.
-- **How long is a display remembered after its window?** It takes a remembered display to tell a
-  late click from one with no display, and the spec gives no limit. So the default is for ever, and
-  an operator who wants workers to forget says when, with `keep`.
-- **How is a click tied to the display that caused it?** Here the click names the display's id.
-  Several clicks may name one display, and each of them can match it.
-- **What does a crash destroy?** Here it's the node's memory, and not its disk, and the node always
-  comes back. A node that's lost for good would need replicas, which the spec doesn't ask for.
-- **May a source know its future?** Here it reads a finished log, so its marker looks ahead: it's the
-  time of the earliest record that hasn't arrived, or the stream's end if there's none. A live source
-  couldn't. The operator would have to supply markers or a limit on delays, and records could then
-  arrive behind a marker.
-- **Should ids that only look alike be refused?** Here they're compared byte for byte, and only ASCII
-  white space divides words. So a no-break space after `d1` makes a different id, and its click is
-  reported with no display. Refusing such characters would catch that, but restrict the ids.
+None.
 
 ## Rules that must always hold
 1. Every click is reported exactly once, so none is matched twice and none goes missing.
-2. The report is the one that a single worker would give, whatever the worker changes, crashes and
-   lost or repeated messages.
+2. The report is the one that a single worker would give. It depends only on the records, `window`,
+   `keep` and the waits, and never on workers, partitions, faults or the network.
 3. A click is declared late or without a display only after the display stream has passed its
-   window, and no handover that could affect it is pending.
-4. Nothing that could still match is thrown away.
-5. A crash never takes back something that another node has already been told.
-6. The same input and seed give the same run.
+   window, and no handover that could affect it is pending. With `wait-for-displays`, the stream
+   has to have passed the click's deadline.
+4. No click is given up on, and no display is forgotten, while a record that it would meet and match
+   is still on its way.
+5. A longer wait never loses a match, and waits that cover every delay give the same report as none.
+6. A crash never takes back something that another node has already been told.
+7. The same input and seed give the same run.
 
 ## Other rules
+- The display stream has passed a click's window once it has passed the click's own time, since a
+  display can only match a click that isn't before it.
+- Several clicks may name one display, and each of them can match it.
+- A crash destroys a node's memory and not its disk, and the node always comes back.
+- Ids are compared byte for byte, and only ASCII white space divides words.
+- A stream with a wait sends a marker at tick 0, and at the tick after each deadline of the other
+  stream's records. The marker is that tick, and the trace never says that the stream has ended.
+- With `keep` and either wait, a display is forgotten once no click to come can use it, and the late
+  clicks on it have their verdicts.
 - Two displays, or two clicks, with the same id are refused, and so is a setting that's given twice.
 - A line ends with LF or CR LF. One that has a CR in the middle is refused, even in its comment.
 - Each stream makes the worker changes in order of their times, or of their lines in a tie. A change
