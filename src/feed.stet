@@ -17,8 +17,8 @@ type Arrival { tick: Int, time: Ticks, entry: Entry }
 // Counts the scenario's lines that give this record of the stream.
 pub spec fn times_given(scenario: Scenario, stream: Stream, record: Entry) -> Int {
   match stream {
-    :displays => scenario.displays.count(each => record == :display(each.record))
-    :clicks => scenario.clicks.count(each => record == :click(each.record))
+    :displays => scenario.displays.count(each => record == :display(each))
+    :clicks => scenario.clicks.count(each => record == :click(each))
   }
 }
 
@@ -118,18 +118,10 @@ fn arrivals(scenario: Scenario, stream: Stream) -> List<Arrival> {
 
   match stream {
     :displays => scenario.displays.map(each => {
-      Arrival {
-        tick: each.record.time + each.delay,
-        time: each.record.time,
-        entry: :display(each.record),
-      }
+      Arrival { tick: each.timing().arrival(), time: each.time, entry: :display(each) }
     })
     :clicks => scenario.clicks.map(each => {
-      Arrival {
-        tick: each.record.time + each.delay,
-        time: each.record.time,
-        entry: :click(each.record),
-      }
+      Arrival { tick: each.timing().arrival(), time: each.time, entry: :click(each) }
     })
   }
 }

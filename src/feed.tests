@@ -1,14 +1,12 @@
 import ./matching { Click, Display, Window }
-import ./scenario { Delayed }
 
 const empty = Scenario { window: Window { length: 1 }, workers: ["ann"] }
 
 test "a delayed record holds the marker back until it has arrived" {
-  slow = Display { time: 10, id: "slow" }
+  slow = Display { time: 10, id: "slow", delay: 15 }
   quick = Display { time: 20, id: "quick" }
   last = Display { time: 50, id: "last" }
-  displays = [(last, 0), (slow, 15), (quick, 0)].map(((record, delay)) => Delayed { record, delay })
-  expect log_of(Scenario { ..empty, displays }, :displays) == [
+  expect log_of(Scenario { ..empty, displays: [last, slow, quick] }, :displays) == [
     Timed { tick: 0, entry: :progress(10) },
     Timed { tick: 20, entry: :display(quick) },
     Timed { tick: 25, entry: :display(slow) },
@@ -36,9 +34,7 @@ test "a log is in order of its ticks, and a change applies to its own tick's rec
   changed: [(u8, u8)],
 ) {
   var plan = copy empty
-  for at, (time, delay) in shown {
-    plan.displays.push(Delayed { record: Display { time, id: "d{at}" }, delay })
-  }
+  for at, (time, delay) in shown { plan.displays.push(Display { time, id: "d{at}", delay }) }
 
   for (time, lag) in changed {
     plan.changes.push(Change { time, workers: ["bo"], display_lag: lag })
@@ -55,10 +51,10 @@ test "a record arrives after its delay, and a marker is the earliest time still 
 ) {
   var plan = copy empty, due = List<(Int, Timed)>()
   for at, (time, delay) in records {
-    display = Display { time, id: "d{at}" }
-    click = Click { time, id: "c{at}", display_id: "d" }
-    plan.displays.push(Delayed { record: display, delay })
-    plan.clicks.push(Delayed { record: click, delay })
+    display = Display { time, id: "d{at}", delay }
+    click = Click { time, id: "c{at}", display_id: "d", delay }
+    plan.displays.push(display)
+    plan.clicks.push(click)
     entry: Entry = if stream == :displays { :display(display) } else { :click(click) }
     due.push((time, Timed { tick: Int(time) + delay, entry }))
   }

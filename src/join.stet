@@ -1,11 +1,11 @@
 // The records that a worker holds for one partition: displays that may yet be clicked, and clicks
 // that have no verdict. It's the caller who knows when it's safe to give up on either.
 import sorted { SortedMap }
-import ./matching { Click, Display, Ticks, Verdict, Window }
+import ./matching { Click, Display, Timing, Verdict, Window }
 
 pub type Join {
   pub readonly window: Window,
-  pub readonly displays: Map<Text, Ticks> = Map(),
+  pub readonly displays: Map<Text, Timing> = Map(),
   pub readonly waiting: SortedMap<Click, ()> = SortedMap.new(),
 
   // These two indexes only suggest what to look at. A mistake in one could delay a match or keep a
@@ -29,8 +29,8 @@ pub spec fn Join.times_held(self, click: Click) -> Int {
 }
 
 // Says whether a verdict is what the matching rule gives for these displays.
-pub spec fn is_fair(verdict: Verdict, window: Window, displays: Map<Text, Ticks>) -> Bool {
-  verdict.outcome == window.judge(verdict.click.time, displays.get(verdict.click.display_id))
+pub spec fn is_fair(verdict: Verdict, window: Window, displays: Map<Text, Timing>) -> Bool {
+  verdict.outcome == window.judge(verdict.click.timing(), displays.get(verdict.click.display_id))
 }
 
 // Matches the click if it can, and otherwise keeps it.
@@ -47,7 +47,10 @@ pub fn Join.add_click(edit self, click: Click) -> List<Verdict> {
   }
 
   shown = @displays.get(click.display_id)
-  if @window.judge(click.time, shown) == :matched { return [Verdict { click, outcome: :matched }] }
+  if @window.judge(click.timing(), shown) == :matched {
+    return [Verdict { click, outcome: :matched }]
+  }
+
   if shown is none {
     @awaiting_display.get_or_insert(click.display_id, Set()).add(click)
   }
@@ -60,7 +63,8 @@ pub fn Join.add_click(edit self, click: Click) -> List<Verdict> {
 pub fn Join.add_display(edit self, display: Display) -> List<Verdict> {
   claim @window == old @window
   claim every id: Text {
-    @displays.get(id) == if id == display.id { some(display.time) } else { (old @displays).get(id) }
+    @displays.get(id)
+      == if id == display.id { some(display.timing()) } else { (old @displays).get(id) }
   }
 
   claim every verdict in result {
@@ -71,13 +75,13 @@ pub fn Join.add_display(edit self, display: Display) -> List<Verdict> {
     times_judged(result, click) + @times_held(click) == (old self).times_held(click)
   }
 
-  @displays[display.id] = display.time
+  @displays[display.id] = display.timing()
   if @window.keep is not none { @oldest_displays.push(display, is_older) }
 
   var verdicts = List<Verdict>()
   clicks = @awaiting_display.swap_remove(display.id) else return verdicts
   for click in clicks.into_list() {
-    outcome = @window.judge(click.time, @displays.get(click.display_id))
+    outcome = @window.judge(click.timing(), @displays.get(click.display_id))
     if outcome == :matched and @waiting.remove(click) is not none {
       verdicts.push(Verdict { click, outcome })
     }
@@ -106,7 +110,7 @@ pub fn Join.judge_clicks_before(edit self, marker: Int) -> List<Verdict> {
     click = first.key
     _ = @waiting.remove(click)
     remove_from_index(edit @awaiting_display, click)
-    outcome = @window.judge(click.time, @displays.get(click.display_id))
+    outcome = @window.judge(click.timing(), @displays.get(click.display_id))
     verdicts.push(Verdict { click, outcome })
   }
 
@@ -124,12 +128,12 @@ pub fn Join.forget_displays(edit self, marker: Int) {
   claim @window == old @window and identical(@waiting, old @waiting)
   claim every id, shown in @displays { (old @displays).get(id) == shown }
   claim every id, shown in old @displays {
-    @displays.has(id) or @window.has_forgotten(shown, marker)
+    @displays.has(id) or @window.has_forgotten(shown.time, marker)
   }
 
   while @oldest_displays.peek() is some(oldest) {
     shown = @displays.get(oldest.id) else panic("the index only lists displays that are held")
-    if not @window.has_forgotten(shown, marker) { return }
+    if not @window.has_forgotten(shown.time, marker) { return }
     @displays.swap_remove(oldest.id)
     @oldest_displays.pop(is_older)
   }
@@ -137,7 +141,7 @@ pub fn Join.forget_displays(edit self, marker: Int) {
 
 // Removes all the displays, so that they can be handed over. It frees their room too, as `clear`
 // wouldn't, since any number of old tenures may be left waiting for the other stream.
-pub fn Join.take_displays(edit self) -> Map<Text, Ticks> {
+pub fn Join.take_displays(edit self) -> Map<Text, Timing> {
   claim @window == old @window and identical(@waiting, old @waiting)
   claim identical(result, old @displays) and @displays.is_empty()
 

@@ -51,21 +51,16 @@ fn read_scenario(files: [cli.File]) -> Scenario {
 fn checked_report(plan: Scenario, take verdicts: List<Verdict>) -> Report? {
   // Each of the scenario's clicks is in the report once, whatever the workers did.
   claim if result is some(checked) {
-    is_permutation(
-      checked.verdicts.map(verdict => verdict.click),
-      plan.clicks.map(click => click.record),
-    )
+    is_permutation(checked.verdicts.map(verdict => verdict.click), plan.clicks)
   }
 
   // Its outcome follows the matching rule, for the display that it names.
   claim if result is some(checked) {
-    shown = matching.display_times(plan.displays.map(display => display.record))
+    shown = matching.display_times(plan.displays)
     every verdict in checked.verdicts { is_fair(verdict, plan.window, shown) }
   }
 
-  displays = plan.displays.map(display => display.record)
-  clicks = plan.clicks.map(click => click.record)
-  expected = Report(matching.join_on_one_worker(plan.window, displays, clicks))
+  expected = Report(matching.join_on_one_worker(plan.window, plan.displays, plan.clicks))
   actual = Report(verdicts)
   if actual == expected { actual } else { none }
 }

@@ -1,7 +1,6 @@
 // These tests run the real main on a simulated machine.
 import server/scenarios { CommandResult, run_command }
 import ./matching { Click, Display, Window }
-import ./scenario { Delayed }
 
 const setup = "window 30\nworkers ann,bo\n108 workers bo,cy click-lag 20\n"
 const displays = "100 display d1\n105 display d2 delay 40\n"
@@ -152,8 +151,8 @@ test "the check on every run refuses a verdict that's missing, repeated, wrong o
   plan = Scenario {
     window: Window { length: 30 },
     workers: ["ann"],
-    displays: [Delayed { record: Display { time: 100, id: "d" }, delay: 0 }],
-    clicks: [hit, miss].map(verdict => Delayed { record: verdict.click, delay: 0 }),
+    displays: [Display { time: 100, id: "d" }],
+    clicks: [hit, miss].map(verdict => verdict.click),
   }
 
   expect checked_report(plan, [miss, hit])?.lines() == "matched c1 d\nlate c2 d\n"

@@ -1,22 +1,22 @@
 test "both ends of the window match" {
   window = Window { length: 30 }
-  expect window.judge(99, 100) == :no_display
-  expect window.judge(100, 100) == :matched
-  expect window.judge(130, 100) == :matched
-  expect window.judge(131, 100) == :late
-  expect window.judge(max_ticks, 100) == :late
-  expect window.judge(100, none) == :no_display
+  expect window.judge_by_time(99, 100) == :no_display
+  expect window.judge_by_time(100, 100) == :matched
+  expect window.judge_by_time(130, 100) == :matched
+  expect window.judge_by_time(131, 100) == :late
+  expect window.judge_by_time(max_ticks, 100) == :late
+  expect window.judge_by_time(100, none) == :no_display
 }
 
 test "a click is late only while its display is kept" {
   window = Window { length: 30, keep: 10 }
-  expect window.judge(140, 100) == :late
-  expect window.judge(141, 100) == :no_display
+  expect window.judge_by_time(140, 100) == :late
+  expect window.judge_by_time(141, 100) == :no_display
 }
 
 test "the largest times don't overflow" {
   window = Window { length: max_ticks, keep: max_ticks }
-  expect window.judge(max_ticks, each(0, max_ticks)) == :matched
+  expect window.judge_by_time(max_ticks, each(0, max_ticks)) == :matched
 }
 
 test "one worker judges each click by the display that it names" {

@@ -5,9 +5,6 @@ import ./placement { PartitionCount, Workers, max_partitions }
 
 const default_partitions = 16
 
-// A record, which reaches the exchange `delay` ticks after it happened.
-pub data Delayed<T> { record: T, delay: Ticks }
-
 // A new set of workers. Each stream switches to it after a lag of its own.
 pub data Change { time: Ticks, workers: Workers, display_lag: Ticks = 0, click_lag: Ticks = 0 }
 
@@ -21,18 +18,18 @@ pub data Scenario {
   partitions: PartitionCount = default_partitions,
   changes: List<Change> = [],
   outages: List<Outage> = [],
-  displays: List<Delayed<Display>> = [],
-  clicks: List<Delayed<Click>> = [],
+  displays: List<Display> = [],
+  clicks: List<Click> = [],
 }
 
 pub spec fn Scenario.has_unique_ids(self) -> Bool { are_ids_unique(@displays, @clicks) }
 
-spec fn are_ids_unique(displays: [Delayed<Display>], clicks: [Delayed<Click>]) -> Bool {
+spec fn are_ids_unique(displays: [Display], clicks: [Click]) -> Bool {
   (every later in 0..displays.size {
-    every at in 0..later { displays[at].record.id != displays[later].record.id }
+    every at in 0..later { displays[at].id != displays[later].id }
   })
     and every later in 0..clicks.size {
-      every at in 0..later { clicks[at].record.id != clicks[later].record.id }
+      every at in 0..later { clicks[at].id != clicks[later].id }
     }
 }
 
@@ -55,14 +52,14 @@ pub type Reader {
   partitions: PartitionCount? = none,
   changes: List<Change> = [],
   outages: List<Outage> = [],
-  displays: List<Delayed<Display>> = [],
-  clicks: List<Delayed<Click>> = [],
+  displays: List<Display> = [],
+  clicks: List<Click> = [],
   display_ids: Set<Text> = Set(),
   click_ids: Set<Text> = Set(),
 }
   claim are_ids_unique(@displays, @clicks)
-  claim every display in @displays { @display_ids.has(display.record.id) }
-  claim every click in @clicks { @click_ids.has(click.record.id) }
+  claim every display in @displays { @display_ids.has(display.id) }
+  claim every click in @clicks { @click_ids.has(click.id) }
 
 pub fn Reader.new() -> Reader { Reader {} }
 
@@ -84,14 +81,14 @@ pub fn Reader.add_line(edit self, line: [u8]) {
       )
     }
     [time, "display", id, ..] => {
-      record = Display { time: parse_ticks(time), id }
+      shown = parse_ticks(time)
       if not @display_ids.add(id) { fail invalid("there's already a display {id}") }
-      @displays.push(Delayed { record, delay: parse_delay(words[3..]) })
+      @displays.push(Display { time: shown, id, delay: parse_delay(words[3..]) })
     }
     [time, "click", id, display_id, ..] => {
-      record = Click { time: parse_ticks(time), id, display_id }
+      clicked = parse_ticks(time)
       if not @click_ids.add(id) { fail invalid("there's already a click {id}") }
-      @clicks.push(Delayed { record, delay: parse_delay(words[4..]) })
+      @clicks.push(Click { time: clicked, id, display_id, delay: parse_delay(words[4..]) })
     }
     else => fail invalid(expected_form(words))
   }

@@ -12,9 +12,8 @@ fn problem(text: Str) -> Text {
 test "reads settings and records in any order, and skips comments" {
   scenario = parse("7 click c#1 d1 delay 2 # why\n\n  keep\t5\n3 display d1\nworkers a\nwindow 30")
   expect scenario.window == Window { length: 30, keep: 5 }
-  expect scenario.displays == [Delayed { record: Display { time: 3, id: "d1" }, delay: 0 }]
-  expect scenario.clicks
-    == [Delayed { record: Click { time: 7, id: "c#1", display_id: "d1" }, delay: 2 }]
+  expect scenario.displays == [Display { time: 3, id: "d1" }]
+  expect scenario.clicks == [Click { time: 7, id: "c#1", display_id: "d1", delay: 2 }]
 }
 
 test "reads the workers and their changes" {
@@ -76,11 +75,11 @@ fn option(name: Str, value: Ticks?) -> Text { value.map(ticks => " {name}\t{tick
 fn Line.write(self, time: Ticks, id: Text, edit plan: Scenario) -> Text {
   match self {
     :display(delay) => {
-      plan.displays.push(Delayed { record: Display { time, id }, delay: delay else 0 })
+      plan.displays.push(Display { time, id, delay: delay else 0 })
       "{time} display {id}{option("delay", delay)}"
     }
     :click(delay) => {
-      plan.clicks.push(Delayed { record: Click { time, id, display_id: "0" }, delay: delay else 0 })
+      plan.clicks.push(Click { time, id, display_id: "0", delay: delay else 0 })
       "{time} click {id} 0{option("delay", delay)}"
     }
     :change(displays, clicks) => {

@@ -3,7 +3,7 @@ import ./matching { Click, Display, Outcome, Window }
 import ./messages { Message, TenureId }
 import ./model/inputs { chain_for }
 import ./placement { partition_of }
-import ./scenario { Change, Delayed, Fault }
+import ./scenario { Change, Fault }
 
 const names = ["ann", "bo", "cy", "di"]
 
@@ -46,13 +46,20 @@ fn busy_scenario(seed: Int) -> Scenario {
   ids = rng.between(1, 20)
   for number in 0..ids {
     if rng.chance(0.2) { continue }
-    record = Display { time: rng.below(span), id: "d{number}" }
-    plan.displays.push(Delayed { record, delay: some_ticks(edit rng, span) })
+    plan.displays.push(Display {
+      time: rng.below(span),
+      id: "d{number}",
+      delay: some_ticks(edit rng, span),
+    })
   }
 
   for number in 0..rng.below(40) {
-    record = Click { time: rng.below(span), id: "c{number}", display_id: "d{rng.below(ids)}" }
-    plan.clicks.push(Delayed { record, delay: some_ticks(edit rng, span) })
+    plan.clicks.push(Click {
+      time: rng.below(span),
+      id: "c{number}",
+      display_id: "d{rng.below(ids)}",
+      delay: some_ticks(edit rng, span),
+    })
   }
 
   plan
@@ -75,8 +82,8 @@ fn some_conditions(seed: Int) -> Conditions {
 // The model: a single worker that looks through every display. It shares no code with the program.
 fn expected_outcome(plan: Scenario, click: Click) -> Outcome {
   for display in plan.displays {
-    gap = click.time - display.record.time
-    if display.record.id != click.display_id or gap < 0 { continue }
+    gap = click.time - display.time
+    if display.id != click.display_id or gap < 0 { continue }
     if gap <= plan.window.length { return :matched }
     if gap - plan.window.length <= (plan.window.keep else gap) { return :late }
   }
@@ -87,8 +94,8 @@ fn expected_outcome(plan: Scenario, click: Click) -> Outcome {
 fn expect_one_right_verdict_each(plan: Scenario, verdicts: [Verdict]) {
   expect verdicts.size == plan.clicks.size
   for click in plan.clicks {
-    expect verdicts.filter(verdict => verdict.click.id == click.record.id)
-      == [Verdict { click: click.record, outcome: expected_outcome(plan, click.record) }]
+    expect verdicts.filter(verdict => verdict.click.id == click.id)
+      == [Verdict { click, outcome: expected_outcome(plan, click) }]
   }
 }
 
@@ -146,9 +153,9 @@ test "a worker gives up on a click only after it was sent every earlier display"
       if message is :verdict(verdict) and verdict.outcome != :matched {
         partition = partition_of(verdict.click.display_id, plan.partitions)
         for display in plan.displays {
-          is_relevant = partition_of(display.record.id, plan.partitions) == partition
-            and display.record.time <= verdict.click.time
-          if is_relevant { expect seen.has((from, display.record.id)) }
+          is_relevant = partition_of(display.id, plan.partitions) == partition
+            and display.time <= verdict.click.time
+          if is_relevant { expect seen.has((from, display.id)) }
         }
       }
     }
@@ -178,8 +185,8 @@ fn Census.add_role(edit self, role: Role) {
     :source(source) => for route in source.routes { @unfinished.add(route.tenure) }
     :worker(worker) => for id, tenure in worker.tenures {
       @unfinished.add(id)
-      for name, time in tenure.join.displays {
-        @add_display(Display { time, id: name }, :held_by(id))
+      for name, shown in tenure.join.displays {
+        @add_display(Display.of(name, shown), :held_by(id))
       }
 
       for click in tenure.join.waiting.keys() { @add_click(click, :held_by(id)) }
@@ -237,12 +244,12 @@ fn Census.expect_useful_displays_kept(self, plan: Scenario) {
     }
   }
 
-  gone = plan.displays.filter(display => not @displays.has(display.record))
+  gone = plan.displays.filter(display => not @displays.has(display))
   expect @displays.size + gone.size == plan.displays.size
   for display in gone {
     expect plan.window.keep is some(keep)
-      and display.record.time + plan.window.length + keep
-        < earliest[partition_of(display.record.id, plan.partitions)]
+      and display.time + plan.window.length + keep
+        < earliest[partition_of(display.id, plan.partitions)]
   }
 }
 
@@ -268,8 +275,7 @@ test "after every action, no record is lost or doubled, or given up on too soon"
   var simulation = Simulation(plan, some_conditions(seed)), before = simulation.census()
   while simulation.step((_, _) => {}) {
     now = simulation.census()
-    expect now.clicks.size == plan.clicks.size
-      and plan.clicks.all(click => now.clicks.has(click.record))
+    expect now.clicks.size == plan.clicks.size and plan.clicks.all(click => now.clicks.has(click))
     now.expect_useful_displays_kept(plan)
     for click, place in now.clicks {
       if place is :judged(:late | :no_display) and before.clicks[click] != place {
@@ -293,8 +299,8 @@ fn verdict_tick(plan: Scenario) -> Int {
 }
 
 test "an unmatched click waits for a slow display or handover, and not for the stream's end" {
-  click = Delayed { record: Click { time: 100, id: "c", display_id: "absent" }, delay: 0 }
-  last = Delayed { record: Display { time: 9000, id: "last" }, delay: 0 }
+  click = Click { time: 100, id: "c", display_id: "absent" }
+  last = Display { time: 9000, id: "last" }
   plan = Scenario {
     window: Window { length: 30 },
     workers: ["ann"],
@@ -304,7 +310,7 @@ test "an unmatched click waits for a slow display or handover, and not for the s
 
   expect 100 < verdict_tick(plan) < 120
 
-  slow = Delayed { record: Display { time: 100, id: "slow" }, delay: 400 }
+  slow = Display { time: 100, id: "slow", delay: 400 }
   expect 500 < verdict_tick(Scenario { ..plan, displays: [slow, last] }) < 520
 
   changes: List<Change> = [Change { time: 50, workers: ["bo"] }]
@@ -326,7 +332,7 @@ test "crashes or cuts that overlap last until the later end" {
       Outage { time: 0, fault, duration: first },
       Outage { time: 50, fault, duration: second },
     ],
-    clicks: [Delayed { record: Click { time: 200, id: "c", display_id: "absent" }, delay: 0 }],
+    clicks: [Click { time: 200, id: "c", display_id: "absent" }],
   }
 
   expect 500 < verdict_tick(plan) < 520
@@ -355,7 +361,7 @@ test "a crash destroys a message that wasn't saved yet, and no other" {
     window: Window { length: 30 },
     workers: ["ann"],
     outages: [Outage { time: crash_tick, fault: :crash(:worker("ann")), duration: 0 }],
-    clicks: [Delayed { record: Click { time: 100, id: "c", display_id: "absent" }, delay: 0 }],
+    clicks: [Click { time: 100, id: "c", display_id: "absent" }],
   }
 
   var arrivals = 0
@@ -385,10 +391,8 @@ test "any node can crash at any tick of a handover" {
         duration: each(0, 9),
       },
     ],
-    displays: shown.map(((time, id, delay)) => Delayed { record: Display { time, id }, delay }),
-    clicks: clicked.map(((time, display_id)) => {
-      Delayed { record: Click { time, id: "c{time}", display_id }, delay: 0 }
-    }),
+    displays: shown.map(((time, id, delay)) => Display { time, id, delay }),
+    clicks: clicked.map(((time, display_id)) => { Click { time, id: "c{time}", display_id } }),
   }
 
   expect_one_right_verdict_each(plan, run(plan, Conditions { latency: 2 }, (_, _) => {}))

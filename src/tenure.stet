@@ -5,7 +5,7 @@
 // So the displays may be several owners ahead of the clicks, or behind them. A match is final
 // wherever the two records meet, but a tenure gives up on a record only while it has both streams.
 import ./join { Join, is_fair, times_judged }
-import ./matching { Click, Display, Ticks, Verdict, Window }
+import ./matching { Click, Display, Timing, Verdict, Window }
 
 pub type Stream = displays | clicks
 
@@ -38,7 +38,7 @@ pub data Handover {
   to: Text,
   stream: Stream,
   marker: Marker,
-  displays: Map<Text, Ticks> = Map(),
+  displays: Map<Text, Timing> = Map(),
   clicks: List<Click> = [],
 }
 
@@ -86,10 +86,10 @@ pub spec fn Effects.times_handed_over(self, click: Click) -> Int {
   if @handover is some(handover) { handover.clicks.count(each => each == click) } else { 0 }
 }
 
-// Returns the time of a display that's held, or that comes in `event`.
-spec fn Tenure.shown(self, event: Event, id: Text) -> Ticks? {
+// Returns the timing of a display that's held, or that comes in `event`.
+spec fn Tenure.shown(self, event: Event, id: Text) -> Timing? {
   if event is :display(display) and display.id == id {
-    display.time
+    display.timing()
   } else {
     @join.displays.get(id)
   }
@@ -142,7 +142,7 @@ pub fn Tenure.handle(edit self, event: Event) -> Effects {
   // A verdict follows the matching rule, for the displays that this tenure has.
   claim every verdict in result.verdicts {
     shown = (old self).shown(event, verdict.click.display_id)
-    verdict.outcome == window.judge(verdict.click.time, shown)
+    verdict.outcome == window.judge(verdict.click.timing(), shown)
   }
 
   // No click is given up on while a handover is pending or its display could still come.
@@ -162,14 +162,14 @@ pub fn Tenure.handle(edit self, event: Event) -> Effects {
       @join.displays.get(id) == shown
         or (result.handover is some(handover) and handover.displays.get(id) == shown)
         or (@has_both_streams()
-          and window.has_forgotten(shown, @click_lane.marker)
+          and window.has_forgotten(shown.time, @click_lane.marker)
           and every click: Click {
-            if @join.waiting.has(click) { window.has_forgotten(shown, click.time) }
+            if @join.waiting.has(click) { window.has_forgotten(shown.time, click.time) }
           })
     }
   }
 
-  // No display is made up, or has its time changed.
+  // No display is made up, or has its timing changed.
   claim every id: Text {
     if @join.displays.get(id) is some(shown) { (old self).shown(event, id) == shown }
   }
@@ -230,7 +230,7 @@ fn Tenure.hand_over(edit self, stream: Stream, to: Str) -> Handover {
 // Returns the events that the next owner has to be sent, in order.
 pub fn Handover.events(self) -> List<Event> {
   claim result.size == @displays.size + @clicks.size + 1
-  claim every id, time in @displays { result.has(:display(Display { time, id })) }
+  claim every id, shown in @displays { result.has(:display(Display.of(id, shown))) }
   claim every click in @clicks { result.has(:click(click)) }
   claim every click: Click {
     result.count_of(:click(click)) == @clicks.count(each => each == click)
@@ -239,13 +239,13 @@ pub fn Handover.events(self) -> List<Event> {
   claim result.last() == :handed_over(@stream, @marker)
   claim every at in 0..result.size - 1 {
     match result[at] {
-      :display(display) => @displays.get(display.id) == display.time
+      :display(display) => @displays.get(display.id) == display.timing()
       :click(click) => @clicks.has(click)
       else => false
     }
   }
 
-  var events = @displays.map((id, time) => Event.display(Display { time, id }))
+  var events = @displays.map((id, shown) => Event.display(Display.of(id, shown)))
   for click in @clicks { events.push(:click(click)) }
   events.push(:handed_over(@stream, @marker))
   events

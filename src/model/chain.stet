@@ -8,11 +8,11 @@
 import ../feed { end_marker }
 import ./flow { Flow, Sender, is_log, switch_count }
 import ../join { is_fair, times_judged }
-import ../matching { Click, Display, Ticks, Verdict, Window }
+import ../matching { Click, Display, Timing, Verdict, Window }
 import ../tenure { Event, Stream, Tenure }
 
 // All the displays, as a single worker would have them, and one partition's clicks.
-pub data Records { window: Window, shown: Map<Text, Ticks>, clicks: Set<Click> }
+pub data Records { window: Window, shown: Map<Text, Timing>, clicks: Set<Click> }
 
 pub type Chain {
   pub readonly records: Records,
@@ -33,15 +33,15 @@ pub type Chain {
   // A display is held or on its way for as long as a click that has no verdict could use it.
   claim every click: Click {
     id = click.display_id
-    if @records.shown.get(id) is some(time) and @could_use(click, time) {
-      @tenure.join.displays.has(id) or @displays.copies(:display(Display { time, id })) > 0
+    if @records.shown.get(id) is some(shown) and @could_use(click, shown) {
+      @tenure.join.displays.has(id) or @displays.copies(:display(Display.of(id, shown))) > 0
     }
   }
 
   // The rest is what it takes to carry those three from one step to the next.
   claim @tenure.join.window == @records.window
   claim every id: Text {
-    if @tenure.join.displays.get(id) is some(time) { @records.shown.get(id) == time }
+    if @tenure.join.displays.get(id) is some(shown) { @records.shown.get(id) == shown }
   }
 
   claim @displays.feeds(@tenure.display_lane, :displays, @records.shown)
@@ -61,10 +61,10 @@ pub type Chain {
   }
 
 // Says that a click has no verdict yet, and isn't too long after `shown` for that to matter.
-spec fn Chain.could_use(self, click: Click, shown: Ticks) -> Bool {
+spec fn Chain.could_use(self, click: Click, shown: Timing) -> Bool {
   @records.clicks.has(click)
     and times_judged(@verdicts, click) == 0
-    and not @records.window.has_forgotten(shown, click.time)
+    and not @records.window.has_forgotten(shown.time, click.time)
 }
 
 // `displays` and `clicks` are all that the two sources will say about the partition.
@@ -72,7 +72,7 @@ pub fn Chain.new(records: Records, displays: [Event], clicks: [Event]) -> Chain 
   proved require is_log(displays, :displays, records.shown), is_log(clicks, :clicks, records.shown)
   proved require every click in records.clicks {
     id = click.display_id
-    if records.shown.get(id) is some(time) { displays.has(:display(Display { time, id })) }
+    if records.shown.get(id) is some(shown) { displays.has(:display(Display.of(id, shown))) }
   }
 
   proved require every click: Click {
@@ -112,9 +112,9 @@ pub fn Chain.deliver(edit self, stream: Stream, sender: Sender) {
     prove times_judged(effects.verdicts, click) > 0
     prove @records.clicks.has(click) and times_judged(@verdicts, click) == 0
     if verdict.outcome != :matched
-        and @records.shown.get(click.display_id) is some(time)
-        and time <= click.time {
-      display = Display { time, id: click.display_id }
+        and @records.shown.get(click.display_id) is some(shown)
+        and shown.time <= click.time {
+      display = Display.of(click.display_id, shown)
       prove not @displays.log.has(:display(display))
       prove @displays.copies(:display(display)) == 0
     }
@@ -125,20 +125,20 @@ pub fn Chain.deliver(edit self, stream: Stream, sender: Sender) {
   // If the tenure dropped a display, a click that could use it would be behind the clicks' marker.
   prove every click: Click {
     id = click.display_id
-    if @records.shown.get(id) is some(time) and @could_use(click, time) {
-      @tenure.join.displays.has(id) or @displays.copies(:display(Display { time, id })) > 0
+    if @records.shown.get(id) is some(shown) and @could_use(click, shown) {
+      @tenure.join.displays.has(id) or @displays.copies(:display(Display.of(id, shown))) > 0
     }
   } by {
-    if @records.shown.get(click.display_id) is some(time) {
-      prove (old self).could_use(click, time)
+    if @records.shown.get(click.display_id) is some(shown) {
+      prove (old self).could_use(click, shown)
       if @tenure.has_both_streams()
-          and @records.window.has_forgotten(time, @tenure.click_lane.marker) {
+          and @records.window.has_forgotten(shown.time, @tenure.click_lane.marker) {
         prove not @clicks.log.has(:click(click))
         prove @tenure.join.waiting.has(click)
       }
 
-      if effects.handover is some(handover) and handover.displays.get(click.display_id) == time {
-        prove @displays.outgoing.has(:display(Display { time, id: click.display_id }))
+      if effects.handover is some(handover) and handover.displays.get(click.display_id) == shown {
+        prove @displays.outgoing.has(:display(Display.of(click.display_id, shown)))
       }
     }
   }
@@ -177,9 +177,9 @@ pub proof fn nothing_is_pending(chain: Chain, click: Click) {
     queues.incoming.is_empty() and queues.outgoing.is_empty()
   }
 
-  claim if chain.records.shown.get(click.display_id) is some(time)
-      and chain.could_use(click, time)
-      and time < chain.tenure.display_lane.marker {
-    chain.tenure.join.displays.get(click.display_id) == time
+  claim if chain.records.shown.get(click.display_id) is some(shown)
+      and chain.could_use(click, shown)
+      and shown.time < chain.tenure.display_lane.marker {
+    chain.tenure.join.displays.get(click.display_id) == shown
   }
 }

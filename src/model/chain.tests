@@ -25,7 +25,7 @@ test "a chain comes to rest, whichever steps it takes first" (steps: List<Step>)
   var chain = Chain(
     Records {
       window: Window { length: 30, keep: 10 },
-      shown: Map.of_pairs([("d", 100)]),
+      shown: Map.of_pairs([("d", Timing { time: 100 })]),
       clicks: Set.of([stray, prompt, slow]),
     },
     [

@@ -1,12 +1,12 @@
 // One stream's events on their way to and from a tenure, for the proof in chain.stet.
 import ../feed { end_marker }
-import ../matching { Ticks }
+import ../matching { Timing }
 import ../tenure { Event, Lane, Stream }
 
 pub type Sender = source | previous_owner
 
-// The time of each of the partition's displays, by its id.
-type DisplayTimes = Map<Text, Ticks>
+// The timing of each of the partition's displays, by its id.
+type DisplayTimes = Map<Text, Timing>
 
 pub data Flow {
   log: List<Event>,            // from the source, to this tenure and then the later ones
@@ -16,7 +16,7 @@ pub data Flow {
 
 spec fn is_record(event: Event, stream: Stream, shown: DisplayTimes) -> Bool {
   match event {
-    :display(display) => stream == :displays and shown.get(display.id) == display.time
+    :display(display) => stream == :displays and shown.get(display.id) == display.timing()
     :click(_) => stream == :clicks
     else => false
   }

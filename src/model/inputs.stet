@@ -2,7 +2,7 @@
 import ../feed {
   Timed, as_entries, changes_in, end_marker, entries_of, in_order, times_given, times_logged,
 }
-import ../matching { Click, Display, Ticks, display_times }
+import ../matching { Click, Display, display_times }
 import ../messages { Outgoing, TenureId, times_sent }
 import ../placement { owner_of, partition_of }
 import ../scenario { Scenario }
@@ -160,33 +160,30 @@ pub fn chain_for(scenario: Scenario, partition: Size) -> Chain {
   proved require scenario.has_unique_ids()
   claim result.records.window == scenario.window
   claim every display: Display {
-    (result.records.shown.get(display.id) == display.time)
-      == scenario.displays.any(each => each.record == display)
+    (result.records.shown.get(display.id) == display.timing()) == scenario.displays.has(display)
   }
 
   claim every click: Click {
     result.records.clicks.has(click)
-      == (scenario.clicks.any(each => each.record == click)
-        and is_in(partition, scenario, click.display_id))
+      == (scenario.clicks.has(click) and is_in(partition, scenario, click.display_id))
   }
 
-  clicks = scenario.clicks
-    .map(each => each.record)
-    .filter(click => partition_of(click.display_id, scenario.partitions) == partition)
+  clicks = scenario.clicks.filter(
+    click => partition_of(click.display_id, scenario.partitions) == partition
+  )
   records = Records {
     window: scenario.window,
-    shown: display_times(scenario.displays.map(each => each.record)),
+    shown: display_times(scenario.displays),
     clicks: Set.of(clicks),
   }
 
   prove every display: Display {
-    (records.shown.get(display.id) == display.time)
+    (records.shown.get(display.id) == display.timing())
       == (times_given(scenario, :displays, :display(display)) > 0)
   }
 
   prove every click: Click {
-    times_given(scenario, :clicks, :click(click))
-      == Int(scenario.clicks.any(each => each.record == click))
+    times_given(scenario, :clicks, :click(click)) == Int(scenario.clicks.has(click))
   }
 
   Chain(
