@@ -1,9 +1,10 @@
 import sim
+import ./matching { Ticks }
 
 const window = Window { length: 30, keep: 10 }
 const display = Display { time: 100, id: "d" }
 
-fn click_at(time: matching.Ticks) -> Click { Click { time, id: "c{time}", display_id: "d" } }
+fn click_at(time: Ticks) -> Click { Click { time, id: "c{time}", display_id: "d" } }
 
 test "a click matches as soon as both records are there, whichever came first" {
   matched = Verdict { click: click_at(110), outcome: :matched }

@@ -25,7 +25,15 @@ pub fn Display.of(id: Text, shown: Timing) -> Display {
 
 // A click matches for `length` ticks after its display. For `keep` ticks more, or for ever if
 // that's none, the display is remembered so that a click on it can be called late.
-pub data Window { length: Ticks, keep: Ticks? = none }
+// The waits limit how long each kind of record is waited for, and there's no limit if one is none.
+pub data Window {
+  length: Ticks,
+  keep: Ticks? = none,
+  wait_for_displays: Ticks? = none,
+  wait_for_clicks: Ticks? = none,
+}
+
+pub fn Window.without_waits(self) -> Window { Window { length: @length, keep: @keep } }
 
 pub table Outcome | word: Str {
   matched         | "matched"
@@ -40,11 +48,56 @@ pub fn Window.has_forgotten(self, shown: Ticks, time: Int) -> Bool {
   @keep is some(keep) and time > shown + @length + keep
 }
 
-// Decides a click's outcome. `shown` is for the display that it names, if there is one.
-pub fn Window.judge(self, clicked: Timing, shown: Timing?) -> Outcome {
-  @judge_by_time(clicked.time, shown?.time)
+// Returns the last tick at which a display may arrive and still meet the click.
+pub fn Window.click_deadline(self, clicked: Timing) -> Int? {
+  max(clicked.time + try @wait_for_displays, clicked.arrival())
 }
 
+// Returns the last tick at which a click may arrive and still meet the display.
+pub fn Window.display_deadline(self, shown: Timing) -> Int? {
+  keep = try @keep
+  wait = try @wait_for_clicks
+  max(shown.time + @length + keep + wait, shown.arrival())
+}
+
+fn Timing.arrives_after(self, deadline: Int?) -> Bool {
+  deadline is some(tick) and @arrival() > tick
+}
+
+// Says that each record either arrives first, or arrives within the other's wait.
+spec fn Window.meet(self, clicked: Timing, shown: Timing) -> Bool {
+  click_arrival = clicked.time + clicked.delay
+  display_arrival = shown.time + shown.delay
+  if display_arrival > click_arrival {
+    if @wait_for_displays is some(wait) { display_arrival <= clicked.time + wait }
+  } else if click_arrival > display_arrival {
+    if @keep is some(keep) and @wait_for_clicks is some(wait) {
+      click_arrival <= shown.time + @length + keep + wait
+    }
+  } else {
+    true
+  }
+}
+
+// Decides a click's outcome. `shown` is for the display that it names, if there is one.
+pub fn Window.judge(self, clicked: Timing, shown: Timing?) -> Outcome {
+  claim result
+    == if shown is some(display) and @meet(clicked, display) {
+      @judge_by_time(clicked.time, display.time)
+    } else {
+      :no_display
+    }
+
+  display = shown else return :no_display
+  if display.arrives_after(@click_deadline(clicked))
+      or clicked.arrives_after(@display_deadline(display)) {
+    return :no_display
+  }
+
+  @judge_by_time(clicked.time, display.time)
+}
+
+// Decides it for records that meet.
 fn Window.judge_by_time(self, clicked: Ticks, shown: Ticks?) -> Outcome {
   claim (result == :matched) == (shown is some(time) and time <= clicked <= time + @length)
   claim (result == :late)
@@ -69,6 +122,34 @@ pub proof fn later_display_is_irrelevant(window: Window, shown: Ticks, clicked: 
   require shown > clicked
 
   claim window.judge_by_time(clicked, shown) == window.judge_by_time(clicked, none)
+}
+
+// No wait at all is the longest.
+spec fn is_at_least(wait: Ticks?, ticks: Ticks?) -> Bool {
+  wait is none or (wait is some(long) and ticks is some(short) and long >= short)
+}
+
+// A longer wait never loses a match, or a late click. So a wait never makes one up either.
+pub proof fn longer_wait_loses_nothing(
+  short: Window,
+  long: Window,
+  clicked: Timing,
+  shown: Timing,
+) {
+  require long.without_waits() == short.without_waits()
+  require is_at_least(long.wait_for_displays, short.wait_for_displays)
+  require is_at_least(long.wait_for_clicks, short.wait_for_clicks)
+
+  claim short.judge(clicked, shown) == :no_display
+    or long.judge(clicked, shown) == short.judge(clicked, shown)
+}
+
+// Waits that cover the delays leave the outcome to the records' times, as having none does.
+pub proof fn covering_waits_cost_nothing(window: Window, clicked: Timing, shown: Timing) {
+  require is_at_least(window.wait_for_displays, shown.delay)
+  require is_at_least(window.wait_for_clicks, clicked.delay)
+
+  claim window.judge(clicked, shown) == window.judge_by_time(clicked.time, shown.time)
 }
 
 pub spec fn have_unique_ids(displays: [Display]) -> Bool {

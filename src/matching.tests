@@ -25,3 +25,31 @@ test "one worker judges each click by the display that it names" {
   verdicts = join_on_one_worker(Window { length: 5 }, displays, clicks)
   expect verdicts.map(verdict => verdict.outcome) == [:matched, :late, :no_display, :matched]
 }
+
+test "a display is in time up to the click's deadline, or its arrival if that's later" {
+  window = Window { length: 30, wait_for_displays: 10 }
+  (delay, last) = each((0, 15), (10, 15), (40, 45))
+  clicked = Timing { time: 105, delay }
+  expect window.judge(clicked, Timing { time: 100, delay: last }) == :matched
+  expect window.judge(clicked, Timing { time: 100, delay: last + 1 }) == :no_display
+}
+
+test "a click is in time up to the display's deadline, or its arrival if that's later" {
+  window = Window { length: 30, keep: 20, wait_for_clicks: 5 }
+  (delay, last) = each((0, 15), (55, 15), (70, 30))
+  shown = Timing { time: 100, delay }
+  expect window.judge(Timing { time: 140, delay: last }, shown) == :late
+  expect window.judge(Timing { time: 140, delay: last + 1 }, shown) == :no_display
+}
+
+test "a display that's kept for ever has no deadline" {
+  window = Window { length: 30, wait_for_clicks: 0 }
+  expect window.judge(Timing { time: 110, delay: max_ticks }, Timing { time: 100 }) == :matched
+}
+
+test "the largest waits don't overflow" {
+  most = max_ticks
+  window = Window { length: most, keep: most, wait_for_displays: most, wait_for_clicks: most }
+  last = Timing { time: most, delay: most }
+  expect window.display_deadline(last) == 4 * most and window.judge(last, last) == :matched
+}
