@@ -3,19 +3,42 @@
 import sorted { SortedMap }
 import ./matching { Click, Display, Timing, Verdict, Window }
 
+// Clicks wait in the order in which they fall due.
+pub data Waiting { due: Int, click: Click }
+pub Waiting is Ordered
+
+type Expiring { expiry: Int, id: Text }
+
+// Clicks, by the display that they name.
+type ClickIndex = Map<Text, Set<Click>>
+
 pub type Join {
   pub readonly window: Window,
   pub readonly displays: Map<Text, Timing> = Map(),
-  pub readonly waiting: SortedMap<Click, ()> = SortedMap.new(),
+  pub readonly waiting: SortedMap<Waiting, ()> = SortedMap.new(),
+  by_display: ClickIndex = Map(),  // the same clicks
 
-  // These two indexes only suggest what to look at. A mistake in one could delay a match or keep a
-  // display too long, but couldn't change a verdict.
-  awaiting_display: Map<Text, Set<Click>> = Map(),
-  oldest_displays: Heap<Display> = Heap.of([], is_older),
+  // These two only suggest what to look at. A mistake in one could keep a display too long, but
+  // couldn't change a verdict.
+  expiring: Heap<Expiring> = Heap.of([], expires_sooner),
+  last_users: Set<Click> = Set(),  // Each is the last that an expired display is kept for.
 }
   claim @waiting.is_valid()
+  claim every entry: Waiting {
+    if @waiting.has(entry) {
+      entry == Waiting.of(entry.click, @window) and is_listed(@by_display, entry.click)
+    }
+  }
 
-fn is_older(a: Display, b: Display) -> Bool { a.time < b.time }
+fn Waiting.of(click: Click, window: Window) -> Waiting {
+  Waiting { due: window.due(click.timing()), click }
+}
+
+fn expires_sooner(a: Expiring, b: Expiring) -> Bool { a.expiry < b.expiry }
+
+spec fn is_listed(index: ClickIndex, click: Click) -> Bool {
+  index.get(click.display_id) is some(clicks) and clicks.has(click)
+}
 
 pub fn Join.new(window: Window) -> Join { Join { window } }
 
@@ -24,8 +47,10 @@ pub spec fn times_judged(verdicts: [Verdict], click: Click) -> Int {
   verdicts.count(verdict => verdict.click == click)
 }
 
+pub spec fn Join.holds(self, click: Click) -> Bool { @waiting.has(Waiting.of(click, @window)) }
+
 pub spec fn Join.times_held(self, click: Click) -> Int {
-  if @waiting.has(click) { 1 } else { 0 }
+  if @holds(click) { 1 } else { 0 }
 }
 
 // Says whether a verdict is what the matching rule gives for these displays.
@@ -40,10 +65,10 @@ pub fn Join.add_click(edit self, click: Click) -> List<Verdict> {
     verdict.outcome == :matched and is_fair(verdict, @window, @displays)
   }
 
-  claim if not (old @waiting).has(click) { times_judged(result, click) + @times_held(click) == 1 }
+  claim if not (old self).holds(click) { times_judged(result, click) + @times_held(click) == 1 }
   claim every other: Click {
     other == click
-      or (times_judged(result, other) == 0 and @waiting.has(other) == (old @waiting).has(other))
+      or (times_judged(result, other) == 0 and @holds(other) == (old self).holds(other))
   }
 
   shown = @displays.get(click.display_id)
@@ -51,11 +76,8 @@ pub fn Join.add_click(edit self, click: Click) -> List<Verdict> {
     return [Verdict { click, outcome: :matched }]
   }
 
-  if shown is none {
-    @awaiting_display.get_or_insert(click.display_id, Set()).add(click)
-  }
-
-  _ = @waiting.put(click, ())
+  @by_display.get_or_insert(click.display_id, Set()).add(click)
+  _ = @waiting.put(Waiting.of(click, @window), ())
   []
 }
 
@@ -76,13 +98,14 @@ pub fn Join.add_display(edit self, display: Display) -> List<Verdict> {
   }
 
   @displays[display.id] = display.timing()
-  if @window.keep is not none { @oldest_displays.push(display, is_older) }
+  @queue_expiry(display.id, display.timing())
 
   var verdicts = List<Verdict>()
-  clicks = @awaiting_display.swap_remove(display.id) else return verdicts
-  for click in clicks.into_list() {
+  clicks = @by_display.get(display.id)?.keys() else return verdicts
+  for click in take clicks {
     outcome = @window.judge(click.timing(), @displays.get(click.display_id))
-    if outcome == :matched and @waiting.remove(click) is not none {
+    if outcome == :matched and @waiting.remove(Waiting.of(click, @window)) is not none {
+      remove_from_index(edit @by_display, click)
       verdicts.push(Verdict { click, outcome })
     }
   }
@@ -90,11 +113,17 @@ pub fn Join.add_display(edit self, display: Display) -> List<Verdict> {
   verdicts
 }
 
-// Gives a verdict on each waiting click that happened before `marker`.
+fn Join.queue_expiry(edit self, id: Text, shown: Timing) {
+  if @window.expiry(shown) is some(expiry) {
+    @expiring.push(Expiring { expiry, id }, expires_sooner)
+  }
+}
+
+// Gives a verdict on each waiting click that was due before `marker`.
 pub fn Join.judge_clicks_before(edit self, marker: Int) -> List<Verdict> {
   claim @window == old @window and identical(@displays, old @displays)
   claim every verdict in result {
-    verdict.click.time < marker and is_fair(verdict, @window, @displays)
+    @window.due(verdict.click.timing()) < marker and is_fair(verdict, @window, @displays)
   }
 
   claim every click: Click {
@@ -102,41 +131,73 @@ pub fn Join.judge_clicks_before(edit self, marker: Int) -> List<Verdict> {
   }
 
   claim every click: Click {
-    if @waiting.has(click) { click.time >= marker }
+    if @holds(click) { @window.due(click.timing()) >= marker }
   }
 
   var verdicts = List<Verdict>()
-  while @waiting.first() is some(first) and first.key.time < marker {
-    click = first.key
-    _ = @waiting.remove(click)
-    remove_from_index(edit @awaiting_display, click)
-    outcome = @window.judge(click.timing(), @displays.get(click.display_id))
-    verdicts.push(Verdict { click, outcome })
+  while @waiting.first() is some(first) and first.key.due < marker {
+    entry = first.key
+    click = entry.click
+    _ = @waiting.remove(entry)
+    remove_from_index(edit @by_display, click)
+    shown = @displays.get(click.display_id)
+    if @last_users.swap_remove(click) and shown is some(kept) {
+      @queue_expiry(click.display_id, kept)
+    }
+
+    verdicts.push(Verdict { click, outcome: @window.judge(click.timing(), shown) })
   }
 
   verdicts
 }
 
-fn remove_from_index(edit index: Map<Text, Set<Click>>, click: Click) {
+fn remove_from_index(edit index: ClickIndex, click: Click) {
+  claim every other: Click {
+    if other != click and is_listed(old index, other) { is_listed(index, other) }
+  }
+
   edit clicks = index.get(click.display_id) else return
   clicks.swap_remove(click)
   if clicks.is_empty() { index.swap_remove(click.display_id) }
 }
 
-// Drops the displays that mean nothing to a click at `marker` or later.
+// Drops the displays that mean nothing to a click at `marker` or later, or to one that's waiting.
 pub fn Join.forget_displays(edit self, marker: Int) {
   claim @window == old @window and identical(@waiting, old @waiting)
   claim every id, shown in @displays { (old @displays).get(id) == shown }
-  claim every id, shown in old @displays {
-    @displays.has(id) or @window.has_forgotten(shown.time, marker)
+  claim every id, shown in old @displays { @displays.has(id) or @window.has_expired(shown, marker) }
+  claim every click: Click {
+    if @holds(click) and (old @displays).get(click.display_id) is some(shown) {
+      @displays.has(click.display_id) or not @window.could_use(click.timing(), shown)
+    }
   }
 
-  while @oldest_displays.peek() is some(oldest) {
-    shown = @displays.get(oldest.id) else panic("the index only lists displays that are held")
-    if not @window.has_forgotten(shown.time, marker) { return }
-    @displays.swap_remove(oldest.id)
-    @oldest_displays.pop(is_older)
+  while @expiring.peek() is some(first) {
+    shown = @displays.get(first.id) else panic("the index only lists displays that are held")
+    if not @window.has_expired(shown, marker) { return }
+    if last_user(@by_display, @window, first.id, shown) is some(click) {
+      @last_users.add(click)
+    } else {
+      @displays.swap_remove(first.id)
+    }
+
+    @expiring.pop(expires_sooner)
   }
+}
+
+// Of the clicks that could use this display, returns the one that will be judged last.
+fn last_user(index: ClickIndex, window: Window, id: Text, shown: Timing) -> Click? {
+  claim every click: Click {
+    if click.display_id == id
+        and is_listed(index, click)
+        and window.could_use(click.timing(), shown) {
+      result is not none
+    }
+  }
+
+  clicks = try index.get(id)
+  users = clicks.keys().filter(click => window.could_use(click.timing(), shown))
+  users.max_by(click => window.due(click.timing()))
 }
 
 // Removes all the displays, so that they can be handed over. It frees their room too, as `clear`
@@ -145,7 +206,8 @@ pub fn Join.take_displays(edit self) -> Map<Text, Timing> {
   claim @window == old @window and identical(@waiting, old @waiting)
   claim identical(result, old @displays) and @displays.is_empty()
 
-  @oldest_displays = Heap.of([], is_older)
+  @expiring = Heap.of([], expires_sooner)
+  @last_users = Set()
   replace(edit @displays, Map())
 }
 
@@ -153,19 +215,19 @@ pub fn Join.take_displays(edit self) -> Map<Text, Timing> {
 pub fn Join.take_clicks(edit self) -> List<Click> {
   claim @window == old @window and identical(@displays, old @displays)
   claim every click: Click {
-    not @waiting.has(click) and result.count(each => each == click) == (old self).times_held(click)
+    not @holds(click) and result.count(each => each == click) == (old self).times_held(click)
   }
 
-  @awaiting_display = Map()
   var clicks = List<Click>()
   while @waiting.pop_first() is some(entry) {
     invariant every click: Click {
       clicks.count(each => each == click) + @times_held(click) == (old self).times_held(click)
     }
 
-    clicks.push(entry.key)
+    clicks.push(entry.key.click)
   }
 
   @waiting = SortedMap.new()
+  @by_display = Map()
   clicks
 }

@@ -37,8 +37,48 @@ test "nothing is left once the markers have passed" {
   expect join.displays.has("d")
 
   join.forget_displays(141)
-  expect join.displays.is_empty() and join.oldest_displays.is_empty()
-  expect join.waiting.is_empty() and join.awaiting_display.is_empty()
+  expect join.displays.is_empty() and join.expiring.is_empty()
+  expect join.waiting.is_empty() and join.by_display.is_empty()
+}
+
+const impatient = Window { ..window, wait_for_displays: 20, wait_for_clicks: 5 }
+
+test "clicks are given up on in order of their deadlines, and not of their times" {
+  slow = Click { ..click_at(101), delay: 70 }
+  var join = Join(impatient)
+  for click in [slow, click_at(110)] { expect join.add_click(click) == [] }
+  expect join.judge_clicks_before(130) == []
+  expect join.judge_clicks_before(171) == [Verdict { click: click_at(110), outcome: :no_display }]
+  expect join.judge_clicks_before(172) == [Verdict { click: slow, outcome: :no_display }]
+}
+
+test "a slow display misses one click and matches another, though both are held" {
+  var join = Join(impatient)
+  for time in [105, 106] { expect join.add_click(click_at(time)) == [] }
+  expect join.add_display(Display { ..display, delay: 26 })
+    == [Verdict { click: click_at(106), outcome: :matched }]
+  expect join.judge_clicks_before(999) == [Verdict { click: click_at(105), outcome: :no_display }]
+}
+
+test "displays are forgotten in order of their deadlines" {
+  var join = Join(impatient)
+  _ = join.add_display(Display { time: 0, id: "slow", delay: 500 })
+  _ = join.add_display(display)
+  for (marker, held) in [(145, 2), (146, 1), (500, 1), (501, 0)] {
+    join.forget_displays(marker)
+    expect join.displays.size == held
+  }
+}
+
+test "a display outlasts its deadline until its late clicks are judged, and no longer" {
+  var join = Join(impatient)
+  _ = join.add_display(display)
+  for time in [135, 140, 131, 150] { expect join.add_click(click_at(time)) == [] }
+  for (marker, late, is_kept) in [(146, 0, true), (156, 2, true), (161, 1, false)] {
+    expect join.judge_clicks_before(marker).count(verdict => verdict.outcome == :late) == late
+    join.forget_displays(marker)
+    expect join.displays.has("d") == is_kept
+  }
 }
 
 fn Join.bytes_to_fill(edit self) -> Int {

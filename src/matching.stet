@@ -33,6 +33,10 @@ pub data Window {
   wait_for_clicks: Ticks? = none,
 }
 
+pub fn Window.has_wait(self) -> Bool {
+  @wait_for_displays is not none or @wait_for_clicks is not none
+}
+
 pub fn Window.without_waits(self) -> Window { Window { length: @length, keep: @keep } }
 
 pub table Outcome | word: Str {
@@ -44,7 +48,7 @@ pub table Outcome | word: Str {
 pub data Verdict { click: Click, outcome: Outcome }
 
 // Returns true if a display that was shown at `shown` means nothing to a click at `time` or later.
-pub fn Window.has_forgotten(self, shown: Ticks, time: Int) -> Bool {
+fn Window.has_forgotten(self, shown: Ticks, time: Int) -> Bool {
   @keep is some(keep) and time > shown + @length + keep
 }
 
@@ -110,18 +114,53 @@ fn Window.judge_by_time(self, clicked: Ticks, shown: Ticks?) -> Outcome {
   if clicked - time <= @length { :matched } else { :late }
 }
 
-// Forgetting a display does no harm: no click from then on can tell that it's gone.
-pub proof fn forgetting_is_harmless(window: Window, shown: Ticks, marker: Int, clicked: Ticks) {
-  require window.has_forgotten(shown, marker), clicked >= marker
-
-  claim window.judge_by_time(clicked, shown) == window.judge_by_time(clicked, none)
+// A stream's markers count in the records' times, or in their arrivals if the stream has a wait.
+// These two return a record's place on that scale.
+pub fn Window.display_mark(self, shown: Timing) -> Int {
+  if @wait_for_displays is none { shown.time } else { shown.arrival() }
 }
 
-// Nor does giving up on one: a display that's shown after a click can't change its outcome.
-pub proof fn later_display_is_irrelevant(window: Window, shown: Ticks, clicked: Ticks) {
-  require shown > clicked
+pub fn Window.click_mark(self, clicked: Timing) -> Int {
+  if @wait_for_clicks is none { clicked.time } else { clicked.arrival() }
+}
 
-  claim window.judge_by_time(clicked, shown) == window.judge_by_time(clicked, none)
+// Returns what the displays' marker has to pass before the click can be given up on.
+pub fn Window.due(self, clicked: Timing) -> Int {
+  claim result >= clicked.time
+  claim if @wait_for_displays is some(wait) { result == clicked.time + max(wait, clicked.delay) }
+
+  @click_deadline(clicked) else clicked.time
+}
+
+// Returns what the clicks' marker has to pass before the display can be forgotten, if it ever can.
+pub fn Window.expiry(self, shown: Timing) -> Int? {
+  keep = try @keep
+  @display_deadline(shown) else (shown.time + @length + keep)
+}
+
+pub fn Window.has_expired(self, shown: Timing, marker: Int) -> Bool {
+  @expiry(shown) is some(expiry) and expiry < marker
+}
+
+// Returns false if the click is too far along its stream for the display to matter.
+pub fn Window.could_use(self, clicked: Timing, shown: Timing) -> Bool {
+  claim result or @judge(clicked, shown) == :no_display
+
+  not @has_expired(shown, @click_mark(clicked))
+}
+
+// Forgetting a display does no harm: no click from then on can tell that it's gone.
+pub proof fn forgetting_is_harmless(window: Window, shown: Timing, marker: Int, clicked: Timing) {
+  require window.has_expired(shown, marker), window.click_mark(clicked) >= marker
+
+  claim window.judge(clicked, shown) == window.judge(clicked, none)
+}
+
+// Nor does giving up on one: a display that comes after a click is due can't change its outcome.
+pub proof fn later_display_is_irrelevant(window: Window, shown: Timing, clicked: Timing) {
+  require window.display_mark(shown) > window.due(clicked)
+
+  claim window.judge(clicked, shown) == window.judge(clicked, none)
 }
 
 // No wait at all is the longest.

@@ -189,7 +189,7 @@ fn Census.add_role(edit self, role: Role) {
         @add_display(Display.of(name, shown), :held_by(id))
       }
 
-      for click in tenure.join.waiting.keys() { @add_click(click, :held_by(id)) }
+      for entry in tenure.join.waiting.keys() { @add_click(entry.click, :held_by(id)) }
     }
     :collector(verdicts) => for verdict in verdicts {
       @add_click(verdict.click, :judged(verdict.outcome))

@@ -9,7 +9,8 @@ import ./matching { Click, Display, Timing, Verdict, Window }
 
 pub type Stream = displays | clicks
 
-// A stream's marker says that all of its records with earlier times have been sent.
+// A stream's marker says that all of its records with earlier times have been sent. If the stream
+// has a wait, it says that of the records with earlier arrivals.
 pub type Marker = Int
 
 // A record may come from its source or in a handover. Each sender's events arrive once, in order.
@@ -69,7 +70,7 @@ pub spec fn Tenure.is_new(self, window: Window, is_first: Bool) -> Bool {
 pub spec fn Tenure.holds_none_of(self, stream: Stream) -> Bool {
   match stream {
     :displays => every id: Text { not @join.displays.has(id) }
-    :clicks => every click: Click { not @join.waiting.has(click) }
+    :clicks => every click: Click { not @join.holds(click) }
   }
 }
 
@@ -148,12 +149,14 @@ pub fn Tenure.handle(edit self, event: Event) -> Effects {
   // No click is given up on while a handover is pending or its display could still come.
   claim every verdict in result.verdicts {
     verdict.outcome == :matched
-      or (@has_both_streams() and verdict.click.time < @display_lane.marker)
+      or (@has_both_streams() and window.due(verdict.click.timing()) < @display_lane.marker)
   }
 
   // After that, it doesn't wait.
   claim every click: Click {
-    if @has_both_streams() and @join.waiting.has(click) { click.time >= @display_lane.marker }
+    if @has_both_streams() and @join.holds(click) {
+      window.due(click.timing()) >= @display_lane.marker
+    }
   }
 
   // A display is kept or handed over, unless no click that's waiting or still to come can use it.
@@ -162,9 +165,11 @@ pub fn Tenure.handle(edit self, event: Event) -> Effects {
       @join.displays.get(id) == shown
         or (result.handover is some(handover) and handover.displays.get(id) == shown)
         or (@has_both_streams()
-          and window.has_forgotten(shown.time, @click_lane.marker)
+          and window.has_expired(shown, @click_lane.marker)
           and every click: Click {
-            if @join.waiting.has(click) { window.has_forgotten(shown.time, click.time) }
+            if @join.holds(click) and (click.display_id == id or not window.has_wait()) {
+              not window.could_use(click.timing(), shown)
+            }
           })
     }
   }
@@ -208,12 +213,21 @@ pub fn Tenure.handle(edit self, event: Event) -> Effects {
 
   if @display_lane.is_here() and @click_lane.is_here() {
     verdicts.append(@join.judge_clicks_before(@display_lane.marker))
-
-    // The clicks that are still waiting are no earlier than the displays' marker.
-    @join.forget_displays(min(@display_lane.marker, @click_lane.marker))
+    @join.forget_displays(@forgetting_marker())
   }
 
   Effects { verdicts }
+}
+
+// Without waits, a display is kept until both streams have passed it. With one, the displays'
+// marker is left out, since it may be held up by a slow display, or count in other terms than the
+// clicks'.
+fn Tenure.forgetting_marker(self) -> Int {
+  if @join.window.has_wait() {
+    @click_lane.marker
+  } else {
+    min(@display_lane.marker, @click_lane.marker)
+  }
 }
 
 // The source's marker may overtake the one in a handover, so the later of them counts.

@@ -62,3 +62,18 @@ test "the marker in a handover settles a click when the source has nothing more 
   expect bo.outcomes([:click(click), :handed_over(:displays, 111)]) == []
   expect bo.outcomes([:handed_over(:clicks, 0)]) == ["no-display"]
 }
+
+test "a late click keeps its display through a handover, long after the display's deadline" {
+  patient = Window { length: 5, keep: 10, wait_for_displays: 1000, wait_for_clicks: 0 }
+  var ann = Tenure(patient, true), bo = Tenure(patient, false)
+  unused = Display { time: 100, id: "unused" }
+  expect ann.outcomes([:display(display), :display(unused), :click(click), :progress(:clicks, 116)])
+    == []
+
+  displays = ann.handover_after(:switched(:displays, "bo"))
+  expect displays == [:display(display), :handed_over(:displays, 0)]
+  expect bo.outcomes(displays + ann.handover_after(:switched(:clicks, "bo"))) == []
+  expect bo.outcomes([:progress(:displays, 1110)]) == []
+  expect bo.outcomes([:progress(:displays, 1111)]) == ["late"]
+  expect bo.join.displays.is_empty()
+}

@@ -55,8 +55,8 @@ pub type Chain {
   claim @displays.terms_left(@tenure.display_lane) == @clicks.terms_left(@tenure.click_lane)
   claim @displays.will_end(@tenure.display_lane, :displays)
   claim every click: Click {
-    if @tenure.has_both_streams() and @tenure.join.waiting.has(click) {
-      click.time >= @tenure.display_lane.marker
+    if @tenure.has_both_streams() and @tenure.join.holds(click) {
+      @records.window.due(click.timing()) >= @tenure.display_lane.marker
     }
   }
 
@@ -64,7 +64,7 @@ pub type Chain {
 spec fn Chain.could_use(self, click: Click, shown: Timing) -> Bool {
   @records.clicks.has(click)
     and times_judged(@verdicts, click) == 0
-    and not @records.window.has_forgotten(shown.time, click.time)
+    and @records.window.could_use(click.timing(), shown)
 }
 
 // `displays` and `clicks` are all that the two sources will say about the partition.
@@ -132,9 +132,9 @@ pub fn Chain.deliver(edit self, stream: Stream, sender: Sender) {
     if @records.shown.get(click.display_id) is some(shown) {
       prove (old self).could_use(click, shown)
       if @tenure.has_both_streams()
-          and @records.window.has_forgotten(shown.time, @tenure.click_lane.marker) {
+          and @records.window.has_expired(shown, @tenure.click_lane.marker) {
         prove not @clicks.log.has(:click(click))
-        prove @tenure.join.waiting.has(click)
+        prove @tenure.join.holds(click)
       }
 
       if effects.handover is some(handover) and handover.displays.get(click.display_id) == shown {
