@@ -1,18 +1,29 @@
 // Turns a scenario into the log that each source reads: its records as they arrive, its progress
 // markers, and the worker changes.
-import ./matching { Ticks, max_ticks }
+import ./matching { Ticks, Timing, Window, max_ticks }
 import ./scenario { Change, Scenario }
 import ./source { Entry }
 import ./tenure { Marker, Stream }
 
-// The marker of a stream that has ended.
+// The marker of a stream that has ended. One with a wait never does, and its clock may pass this.
 pub const end_marker: Marker = max_ticks + 1
 
 // An entry, and the tick from which the source can read it.
 pub data Timed { tick: Int, entry: Entry }
 
-type Arrival { tick: Int, time: Ticks, entry: Entry }
-  claim @entry.is_record() and not @entry.is_before(@time)
+type Arrival { timing: Timing, entry: Entry }
+  claim match @entry {
+    :display(display) => display.timing() == @timing
+    :click(click) => click.timing() == @timing
+    :progress(_) | :change(_) => false
+  }
+
+pub fn has_wait(window: Window, stream: Stream) -> Bool {
+  match stream {
+    :displays => window.wait_for_displays is not none
+    :clicks => window.wait_for_clicks is not none
+  }
+}
 
 // Counts the scenario's lines that give this record of the stream.
 pub spec fn times_given(scenario: Scenario, stream: Stream, record: Entry) -> Int {
@@ -35,17 +46,35 @@ pub spec fn as_entries(changes: [Change]) -> [Entry] {
 }
 
 // Says that no record comes after a marker that has passed it.
-pub spec fn has_safe_markers(log: [Timed]) -> Bool {
+pub spec fn has_safe_markers(log: [Timed], window: Window) -> Bool {
   every later in 0..log.size {
     every at in 0..later {
-      if log[at].entry is :progress(marker) { not log[later].entry.is_before(marker) }
+      if log[at].entry is :progress(marker) { not log[later].entry.is_before(marker, window) }
     }
   }
 }
 
+// Says that each marker is its own tick, and that there's one at the tick after each deadline.
+pub spec fn keeps_time(log: [Timed], deadlines: [Int]) -> Bool {
+  (every timed in log {
+    if timed.entry is :progress(marker) { marker == timed.tick }
+  })
+    and every deadline in deadlines {
+      any timed in log { timed.entry is :progress(marker) and marker == deadline + 1 }
+    }
+}
+
 pub fn log_of(scenario: Scenario, stream: Stream) -> List<Timed> {
-  claim has_safe_markers(result)
-  claim times_logged(result, :progress(end_marker)) > 0
+  claim has_safe_markers(result, scenario.window)
+
+  // A stream either ends, or passes each of the other's deadlines and never gets ahead of the
+  // clock.
+  claim if has_wait(scenario.window, stream) {
+    keeps_time(result, deadlines(scenario, stream))
+  } else {
+    times_logged(result, :progress(end_marker)) > 0
+  }
+
   claim every entry: Entry {
     if entry.is_record() {
       times_logged(result, entry) == times_given(scenario, stream, entry)
@@ -55,7 +84,14 @@ pub fn log_of(scenario: Scenario, stream: Stream) -> List<Timed> {
   // Both streams make the same changes in the same order.
   claim entries_of(changes_in(result)) == as_entries(in_order(scenario.changes))
 
-  merged(switches(scenario.changes, stream), with_markers(arrivals(scenario, stream)))
+  records = arrivals(scenario, stream)
+  marked = if has_wait(scenario.window, stream) {
+    with_clock(records, deadlines(scenario, stream))
+  } else {
+    with_markers(records)
+  }
+
+  merged(switches(scenario.changes, stream), marked)
 }
 
 // Merges two logs by their ticks. A change goes first in a tie, so it applies to its tick's
@@ -63,8 +99,15 @@ pub fn log_of(scenario: Scenario, stream: Stream) -> List<Timed> {
 fn merged(changes: [Timed], take others: List<Timed>) -> List<Timed> {
   proved require every timed in changes { timed.entry is :change(_) }
   proved require every timed in others { timed.entry is not :change(_) }
-  proved require has_safe_markers(others)
-  claim has_safe_markers(result) and changes_in(result) == changes
+  claim every window: Window {
+    if has_safe_markers(others, window) { has_safe_markers(result, window) }
+  }
+
+  claim changes_in(result) == changes
+  claim every timed: Timed {
+    timed.entry is :change(_) or result.has(timed) == others.has(timed)
+  }
+
   claim every entry: Entry {
     entry is :change(_) or times_logged(result, entry) == times_logged(others, entry)
   }
@@ -117,18 +160,54 @@ fn arrivals(scenario: Scenario, stream: Stream) -> List<Arrival> {
   }
 
   match stream {
-    :displays => scenario.displays.map(each => {
-      Arrival { tick: each.timing().arrival(), time: each.time, entry: :display(each) }
-    })
-    :clicks => scenario.clicks.map(each => {
-      Arrival { tick: each.timing().arrival(), time: each.time, entry: :click(each) }
-    })
+    :displays =>
+      scenario.displays.map(each => Arrival { timing: each.timing(), entry: :display(each) })
+    :clicks => scenario.clicks.map(each => Arrival { timing: each.timing(), entry: :click(each) })
   }
+}
+
+// Returns the deadlines of the other stream's records, which are waiting for this one.
+pub fn deadlines(scenario: Scenario, stream: Stream) -> List<Int> {
+  window = scenario.window
+  match stream {
+    :displays => scenario.clicks.filter_map(click => window.click_deadline(click.timing()))
+    :clicks => scenario.displays.filter_map(display => window.display_deadline(display.timing()))
+  }
+}
+
+// Puts the records in order of arrival, among markers that follow the clock. A live source would
+// send one at every tick. Only those that pass a deadline change anything, so the rest are left
+// out, and a long wait passes in one step.
+fn with_clock(take records: List<Arrival>, deadlines: [Int]) -> List<Timed> {
+  claim every window: Window {
+    if (every record in records { not record.entry.is_before(record.timing.arrival(), window) }) {
+      has_safe_markers(result, window)
+    }
+  }
+
+  claim keeps_time(result, deadlines)
+  claim every timed in result { timed.entry is not :change(_) }
+  claim every entry: Entry {
+    if entry.is_record() {
+      times_logged(result, entry) == records.count(each => each.entry == entry)
+    }
+  }
+
+  var ticks = Set.of([0])
+  for deadline in deadlines { ticks.add(deadline + 1) }
+
+  var log = ticks.map(tick => Timed { tick, entry: :progress(tick) })
+  for record in take records {
+    log.push(Timed { tick: record.timing.arrival(), entry: record.entry })
+  }
+
+  log.sort_by_int(timed => timed.tick)
+  log
 }
 
 // Puts the records in order of arrival, with a marker after each tick that lets it advance.
 fn with_markers(take records: List<Arrival>) -> List<Timed> {
-  claim has_safe_markers(result)
+  claim every window: Window { has_safe_markers(result, window) }
   claim times_logged(result, :progress(end_marker)) > 0
   claim every timed in result { timed.entry is not :change(_) }
   claim every entry: Entry {
@@ -137,15 +216,15 @@ fn with_markers(take records: List<Arrival>) -> List<Timed> {
     }
   }
 
-  records.sort_by_int(record => record.tick)
-  markers = earliest_times(records.map(record => record.time))
+  records.sort_by_int(record => record.timing.arrival())
+  markers = earliest_times(records.map(record => record.timing.time))
   var marker = markers[0], log: List<Timed> = [Timed { tick: 0, entry: :progress(markers[0]) }]
   for at, record in records {
     invariant every timed in log {
       if timed.entry is :progress(sent) { sent <= marker }
     }
 
-    invariant every later in at..records.size { marker <= records[later].time }
+    invariant every later in at..records.size { marker <= records[later].timing.time }
     invariant times_logged(log, :progress(marker)) > 0
     invariant at < records.size or marker == end_marker
     invariant every entry: Entry {
@@ -154,11 +233,12 @@ fn with_markers(take records: List<Arrival>) -> List<Timed> {
       }
     }
 
-    log.push(Timed { tick: record.tick, entry: record.entry })
-    ends_tick = records.get(at + 1)?.tick != record.tick
+    tick = record.timing.arrival()
+    log.push(Timed { tick, entry: record.entry })
+    ends_tick = records.get(at + 1)?.timing.arrival() != tick
     if ends_tick and markers[at + 1] > marker {
       marker = markers[at + 1]
-      log.push(Timed { tick: record.tick, entry: :progress(marker) })
+      log.push(Timed { tick, entry: :progress(marker) })
     }
   }
 

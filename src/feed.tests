@@ -68,3 +68,33 @@ test "a record arrives after its delay, and a marker is the earliest time still 
     expect latest?.entry == :progress(to_come.min() else end_marker)
   }
 }
+
+test "a stream with a wait follows the clock, past a slow record and after its last" {
+  slow = Display { time: 10, id: "slow", delay: 15 }
+  clicks = [(12, 0), (13, 4), (12, 3), (14, 90)].map(((time, delay)) => {
+    Click { time, id: "c{time}+{delay}", display_id: "slow", delay }
+  })
+
+  window = Window { length: 1, keep: 2, wait_for_displays: 5 }
+  expect log_of(Scenario { ..empty, window, displays: [slow], clicks }, :displays) == [
+    Timed { tick: 0, entry: :progress(0) },
+    Timed { tick: 18, entry: :progress(18) },
+    Timed { tick: 19, entry: :progress(19) },
+    Timed { tick: 25, entry: :display(slow) },
+    Timed { tick: 105, entry: :progress(105) },
+  ]
+}
+
+test "a wait changes its own stream's markers, and not the other's" {
+  plan = Scenario {
+    ..empty,
+    displays: [Display { time: 10, id: "d" }],
+    clicks: [Click { time: 11, id: "c", display_id: "d", delay: 50 }],
+  }
+
+  (keep, ticks) = each<(Ticks?, List<Int>)>((2, [0, 19]), (none, [0]))
+  waiting = Scenario { ..plan, window: Window { length: 1, keep, wait_for_clicks: 5 } }
+  expect log_of(waiting, :displays) == log_of(plan, :displays)
+  expect log_of(waiting, :clicks).filter(timed => timed.entry is :progress(_))
+    == ticks.map(tick => Timed { tick, entry: :progress(tick) })
+}

@@ -80,7 +80,7 @@ fn collect_verdicts(plan: Scenario, options: Options) -> List<Verdict> {
   var verdicts = List<Verdict>()
   io.with_stdout(print => {
     verdicts = simulation.run(plan, options.conditions(), (tick, note) => {
-      if options.trace { print(note.lines(tick)) }
+      if options.trace { print(note.lines(tick, plan.window)) }
     })
   })
 

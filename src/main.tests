@@ -126,6 +126,43 @@ test "the trace follows a click and its display through separate handovers" with
   })
 }
 
+test "the trace shows a click being given up on at its deadline, ahead of its display"
+    with scenarios {
+  input = """
+    window 30
+    keep 0
+    wait-for-displays 10
+    wait-for-clicks 20
+    partitions 1
+    workers ann
+    100 display d1 delay 900
+    105 click c1 d1
+    """
+  lines = """
+    3 displays > ann: displays have reached 0 [0.0]
+    3 clicks > ann: clicks have reached 0 [0.0]
+    108 clicks > ann: click c1 on d1 at 105 [0.0]
+    119 displays > ann: displays have reached 116 [0.0]
+    122 ann > collector: no-display c1 d1
+    1003 displays > ann: display d1 at 100 [0.0]
+    1004 clicks > ann: clicks have reached 1001 [0.0]
+    no-display c1 d1
+    """
+  with_tool(() => {
+    expect run_command("--trace --latency 1 --loss 0 --repeat 0", input: input)
+      == CommandResult { stdout: "{lines}\n" }
+  })
+}
+
+test "a clock that passes the last time isn't taken for the stream's end" with scenarios {
+  input = "window 1\nworkers ann\nwait-for-displays 0\n1000000000000000000 click c d"
+  with_tool(() => {
+    lines = run_command("--trace", input: input).stdout
+    expect lines.contains("displays have reached 1000000000000000001")
+    expect lines.contains("clicks have ended") and not lines.contains("displays have ended")
+  })
+}
+
 test "a seed repeats its run exactly, and another gives a different one" with scenarios {
   with_tool(() => {
     command = "setup displays clicks --trace --repeat 50"

@@ -48,6 +48,8 @@ fn invalid(message: Str) -> Invalid { Invalid { message } }
 pub type Reader {
   length: Ticks? = none,
   keep: Ticks? = none,
+  wait_for_displays: Ticks? = none,
+  wait_for_clicks: Ticks? = none,
   workers: Workers? = none,
   partitions: PartitionCount? = none,
   changes: List<Change> = [],
@@ -69,6 +71,10 @@ pub fn Reader.add_line(edit self, line: [u8]) {
     [] => {}
     ["window", length] => set_once(edit @length, "window", parse_ticks(length))
     ["keep", keep] => set_once(edit @keep, "keep", parse_ticks(keep))
+    ["wait-for-displays", wait] =>
+      set_once(edit @wait_for_displays, "wait-for-displays", parse_ticks(wait))
+    ["wait-for-clicks", wait] =>
+      set_once(edit @wait_for_clicks, "wait-for-clicks", parse_ticks(wait))
     ["workers", names] => set_once(edit @workers, "workers", parse_workers(names))
     ["partitions", count] => set_once(edit @partitions, "partitions", parse_partitions(count))
     [time, "workers", names, ..] => @changes.push(parse_change(time, names, words[3..]))
@@ -100,7 +106,12 @@ pub fn Reader.finish(take self) -> Scenario {
   length = @length else fail invalid("the scenario needs a line such as: window 30")
   workers = @workers else fail invalid("the scenario needs a line such as: workers ann,bo")
   scenario = Scenario {
-    window: Window { length, keep: @keep },
+    window: Window {
+      length,
+      keep: @keep,
+      wait_for_displays: @wait_for_displays,
+      wait_for_clicks: @wait_for_clicks,
+    },
     workers,
     partitions: @partitions else default_partitions,
     changes: @changes,
@@ -151,10 +162,12 @@ fn words_of(line: [u8]) -> List<Str> {
 }
 
 // Says how a line that wasn't understood should have looked.
-fn expected_form(words: [Str]) -> Str {
+fn expected_form(words: [Str]) -> Text {
   match words {
     ["window", ..] => "expected: window TICKS"
     ["keep", ..] => "expected: keep TICKS"
+    ["wait-for-displays", ..] => "expected: wait-for-displays TICKS"
+    ["wait-for-clicks", ..] => "expected: wait-for-clicks TICKS"
     ["workers", ..] => "expected: workers NAME,NAME,..."
     ["partitions", ..] => "expected: partitions COUNT"
     [_, "workers", ..] =>
@@ -163,7 +176,8 @@ fn expected_form(words: [Str]) -> Str {
     [_, "cut", ..] => "expected: TIME cut NODE NODE for TICKS"
     [_, "display", ..] => "expected: TIME display ID [delay TICKS]"
     [_, "click", ..] => "expected: TIME click ID DISPLAY [delay TICKS]"
-    else => "expected window, keep, workers or partitions, or a time and then what happens"
+    else => "expected window, keep, wait-for-displays, wait-for-clicks, workers or partitions, "
+      + "or a time and then what happens"
   }
 }
 

@@ -34,7 +34,7 @@ test "reads crashes and cuts" {
 test problem {
   "partitions"                           => "expected: partitions COUNT"
   "1 workers"                            => "expected: TIME workers NAME,NAME,... [display-lag TICKS] [click-lag TICKS]"
-  "1 view d"                             => "expected window, keep, workers or partitions, or a time and then what happens"
+  "1 view d"                             => "expected window, keep, wait-for-displays, wait-for-clicks, workers or partitions, or a time and then what happens"
   "workers displays"                     => "displays can't be a worker's name"
   "1 crash a"                            => "expected: TIME crash NODE for TICKS"
   "1 cut a for 2"                        => "expected: TIME cut NODE NODE for TICKS"
@@ -57,6 +57,20 @@ test problem {
   "1 display d\n2 display d"             => "there's already a display d"
   "1 click c d\n1 click c d"             => "there's already a click c"
   "1 display d\u{1b}"                    => "the line has a control character"
+}
+
+test "reads each wait" {
+  expect parse("window 1\nworkers a\nwait-for-displays 0").window
+    == Window { length: 1, wait_for_displays: 0 }
+  expect parse("window 1\nworkers a\nwait-for-clicks 7").window
+    == Window { length: 1, wait_for_clicks: 7 }
+}
+
+test "a wait is refused for the same mistakes as keep" {
+  name = each("wait-for-displays", "wait-for-clicks")
+  mistake =
+    each("keep", "keep 1 2", "keep -1", "keep x", "keep 1000000000000000001", "keep 1\nkeep 1")
+  expect problem(mistake.replace("keep", name)) == problem(mistake).replace("keep", name)
 }
 
 expect words_of([0xff]) fails Invalid { message: "the line isn't UTF-8" }

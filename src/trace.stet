@@ -1,5 +1,6 @@
 // Describes what happens during a run, for an operator who wants to watch it.
-import ./feed { end_marker }
+import ./feed { end_marker, has_wait }
+import ./matching { Window }
 import ./messages { Address, Message, TenureId }
 import ./tenure { Event, Marker, Stream }
 
@@ -12,10 +13,12 @@ pub type Note =
   | cut(Address, Address, until: Int)
 
 // Returns a line for each message in the note, or one line if it has none.
-pub fn Note.lines(self, tick: Int) -> Text {
+pub fn Note.lines(self, tick: Int, window: Window) -> Text {
   match self {
     :received(from, to, messages) => {
-      messages.map(message => "{tick} {from.name()} > {to.name()}: {describe(message)}\n").join("")
+      messages
+        .map(message => "{tick} {from.name()} > {to.name()}: {describe(message, window)}\n")
+        .join("")
     }
     :skipped(from, to, repeats) => {
       count = repeats.with_noun("repeated message", "repeated messages")
@@ -31,28 +34,28 @@ pub fn Note.lines(self, tick: Int) -> Text {
   }
 }
 
-fn describe(message: Message) -> Text {
+fn describe(message: Message, window: Window) -> Text {
   match message {
-    :event(tenure, event) => "{describe_event(event)} [{label(tenure)}]"
+    :event(tenure, event) => "{describe_event(event, window)} [{label(tenure)}]"
     :progress(tenures, stream, marker) => {
-      "{describe_progress(stream, marker)} [{tenures.map(tenure => label(tenure)).join(" ")}]"
+      "{describe_progress(stream, marker, window)} [{tenures.map(tenure => label(tenure)).join(" ")}]"
     }
     :verdict(verdict) => "{verdict.outcome.word} {verdict.click.id} {verdict.click.display_id}"
   }
 }
 
-fn describe_event(event: Event) -> Text {
+fn describe_event(event: Event, window: Window) -> Text {
   match event {
     :display(display) => "display {display.id} at {display.time}"
     :click(click) => "click {click.id} on {click.display_id} at {click.time}"
-    :progress(stream, marker) => describe_progress(stream, marker)
+    :progress(stream, marker) => describe_progress(stream, marker, window)
     :switched(stream, next) => "{stream.name} switch to {next}"
-    :handed_over(stream, marker) => "handover done, {describe_progress(stream, marker)}"
+    :handed_over(stream, marker) => "handover done, {describe_progress(stream, marker, window)}"
   }
 }
 
-fn describe_progress(stream: Stream, marker: Marker) -> Text {
-  if marker == end_marker {
+fn describe_progress(stream: Stream, marker: Marker, window: Window) -> Text {
+  if marker == end_marker and not has_wait(window, stream) {
     "{stream.name} have ended"
   } else {
     "{stream.name} have reached {marker}"

@@ -124,7 +124,7 @@ fn events_for(scenario: Scenario, stream: Stream, partition: Size) -> List<Event
     invariant every event in events { is_genuine(event, scenario, stream) }
     invariant every event in events {
       if event is :progress(_, marker) {
-        every later in at..log.size { not log[later].entry.is_before(marker) }
+        every later in at..log.size { not log[later].entry.is_before(marker, scenario.window) }
       }
     }
 
