@@ -65,6 +65,23 @@ fn busy_scenario(seed: Int) -> Scenario {
   plan
 }
 
+// The same scenario, with one wait or both.
+fn waiting_scenario(seed: Int) -> Scenario {
+  var plan = busy_scenario(seed), rng = random.stream(seed, 3)
+  choice = rng.below(4)
+  if choice != 0 { plan.window.wait_for_displays = some_wait(edit rng) }
+  if choice != 1 { plan.window.wait_for_clicks = some_wait(edit rng) }
+  plan
+}
+
+fn some_wait(edit rng: random.Rng) -> Int {
+  rng.below(if rng.chance(0.7) { 10 } else { 200 })
+}
+
+fn some_scenario(seed: Int, has_waits: Bool) -> Scenario {
+  if has_waits { waiting_scenario(seed) } else { busy_scenario(seed) }
+}
+
 fn some_ticks(edit rng: random.Rng, limit: Int) -> Int {
   if rng.chance(0.6) { 0 } else { rng.below(limit) }
 }
@@ -84,11 +101,30 @@ fn expected_outcome(plan: Scenario, click: Click) -> Outcome {
   for display in plan.displays {
     gap = click.time - display.time
     if display.id != click.display_id or gap < 0 { continue }
+    if display.time + display.delay > (plan.deadline_of_click(click) else never_due) { continue }
+    if click.time + click.delay > (plan.deadline_of_display(display) else never_due) { continue }
     if gap <= plan.window.length { return :matched }
     if gap - plan.window.length <= (plan.window.keep else gap) { return :late }
   }
 
   :no_display
+}
+
+const never_due = Int.max_value()
+
+fn Scenario.deadline_of_click(self, click: Click) -> Int? {
+  @window.wait_for_displays.map(wait => click.time + max(wait, click.delay))
+}
+
+fn Scenario.deadline_of_display(self, display: Display) -> Int? {
+  (some(keep), some(wait)) = (@window.keep, @window.wait_for_clicks) else return none
+  display.time + max(@window.length + keep + wait, display.delay)
+}
+
+// Says that the click mustn't be given up on while this display is on its way.
+fn Scenario.waits_for(self, click: Click, display: Display) -> Bool {
+  deadline = @deadline_of_click(click) else return display.time <= click.time
+  display.time + display.delay <= deadline
 }
 
 fn expect_one_right_verdict_each(plan: Scenario, verdicts: [Verdict]) {
@@ -113,7 +149,7 @@ fn Simulation.expect_nothing_left_over(self, plan: Scenario) {
 }
 
 test "each click gets the one verdict that a single worker would give" (seed: u32) {
-  plan = busy_scenario(seed)
+  plan = some_scenario(seed, has_waits: each(false, true))
   var simulation = Simulation(plan, some_conditions(seed))
   simulation.run_to_end((_, _) => {})
   expect_one_right_verdict_each(plan, simulation.verdicts())
@@ -122,7 +158,7 @@ test "each click gets the one verdict that a single worker would give" (seed: u3
 
 // The proof's chain and the simulation are put together separately, from the same parts.
 test "the proof's chains come to rest with those verdicts too, in any order of steps" (seed: u32) {
-  plan = busy_scenario(seed)
+  plan = some_scenario(seed, has_waits: each(false, true))
   var rng = random.stream(seed, 2), verdicts = List<Verdict>()
   for partition in 0..plan.partitions {
     var chain = chain_for(plan, partition)
@@ -142,7 +178,7 @@ test "the proof's chains come to rest with those verdicts too, in any order of s
 
 // This looks only at the messages between the nodes, and not at their markers.
 test "a worker gives up on a click only after it was sent every earlier display" (seed: u32) {
-  var plan = busy_scenario(seed)
+  var plan = some_scenario(seed, has_waits: each(false, true))
   plan.window.keep = none  // Otherwise an earlier owner may rightly have forgotten a display.
 
   var seen = Set<(Address, Text)>()
@@ -154,7 +190,7 @@ test "a worker gives up on a click only after it was sent every earlier display"
         partition = partition_of(verdict.click.display_id, plan.partitions)
         for display in plan.displays {
           is_relevant = partition_of(display.id, plan.partitions) == partition
-            and display.time <= verdict.click.time
+            and plan.waits_for(verdict.click, display)
           if is_relevant { expect seen.has((from, display.id)) }
         }
       }
@@ -232,7 +268,7 @@ fn Simulation.census(self) -> Census {
 }
 
 // Rule 4. A display may only be gone once it's too old for every click that could yet reach its
-// partition, whichever display that click names.
+// partition, whichever display that click names. With a wait, it's once no such click needs it.
 fn Census.expect_useful_displays_kept(self, plan: Scenario) {
   var earliest = List.filled(plan.partitions, Int.max_value())
   for click, place in @clicks {
@@ -247,6 +283,14 @@ fn Census.expect_useful_displays_kept(self, plan: Scenario) {
   gone = plan.displays.filter(display => not @displays.has(display))
   expect @displays.size + gone.size == plan.displays.size
   for display in gone {
+    if plan.window.has_wait() {
+      for click in plan.clicks.filter(click => click.display_id == display.id) {
+        expect @clicks[click] is :judged(_) or expected_outcome(plan, click) == :no_display
+      }
+
+      continue
+    }
+
     expect plan.window.keep is some(keep)
       and display.time + plan.window.length + keep
         < earliest[partition_of(display.id, plan.partitions)]
@@ -260,7 +304,8 @@ fn Census.expect_nothing_pending_for(self, click: Click, before: Census, plan: S
   expect not @awaiting_handover.has(judge)
   expect not @unfinished.any(id => id.partition == judge.partition and id.term < judge.term)
   for display, place in before.displays {
-    if display.time > click.time or partition_of(display.id, plan.partitions) != judge.partition {
+    if not plan.waits_for(click, display)
+        or partition_of(display.id, plan.partitions) != judge.partition {
       continue
     }
 
@@ -271,7 +316,7 @@ fn Census.expect_nothing_pending_for(self, click: Click, before: Census, plan: S
 
 test "after every action, no record is lost or doubled, or given up on too soon" (seed: u32) {
   set_time_limit(120s)
-  plan = busy_scenario(seed)
+  plan = some_scenario(seed, has_waits: each(false, true))
   var simulation = Simulation(plan, some_conditions(seed)), before = simulation.census()
   while simulation.step((_, _) => {}) {
     now = simulation.census()
@@ -285,6 +330,68 @@ test "after every action, no record is lost or doubled, or given up on too soon"
 
     before = now
   }
+}
+
+const calm = Conditions { latency: 1 }
+
+test "no click is given up on before its deadline, or long after it in a calm run" (seed: u32) {
+  var plan = waiting_scenario(seed)
+  plan.window.wait_for_displays = plan.window.wait_for_displays else 1000
+  is_calm = each(false, true)
+  if is_calm { plan = Scenario { ..plan, changes: [], outages: [] } }
+  _ = run(plan, if is_calm { calm } else { some_conditions(seed) }, (tick, note) => {
+    :received(_, :collector, messages) = note else return
+    for message in messages {
+      :verdict(Verdict { click, outcome }) = message else panic("that's all that it's sent")
+      if outcome == :matched {
+        display =
+          plan.displays.first_where(each => each.id == click.display_id) else panic("it matched")
+        expect not is_calm
+          or tick <= max(click.time + click.delay, display.time + display.delay) + 30
+      } else {
+        deadline = plan.deadline_of_click(click) else panic("there's a wait")
+        expect deadline < tick and (not is_calm or tick <= deadline + 30)
+      }
+    }
+  })
+}
+
+test "with keep and both waits, a display is forgotten on time, however slow other records are" (
+  seed: u32,
+) {
+  var plan = Scenario { ..waiting_scenario(seed), changes: [], outages: [] }
+  plan.window.keep = plan.window.keep else 0
+  plan.window.wait_for_displays = plan.window.wait_for_displays else 1000
+  plan.window.wait_for_clicks = plan.window.wait_for_clicks else 1000
+  plan.displays.push(Display { time: 0, id: "slow", delay: 9000 })
+  plan.clicks.push(Click { time: 0, id: "slow", display_id: "d0", delay: 9000 })
+
+  var simulation = Simulation(plan, calm), before = simulation.census()
+  while simulation.step((_, _) => {}) {
+    for display, place in before.displays {
+      if place is not :held_by(_) { continue }
+      deadline = plan.deadline_of_display(display) else panic("there's a wait")
+      in_time = plan.clicks.filter(
+        click => click.display_id == display.id and click.time + click.delay <= deadline
+      )
+      last = in_time.filter_map(click => plan.deadline_of_click(click)).max() else deadline
+      expect simulation.now <= max(deadline, last) + 30
+    }
+
+    before = simulation.census()
+  }
+}
+
+test "a stream with a wait never gets ahead of the clock" (seed: u32) {
+  plan = waiting_scenario(seed)
+  _ = run(plan, some_conditions(seed), (tick, note) => {
+    :received(_, _, messages) = note else return
+    for message in messages {
+      if message is :progress(_, stream, marker) | :event(_, :handed_over(stream, marker)) {
+        expect marker <= tick or not feed.has_wait(plan.window, stream)
+      }
+    }
+  })
 }
 
 // Returns the tick at which the collector hears of the one click.
@@ -419,4 +526,21 @@ test "the generated scenarios reach the hard cases" {
   }
 
   expect counts.size == 8 and counts.all((_, count) => count >= 20)
+}
+
+test "each of the generated waits costs matches and late clicks" {
+  var counts = Map<(Outcome, Bool), Int>()
+  for seed in 0..300 {
+    plan = waiting_scenario(seed)
+    for click in plan.clicks {
+      outcome = expected_outcome(busy_scenario(seed), click)
+      if expected_outcome(plan, click) == outcome { continue }
+      is_display_slow = plan.displays.any(
+        display => display.id == click.display_id and not plan.waits_for(click, display)
+      )
+      counts.increment((outcome, is_display_slow))
+    }
+  }
+
+  expect counts.size == 4 and counts.all((_, count) => count >= 10)
 }
