@@ -5,6 +5,7 @@ import system
 import ./join { is_fair }
 import ./link
 import ./matching { Verdict }
+import ./missed { Miss, misses_in }
 import ./network { Conditions, Latency, LossPercent, Percent }
 import ./node
 import ./report { Report, line_of }
@@ -22,6 +23,7 @@ data Options {
   loss: LossPercent = 10,  // lose N percent of the packets
   repeat: Percent = 10,    // deliver N percent of the others twice
   trace: Bool,             // print every message and fault before the report
+  missed: Bool,            // list the matches that the waits lost, after the report
 }
 
 Options is cli.Cli { files as "FILE" }
@@ -73,6 +75,12 @@ fn print_report(checked: Report) {
   io.with_stdout(print => print(checked.lines()))
 }
 
+fn print_misses(misses: [Miss]) {
+  claim if succeeds { io.printed() == misses.flat_map(miss => miss.line().bytes) }
+
+  io.with_stdout(print => for miss in misses { print(miss.line()) })
+}
+
 // Returns the verdicts that were collected, and prints the trace if that was asked for.
 fn collect_verdicts(plan: Scenario, options: Options) -> List<Verdict> {
   claim if succeeds and not options.trace { io.printed() == "".bytes }
@@ -92,12 +100,28 @@ fn main() -> u8 {
   claim before checked_report(plan, _) { last read_scenario returned given and given == plan }
   claim before print_report(printed) { last checked_report returned checked and checked == printed }
   claim print_report.calls.size <= 1
-  claim never uses Stdout except [collect_verdicts, print_report, cli.read, cli.report]
+  claim never uses Stdout except [
+    collect_verdicts,
+    print_report,
+    print_misses,
+    cli.read,
+    cli.report,
+  ]
 
   // A run doesn't succeed without it.
   claim if result == 0 {
     after read_scenario(_) returned _ { print_report returned _ }
   }
+
+  // The scenario's misses follow it if they were asked for, and never otherwise.
+  claim before misses_in(plan) { last read_scenario returned given and given == plan }
+  claim before print_misses(printed) {
+    (last misses_in returned misses and misses == printed)
+      and (last cli.read<Options> returned options and options.missed)
+      and print_report returned _
+  }
+
+  claim print_misses.calls.size <= 1
 
   options = cli.read<Options>("clickjoin") catch e { return cli.report(e) }
   plan = read_scenario(options.files) catch e {
@@ -112,6 +136,7 @@ fn main() -> u8 {
     checked = checked_report(plan, collect_verdicts(plan, options))
       else panic("the workers' verdicts differ from a single worker's")
     print_report(checked)
+    if options.missed { print_misses(misses_in(plan)) }
   } catch e {
     return io.report(3, "clickjoin: the output is incomplete: {e}")
   }

@@ -235,3 +235,202 @@ test "the printed report has each click once, in its group and in order" (
     expect run_command("", input: input) == CommandResult { stdout: lines.join("") }
   })
 }
+
+fn expect_output(options: Str, input: Str, lines: Str) {
+  with_tool(() => {
+    expect run_command(options, input: input) == CommandResult { stdout: "{lines}\n" }
+  })
+}
+
+test "a slow display misses some of its clicks, and matches another" with scenarios {
+  input = """
+    window 30
+    workers ann,bo
+    wait-for-displays 10
+    100 display d1 delay 15
+    105 click c1 d1
+    100 display d2 delay 16
+    105 click c2 d2
+    106 click c3 d2
+    100 display d3 delay 60
+    140 click c4 d3
+    150 click c5 d3
+    104 click c6 d3
+    120 click c7 d9
+    """
+  lines = """
+    matched c1 d1
+    matched c3 d2
+    late c5 d3
+    no-display c6 d3
+    no-display c2 d2
+    no-display c7 d9
+    no-display c4 d3
+    missed c6 d3 wait-for-displays 56
+    missed c2 d2 wait-for-displays 11
+    """
+  expect_output("--missed", input, lines)
+}
+
+test "a slow click misses its display's deadline" with scenarios {
+  input = """
+    window 30
+    keep 20
+    workers ann,bo
+    wait-for-clicks 5
+    100 display d1
+    110 click c1 d1 delay 45
+    110 click c2 d1 delay 46
+    140 click c3 d1 delay 15
+    140 click c4 d1 delay 16
+    151 click c5 d1
+    """
+  lines = """
+    matched c1 d1
+    late c3 d1
+    no-display c2 d1
+    no-display c4 d1
+    no-display c5 d1
+    missed c2 d1 wait-for-clicks 6
+    """
+  expect_output("--missed", input, lines)
+}
+
+test "with no wait at all, records meet only if they arrive together" with scenarios {
+  input = """
+    window 10
+    keep 0
+    workers ann
+    wait-for-displays 0
+    wait-for-clicks 0
+    0 display d1 delay 100
+    5 click c1 d1 delay 94
+    5 click c2 d1 delay 95
+    5 click c3 d1 delay 96
+    """
+  lines = """
+    matched c2 d1
+    no-display c1 d1
+    no-display c3 d1
+    missed c1 d1 wait-for-displays 95
+    missed c3 d1 wait-for-clicks 91
+    """
+  expect_output("--missed", input, lines)
+}
+
+test "without keep, a display waits for its clicks for ever" with scenarios {
+  input = """
+    window 10
+    workers ann
+    wait-for-displays 3
+    wait-for-clicks 0
+    0 display d1 delay 50
+    5 click c1 d1 delay 100000
+    5 click c2 d1
+    """
+  lines = """
+    matched c1 d1
+    no-display c2 d1
+    """
+  expect_output("", input, lines)
+}
+
+test "faults and lags don't move a deadline" with scenarios {
+  input = """
+    window 30
+    keep 10
+    workers ann,bo
+    wait-for-displays 10
+    wait-for-clicks 10
+    100 display d1 delay 12
+    105 click c1 d1
+    100 display d2 delay 16
+    105 click c2 d2
+    110 click c3 d1 delay 41
+    135 click c4 d1 delay 15
+    101 crash displays for 500
+    108 workers cy display-lag 40 click-lag 200
+    109 cut ann cy for 900
+    120 workers bo,cy
+    140 crash clicks for 2000
+    650 crash cy for 50
+    """
+  lines = """
+    matched c1 d1
+    late c4 d1
+    no-display c2 d2
+    no-display c3 d1
+    missed c2 d2 wait-for-displays 11
+    missed c3 d1 wait-for-clicks 11
+    """
+  expect_output("--missed --seed 7 --loss 40 --repeat 40 --latency 20", input, lines)
+}
+
+test "a click is still late when its verdict comes long after its display's deadline"
+    with scenarios {
+  input = """
+    window 10
+    keep 10
+    workers ann
+    wait-for-displays 1000
+    wait-for-clicks 0
+    0 display d1
+    15 click c1 d1
+    0 display d2 delay 900
+    5 click c2 d2
+    300 workers bo click-lag 100
+    """
+  lines = """
+    matched c2 d2
+    late c1 d1
+    """
+  expect_output("--missed", input, lines)
+}
+
+test "the longest waits take no longer to run" with scenarios {
+  input = """
+    window 1000000000000000000
+    keep 1000000000000000000
+    workers ann,bo
+    wait-for-displays 999999999999999999
+    wait-for-clicks 1000000000000000000
+    0 click c0 d9
+    1000000000000000000 display d1 delay 999999999999999999
+    1000000000000000000 display d2 delay 1000000000000000000
+    1000000000000000000 click c1 d1
+    1000000000000000000 click c2 d2
+    1000000000000000000 click c3 d2 delay 1000000000000000000
+    """
+  lines = """
+    matched c1 d1
+    matched c3 d2
+    no-display c0 d9
+    no-display c2 d2
+    missed c2 d2 wait-for-displays 1000000000000000000
+    """
+  expect_output("--missed", input, lines)
+}
+
+test "a wait that's given twice is refused" with scenarios {
+  input = "window 10\nworkers ann\nwait-for-clicks 5\nwait-for-clicks 5\n1 click c1 d1\n"
+  with_tool(() => {
+    expect run_command("", input: input) == CommandResult {
+      exit_code: 1,
+      stderr: "clickjoin: standard input, line 4: wait-for-clicks is given twice\n",
+    }
+  })
+}
+
+test "misses take both a wait and the option, and ties are in order of id" with scenarios {
+  input = "window 9\nworkers ann\n0 display d delay 7\n2 click c9 d\n2 click c10 d\n"
+  expect_output("--missed", input, "matched c10 d\nmatched c9 d")
+
+  waiting = input + "wait-for-displays 4"
+  unmatched = "no-display c10 d\nno-display c9 d"
+  expect_output("", waiting, unmatched)
+  expect_output(
+    "--missed",
+    waiting,
+    "{unmatched}\nmissed c10 d wait-for-displays 5\nmissed c9 d wait-for-displays 5",
+  )
+}

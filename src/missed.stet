@@ -1,0 +1,66 @@
+// What the waits cost. This is hindsight, so it uses the whole scenario, as no node could.
+import ./matching { Click, Ticks, Timing, Window, display_times }
+import ./scenario { Scenario }
+import ./tenure { Stream }
+
+// A match that was lost because this stream wasn't waited for, and the wait that would have saved
+// it.
+pub data Miss { click: Click, stream: Stream, wait: Ticks }
+
+spec fn with_wait(window: Window, stream: Stream, wait: Ticks) -> Window {
+  match stream {
+    :displays => Window { ..window, wait_for_displays: wait }
+    :clicks => Window { ..window, wait_for_clicks: wait }
+  }
+}
+
+fn miss_of(window: Window, click: Click, shown: Timing?) -> Miss? {
+  claim (result is not none)
+    == (Window { ..window, wait_for_displays: none, wait_for_clicks: none }.judge(
+      click.timing(),
+      shown,
+    ) == :matched and window.judge(click.timing(), shown) != :matched)
+
+  // Changing that one setting saves the match, and no shorter wait does.
+  claim if result is some(miss) {
+    miss.click == click and every wait: Ticks {
+      (with_wait(window, miss.stream, wait).judge(click.timing(), shown) == :matched)
+        == (wait >= miss.wait)
+    }
+  }
+
+  clicked = click.timing()
+  display = try shown
+  if window.without_waits().judge(clicked, display) != :matched { return none }
+  if window.judge(clicked, display) == :matched { return none }
+
+  // Only the record that arrived second can have missed a deadline.
+  if display.arrival() > clicked.arrival() {
+    return Miss { click, stream: :displays, wait: display.arrival() - clicked.time }
+  }
+
+  keep = window.keep else panic("a display only has a deadline with keep")
+  Miss { click, stream: :clicks, wait: clicked.arrival() - (display.time + window.length + keep) }
+}
+
+// Returns the misses in order of their clicks' times, and then their ids.
+pub fn misses_in(plan: Scenario) -> List<Miss> {
+  claim is_permutation(result, plan.clicks.filter_map(click => {
+    miss_of(plan.window, click, display_times(plan.displays).get(click.display_id))
+  }))
+
+  claim every at in 1..result.size {
+    (a, b) = (result[at - 1].click, result[at].click)
+    a.time < b.time or (a.time == b.time and a.id <= b.id)
+  }
+
+  shown = display_times(plan.displays)
+  var misses =
+    plan.clicks.filter_map(click => miss_of(plan.window, click, shown.get(click.display_id)))
+  misses.sort_by(miss => (miss.click.time, miss.click.id[..]))
+  misses
+}
+
+pub fn Miss.line(self) -> Text {
+  "missed {@click.id} {@click.display_id} wait-for-{@stream.name} {@wait}\n"
+}
