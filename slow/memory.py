@@ -11,6 +11,7 @@ import sys
 COUNT = 20_000
 MAX_KB_PER_LINE = 2
 NODES = ["w0", "displays", "clicks", "collector"]
+WAITS = "keep 30\nwait-for-displays 100\nwait-for-clicks 100"
 
 # What's added to the line of each change, display and click, or as a line of its own.
 HOLDUPS = [
@@ -45,13 +46,13 @@ def peak_kb(lines):
 
 failures = 0
 for (partitions, changes), names, keep, holdup in itertools.product(
-    [(16, 100), (1024, 2)], [2, 1000], ["", "keep 30"], HOLDUPS
+    [(16, 100), (1024, 2)], [2, 1000], ["", "keep 30", WAITS], HOLDUPS
 ):
     lines = list(scenario(partitions, changes, names, keep, **holdup))
     used = peak_kb(lines)
     is_too_much = used > MAX_KB_PER_LINE * len(lines)
     failures += is_too_much
-    shape = f"{partitions} partitions, {names} names, {keep or 'no keep'}, {holdup}"
+    shape = f"{partitions} partitions, {names} names, {' '.join(keep.split()) or 'no keep'}, {holdup}"
     print(f"{'FAILED' if is_too_much else 'ok':6} {used // 1024:5} MB  {shape}", flush=True)
 
 sys.exit(1 if failures else 0)

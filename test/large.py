@@ -8,13 +8,25 @@ WINDOW = 500
 WORKERS = [f"w{number}" for number in range(8)]
 
 
-def check(name, displays, clicks, keep=None, partitions=16, options=()):
+def wait_needed(display, click, keep, waits):
+    """Each record is (time, delay). Returns the wait that's too short for them to meet, if any."""
+    if "displays" in waits and sum(display) > max(click[0] + waits["displays"], sum(click)):
+        return f"wait-for-displays {sum(display) - click[0]}"
+    if "clicks" in waits and keep is not None:
+        kept_until = display[0] + WINDOW + keep
+        if sum(click) > max(kept_until + waits["clicks"], sum(display)):
+            return f"wait-for-clicks {sum(click) - kept_until}"
+    return None
+
+
+def check(name, displays, clicks, keep=None, partitions=16, options=(), waits={}):
     """displays holds (time, id, delay), and clicks holds (time, id, display's id, delay)."""
     rng = random.Random(name)
     span = 1 + max(click[0] for click in clicks)
     lines = [f"window {WINDOW}", "workers " + ",".join(WORKERS), f"partitions {partitions}"]
     if keep is not None:
         lines.append(f"keep {keep}")
+    lines += [f"wait-for-{stream} {ticks}" for stream, ticks in waits.items()]
 
     nodes = WORKERS + ["displays", "clicks", "collector"]
     for _ in range(30):
@@ -28,21 +40,25 @@ def check(name, displays, clicks, keep=None, partitions=16, options=()):
     lines += [f"{time} click {id} {display} delay {delay}" for time, id, display, delay in clicks]
     rng.shuffle(lines)
 
-    shown = {id: time for time, id, _ in displays}
-    matched, late, no_display = [], [], []
-    for time, id, display, _ in sorted(clicks):
-        gap = time - shown[display] if display in shown else -1
-        if 0 <= gap <= WINDOW:
+    shown = {id: (time, delay) for time, id, delay in displays}
+    matched, late, no_display, missed = [], [], [], []
+    for time, id, display, delay in sorted(clicks):
+        gap = time - shown[display][0] if display in shown else -1
+        if gap >= 0 and (needed := wait_needed(shown[display], (time, delay), keep, waits)):
+            no_display.append(f"no-display {id} {display}\n")
+            if gap <= WINDOW:
+                missed.append(f"missed {id} {display} {needed}\n")
+        elif 0 <= gap <= WINDOW:
             matched.append(f"matched {id} {display}\n")
         elif gap > WINDOW and (keep is None or gap <= WINDOW + keep):
             late.append(f"late {id} {display}\n")
         else:
             no_display.append(f"no-display {id} {display}\n")
 
-    command = [os.environ["PROGRAM"], *options]
+    command = [os.environ["PROGRAM"], *options, *(["--missed"] if waits else [])]
     run = subprocess.run(command, input="\n".join(lines), capture_output=True, text=True)
     assert (run.returncode, run.stderr) == (0, ""), f"{name}: {run.returncode} {run.stderr}"
-    assert run.stdout == "".join(matched + late + no_display), f"{name}: the report is wrong"
+    assert run.stdout == "".join(matched + late + no_display + missed), f"{name}: the report is wrong"
 
 
 def streams(count):
@@ -61,4 +77,13 @@ check(
     [(1000, "hot", 10**18)],
     [(n // 20, f"c{n}", "hot", 0) for n in range(50_000)],
     keep=500,
+)
+check("short waits", *streams(100_000), keep=0, waits={"displays": 20, "clicks": 20})
+check("the longest waits", *streams(20_000), keep=500, waits={"displays": 10**18, "clicks": 10**18})
+check(
+    "one display is kept for all its late clicks",
+    [(1000, "hot", 0)],
+    [(n // 10, f"c{n}", "hot", 0) for n in range(50_000)],
+    keep=2000,
+    waits={"displays": 10**17, "clicks": 0},
 )
