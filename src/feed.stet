@@ -1,6 +1,6 @@
 // Turns a scenario into the log that each source reads: its records as they arrive, its progress
 // markers, and the worker changes.
-import ./matching { Ticks, Timing, Window, max_ticks }
+import ./matching { Click, Ticks, Timing, Window, max_ticks }
 import ./scenario { Change, Scenario }
 import ./source { Entry }
 import ./tenure { Marker, Stream }
@@ -54,14 +54,18 @@ pub spec fn has_safe_markers(log: [Timed], window: Window) -> Bool {
   }
 }
 
-// Says that each marker is its own tick, and that there's one at the tick after each deadline.
-pub spec fn keeps_time(log: [Timed], deadlines: [Int]) -> Bool {
+// Says that each marker is its own tick, and that there's one at each of these.
+pub spec fn keeps_time(log: [Timed], ticks: [Int]) -> Bool {
   (every timed in log {
     if timed.entry is :progress(marker) { marker == timed.tick }
-  })
-    and every deadline in deadlines {
-      any timed in log { timed.entry is :progress(marker) and marker == deadline + 1 }
-    }
+  }) and every tick in ticks { times_logged(log, :progress(tick)) > 0 }
+}
+
+// Returns a marker of the displays' that lets the click be given up on.
+pub fn settling_marker(window: Window, click: Click) -> Marker {
+  claim result > window.due(click.timing())
+
+  if window.click_deadline(click.timing()) is some(deadline) { deadline + 1 } else { end_marker }
 }
 
 pub fn log_of(scenario: Scenario, stream: Stream) -> List<Timed> {
@@ -70,9 +74,16 @@ pub fn log_of(scenario: Scenario, stream: Stream) -> List<Timed> {
   // A stream either ends, or passes each of the other's deadlines and never gets ahead of the
   // clock.
   claim if has_wait(scenario.window, stream) {
-    keeps_time(result, deadlines(scenario, stream))
+    keeps_time(result, ticks_past_deadlines(scenario, stream))
   } else {
     times_logged(result, :progress(end_marker)) > 0
+  }
+
+  // So no click waits for ever.
+  claim if stream == :displays {
+    every click in scenario.clicks {
+      times_logged(result, :progress(settling_marker(scenario.window, click))) > 0
+    }
   }
 
   claim every entry: Entry {
@@ -86,7 +97,7 @@ pub fn log_of(scenario: Scenario, stream: Stream) -> List<Timed> {
 
   records = arrivals(scenario, stream)
   marked = if has_wait(scenario.window, stream) {
-    with_clock(records, deadlines(scenario, stream))
+    with_clock(records, ticks_past_deadlines(scenario, stream))
   } else {
     with_markers(records)
   }
@@ -166,26 +177,28 @@ fn arrivals(scenario: Scenario, stream: Stream) -> List<Arrival> {
   }
 }
 
-// Returns the deadlines of the other stream's records, which are waiting for this one.
-pub fn deadlines(scenario: Scenario, stream: Stream) -> List<Int> {
+// Returns the tick after each deadline of the other stream's records, which wait for this one.
+pub fn ticks_past_deadlines(scenario: Scenario, stream: Stream) -> List<Int> {
   window = scenario.window
-  match stream {
+  deadlines = match stream {
     :displays => scenario.clicks.filter_map(click => window.click_deadline(click.timing()))
     :clicks => scenario.displays.filter_map(display => window.display_deadline(display.timing()))
   }
+
+  deadlines.map(deadline => deadline + 1)
 }
 
 // Puts the records in order of arrival, among markers that follow the clock. A live source would
 // send one at every tick. Only those that pass a deadline change anything, so the rest are left
 // out, and a long wait passes in one step.
-fn with_clock(take records: List<Arrival>, deadlines: [Int]) -> List<Timed> {
+fn with_clock(take records: List<Arrival>, ticks: [Int]) -> List<Timed> {
   claim every window: Window {
     if (every record in records { not record.entry.is_before(record.timing.arrival(), window) }) {
       has_safe_markers(result, window)
     }
   }
 
-  claim keeps_time(result, deadlines)
+  claim keeps_time(result, ticks)
   claim every timed in result { timed.entry is not :change(_) }
   claim every entry: Entry {
     if entry.is_record() {
@@ -193,10 +206,10 @@ fn with_clock(take records: List<Arrival>, deadlines: [Int]) -> List<Timed> {
     }
   }
 
-  var ticks = Set.of([0])
-  for deadline in deadlines { ticks.add(deadline + 1) }
+  var markers = Set.of(ticks)
+  markers.add(0)
 
-  var log = ticks.map(tick => Timed { tick, entry: :progress(tick) })
+  var log = markers.map(tick => Timed { tick, entry: :progress(tick) })
   for record in take records {
     log.push(Timed { tick: record.timing.arrival(), entry: record.entry })
   }

@@ -122,6 +122,9 @@ fn main() -> u8 {
   }
 
   claim print_misses.calls.size <= 1
+  claim if result == 0 {
+    after cli.read<Options>(_) returned options { not options.missed or print_misses returned _ }
+  }
 
   options = cli.read<Options>("clickjoin") catch e { return cli.report(e) }
   plan = read_scenario(options.files) catch e {

@@ -5,7 +5,7 @@
 // previous owner. Links deliver each queue once and in order, and a Chain lets them interleave in
 // any way. A tenure never hears from a later one, so running each to its end before the next starts
 // leaves out no order in which any of them could get its events.
-import ../feed { end_marker }
+import ../feed { settling_marker }
 import ./flow { Flow, Sender, is_log, switch_count }
 import ../join { is_fair, times_judged }
 import ../matching { Click, Display, Timing, Verdict, Window }
@@ -40,6 +40,7 @@ pub type Chain {
 
   // The rest is what it takes to carry those three from one step to the next.
   claim @tenure.join.window == @records.window
+  claim @displays.window == @records.window and @clicks.window == @records.window
   claim every id: Text {
     if @tenure.join.displays.get(id) is some(shown) { @records.shown.get(id) == shown }
   }
@@ -53,7 +54,10 @@ pub type Chain {
 
   // These keep a click from waiting for ever.
   claim @displays.terms_left(@tenure.display_lane) == @clicks.terms_left(@tenure.click_lane)
-  claim @displays.will_end(@tenure.display_lane, :displays)
+  claim every click in @records.clicks {
+    @displays.will_reach(@tenure.display_lane, :displays, settling_marker(@records.window, click))
+  }
+
   claim every click: Click {
     if @tenure.has_both_streams() and @tenure.join.holds(click) {
       @records.window.due(click.timing()) >= @tenure.display_lane.marker
@@ -69,7 +73,8 @@ spec fn Chain.could_use(self, click: Click, shown: Timing) -> Bool {
 
 // `displays` and `clicks` are all that the two sources will say about the partition.
 pub fn Chain.new(records: Records, displays: [Event], clicks: [Event]) -> Chain {
-  proved require is_log(displays, :displays, records.shown), is_log(clicks, :clicks, records.shown)
+  proved require is_log(displays, :displays, records.shown, records.window)
+  proved require is_log(clicks, :clicks, records.shown, records.window)
   proved require every click in records.clicks {
     id = click.display_id
     if records.shown.get(id) is some(shown) { displays.has(:display(Display.of(id, shown))) }
@@ -80,14 +85,17 @@ pub fn Chain.new(records: Records, displays: [Event], clicks: [Event]) -> Chain 
   }
 
   proved require switch_count(displays) == switch_count(clicks)
-  proved require displays.has(:progress(:displays, end_marker))
+  proved require every click in records.clicks {
+    displays.has(:progress(:displays, settling_marker(records.window, click)))
+  }
+
   claim identical(result.records, records)
 
   Chain {
     records,
     tenure: Tenure(records.window, is_first: true),
-    displays: Flow { log: displays },
-    clicks: Flow { log: clicks },
+    displays: Flow { window: records.window, log: displays },
+    clicks: Flow { window: records.window, log: clicks },
   }
 }
 
@@ -106,14 +114,14 @@ pub fn Chain.deliver(edit self, stream: Stream, sender: Sender) {
     queues.outgoing.count_of(:click(click)) == effects.times_handed_over(click)
   }
 
-  // If the tenure gave up on a click, an earlier display would be behind the displays' marker.
+  // If the tenure gave up on a click, a display that matters would be behind the displays' marker.
   prove every verdict in effects.verdicts { is_fair(verdict, @records.window, @records.shown) } by {
     click = verdict.click
     prove times_judged(effects.verdicts, click) > 0
     prove @records.clicks.has(click) and times_judged(@verdicts, click) == 0
     if verdict.outcome != :matched
         and @records.shown.get(click.display_id) is some(shown)
-        and shown.time <= click.time {
+        and @records.window.display_mark(shown) <= @records.window.due(click.timing()) {
       display = Display.of(click.display_id, shown)
       prove not @displays.log.has(:display(display))
       prove @displays.copies(:display(display)) == 0
@@ -179,7 +187,7 @@ pub proof fn nothing_is_pending(chain: Chain, click: Click) {
 
   claim if chain.records.shown.get(click.display_id) is some(shown)
       and chain.could_use(click, shown)
-      and shown.time < chain.tenure.display_lane.marker {
+      and chain.records.window.display_mark(shown) < chain.tenure.display_lane.marker {
     chain.tenure.join.displays.get(click.display_id) == shown
   }
 }

@@ -1,3 +1,5 @@
+import ../feed { end_marker }
+
 type Step = deliver(Stream, Sender) | start_next_term
 
 const all_steps: List<Step> = [

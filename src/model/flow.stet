@@ -1,7 +1,6 @@
 // One stream's events on their way to and from a tenure, for the proof in chain.stet.
-import ../feed { end_marker }
-import ../matching { Timing }
-import ../tenure { Event, Lane, Stream }
+import ../matching { Timing, Window }
+import ../tenure { Event, Lane, Marker, Stream }
 
 pub type Sender = source | previous_owner
 
@@ -9,6 +8,7 @@ pub type Sender = source | previous_owner
 type DisplayTimes = Map<Text, Timing>
 
 pub data Flow {
+  window: Window,              // which says what the markers count in
   log: List<Event>,            // from the source, to this tenure and then the later ones
   incoming: List<Event> = [],  // from the previous tenure
   outgoing: List<Event> = [],  // to the next one
@@ -30,25 +30,25 @@ spec fn ends_handover(event: Event, stream: Stream) -> Bool {
   event is :handed_over(of, _) and of == stream
 }
 
-spec fn is_before(event: Event, marker: Int) -> Bool {
+spec fn is_before(event: Event, marker: Int, window: Window) -> Bool {
   match event {
-    :display(display) => display.time < marker
-    :click(click) => click.time < marker
+    :display(display) => window.display_mark(display.timing()) < marker
+    :click(click) => window.click_mark(click.timing()) < marker
     else => false
   }
 }
 
 // Says that no record comes after a marker that has passed it.
-pub spec fn has_safe_markers(log: [Event]) -> Bool {
+pub spec fn has_safe_markers(log: [Event], window: Window) -> Bool {
   every later in 0..log.size {
     every at in 0..later {
-      if log[at] is :progress(_, marker) { not is_before(log[later], marker) }
+      if log[at] is :progress(_, marker) { not is_before(log[later], marker, window) }
     }
   }
 }
 
-pub spec fn is_log(log: [Event], stream: Stream, shown: DisplayTimes) -> Bool {
-  has_safe_markers(log) and every event in log { is_from_source(event, stream, shown) }
+pub spec fn is_log(log: [Event], stream: Stream, shown: DisplayTimes, window: Window) -> Bool {
+  has_safe_markers(log, window) and every event in log { is_from_source(event, stream, shown) }
 }
 
 spec fn is_handover(events: [Event], stream: Stream, shown: DisplayTimes) -> Bool {
@@ -70,13 +70,13 @@ spec fn Flow.marker(self, lane: Lane) -> Int {
 
 // Says that the lane is right about what's still to come to it.
 pub spec fn Flow.feeds(self, lane: Lane, stream: Stream, shown: DisplayTimes) -> Bool {
-  is_log(@log, stream, shown)
+  is_log(@log, stream, shown, @window)
     and (if lane.is_inherited {
       @incoming.is_empty()
     } else {
       is_handover(@incoming, stream, shown)
     })
-    and every event in @log { not is_before(event, @marker(lane)) }
+    and every event in @log { not is_before(event, @marker(lane), @window) }
 }
 
 // Says that a handover has left, with the lane's marker, if and only if the lane is over.
@@ -88,9 +88,9 @@ pub spec fn Flow.drains(self, lane: Lane, stream: Stream, shown: DisplayTimes) -
   }
 }
 
-// Says that the marker which ends the stream has come, or is on its way.
-pub spec fn Flow.will_end(self, lane: Lane, stream: Stream) -> Bool {
-  @log.has(:progress(stream, end_marker)) or @marker(lane) >= end_marker
+// Says that the lane has reached this marker, or that it's on its way.
+pub spec fn Flow.will_reach(self, lane: Lane, stream: Stream, marker: Marker) -> Bool {
+  @log.has(:progress(stream, marker)) or @marker(lane) >= marker
 }
 
 pub spec fn Flow.copies(self, event: Event) -> Int {
@@ -116,7 +116,7 @@ pub fn Flow.next_event(
   shown: DisplayTimes,
 ) -> Event? {
   proved require @feeds(lane, stream, shown)
-  claim @outgoing == old @outgoing
+  claim @window == old @window and @outgoing == old @outgoing
   claim every event: Event {
     @copies(event) + Int(result == event) == (old self).copies(event)
   }
@@ -130,7 +130,9 @@ pub fn Flow.next_event(
     next = lane.after(stream, event)
     @feeds(next, stream, shown)
       and @terms_left(next) == (old self).terms_left(lane)
-      and (if (old self).will_end(lane, stream) { @will_end(next, stream) })
+      and every marker: Marker {
+        if (old self).will_reach(lane, stream, marker) { @will_reach(next, stream, marker) }
+      }
   }
 
   match sender {

@@ -1,13 +1,13 @@
 // The proof that the real logs and sources give a Chain all that it requires, for every scenario.
 import ../feed {
-  Timed, as_entries, changes_in, end_marker, entries_of, in_order, times_given, times_logged,
+  Timed, as_entries, changes_in, entries_of, in_order, settling_marker, times_given, times_logged,
 }
 import ../matching { Click, Display, display_times }
 import ../messages { Outgoing, TenureId, times_sent }
 import ../placement { owner_of, partition_of }
 import ../scenario { Scenario }
 import ../source { Entry, Route, Source }
-import ../tenure { Event, Stream }
+import ../tenure { Event, Marker, Stream }
 import ./chain { Chain, Records }
 import ./flow { has_safe_markers, switch_count }
 
@@ -86,7 +86,13 @@ spec fn is_genuine(event: Event, scenario: Scenario, stream: Stream) -> Bool {
 fn events_for(scenario: Scenario, stream: Stream, partition: Size) -> List<Event> {
   require partition < scenario.partitions
 
-  claim has_safe_markers(result) and result.has(:progress(stream, end_marker))
+  claim has_safe_markers(result, scenario.window)
+  claim if stream == :displays {
+    every click in scenario.clicks {
+      result.has(:progress(stream, settling_marker(scenario.window, click)))
+    }
+  }
+
   claim every event in result { is_genuine(event, scenario, stream) }
   claim every display: Display {
     if is_in(partition, scenario, display.id) {
@@ -128,9 +134,11 @@ fn events_for(scenario: Scenario, stream: Stream, partition: Size) -> List<Event
       }
     }
 
-    invariant has_safe_markers(events)
-    invariant events.count_of(:progress(stream, end_marker))
-      == times_logged(log[..at], :progress(end_marker))
+    invariant has_safe_markers(events, scenario.window)
+    invariant every marker: Marker {
+      events.count_of(:progress(stream, marker)) == times_logged(log[..at], :progress(marker))
+    }
+
     invariant every display: Display {
       if is_in(partition, scenario, display.id) {
         events.count_of(:display(display)) == times_logged(log[..at], :display(display))
