@@ -18,7 +18,8 @@ This prints each click and the display that it names:
 
 - `matched`: the click happened from 0 to `window` ticks after its display, both included.
 - `late`: it happened after that, while the display was still kept.
-- `no-display`: its display doesn't exist, came after the click, or is no longer kept.
+- `no-display`: its display doesn't exist, came after the click or is no longer kept, or one of the
+  two missed the other's [deadline](#limiting-the-wait).
 
 Each group is in order of the clicks' times, and then their ids. To watch the same run on a worse
 network:
@@ -39,6 +40,8 @@ order. A word that begins with `#` starts a comment. Times are whole ticks, from
 |-|-|
 | `window TICKS` | How long after a display a click matches it. Required. |
 | `keep TICKS` | How long after its window a display is remembered. For ever, by default. |
+| `wait-for-displays TICKS` | How long after its time a click waits for its display. No limit, by default. |
+| `wait-for-clicks TICKS` | How long after `window` and `keep` a display waits for slow clicks. No limit, by default or without `keep`. |
 | `workers NAME,NAME` | The workers at the start. Required. |
 | `partitions COUNT` | How many parts the display ids are hashed into, up to 4096. 16 by default. |
 | `TIME display ID [delay TICKS]` | A display, which reaches the exchange after its delay. |
@@ -49,11 +52,31 @@ order. A word that begins with `#` starts a comment. Times are whole ticks, from
 
 A node is a worker, one of the sources `displays` and `clicks`, or the `collector` of the verdicts.
 
+## Limiting the wait
+
+A record's *arrival* is its time plus its delay. The waits give records *deadlines*, which no crash,
+cut, lag or packet changes:
+- A click's is its time plus `wait-for-displays`.
+- A display's is its time plus `window`, `keep` and `wait-for-clicks`.
+- A record that arrives later than that has its own arrival as its deadline.
+
+A click and its display *meet* if neither arrives after the other's deadline. If they don't, the
+click is `no-display`. With `wait-for-displays`, a click is declared `late` or `no-display` just after
+its deadline, unless a fault or a handover holds that up. A match doesn't wait. With `keep` and both
+waits, a slow record doesn't keep workers from forgetting the other displays.
+
+`--missed` shows what the waits cost. After the report, it lists each click that would be `matched`
+without them and isn't, in order of time and then id, with the least setting that would have saved it:
+
+    missed c2 d2 wait-for-displays 11
+
 ## How it works
 
 - **A source** (src/source.stet) sends each record to its partition's owner, along with *markers*
-  that give the earliest time still to come in its stream. When it switches a partition to a new
-  owner, it tells the old one. It never waits for the other source.
+  that give the earliest time still to come in its stream. If the stream has a wait, they don't look
+  ahead, and give the tick before which every arrival has been sent. The simulation leaves out those
+  that pass no deadline (src/feed.stet). When a source switches a partition to a new owner, it tells
+  the old one. It never waits for the other source.
 - **A worker** (src/worker.stet, src/tenure.stet) hands one stream's records and marker to the next
   owner once that stream has switched away and its own predecessor's handover is in. It matches
   two records whenever they meet. It gives up on a click, or forgets a display, only while it has
@@ -63,8 +86,9 @@ A node is a worker, one of the sources `displays` and `clicks`, or the `collecto
   acknowledged. It saves its inputs in a journal before it sends anything that depends on them.
 
 src/simulation.stet supplies the clock and the faults. A million displays and a million clicks, with
-100 worker changes and 200 crashes, take about 10 s and 650 MB with `keep`, and 30 s and 900 MB
-without. Three things make a run slower:
+100 worker changes and 200 crashes, take about 14 s and 700 MB with `keep`, and 30 s and 1 GB
+without. Short waits add little. Waits that outlast the log have the workers hold every display and
+unmatched click through every change and crash, which takes 80 s and 1.6 GB. Three things make a run slower:
 - Every marker goes to every partition, so 20,000 clicks take 5 s with 4096 of them.
 - A crash reloads all of its node's state. 5,000 of the collector, among 100,000 clicks, take 16 s.
 - A record that's waiting for a lagging stream passes through each of its partition's owners in turn.
@@ -72,6 +96,10 @@ without. Three things make a run slower:
 ## What's proved, and what isn't
 
 The proofs are about calls that return. None says that the program can't panic, or that a run ends.
+
+**Proved of the matching rule:** a click is `matched` or `late` only if it meets its display, and is
+then judged by their times alone. A longer wait never loses a match, and waits that cover the two
+records' delays give the same outcome as none.
 
 **Proved for a partition's whole chain of owners** (src/model/), for every scenario that can be read
 and every order in which an owner's messages can interleave. The model runs the program's own logs,
@@ -83,10 +111,13 @@ sources and tenures, and supposes that each sender's messages arrive once and in
 - An owner gives up on a click, or forgets a display, only while it has both streams. No handover of
   that partition is pending then, and it holds every display before its marker that a click could
   still use. It gives up on a click as soon as the displays' marker has passed it, and not before.
+  With `wait-for-displays`, that means its deadline.
 
 **Proved of each part by itself:**
 - **A log** has each of its stream's records once, and never behind a marker that has passed it. It
-  has a marker that ends the stream, and the same worker changes in the same order as the other log.
+  has the same worker changes in the same order as the other log. Without a wait, it has a marker that
+  ends the stream. With one, no marker is ahead of its tick, and the displays' log has one at the tick
+  after each click's deadline.
 - **A source** sends each record, marker and switch once to the current owner of each partition
   that it concerns, and sends nothing else. Both sources take a partition through the same owners.
 - **A handover** happens just when the stream has switched away and its previous handover is in. It
@@ -104,7 +135,11 @@ sources and tenures, and supposes that each sender's messages arrive once and in
   lost, repeated or reordered, and whenever either crashes. The sender keeps each message until the
   receiver has saved it.
 - **A report** has one line for each of its verdicts, in the order given above, and nothing else. A
-  run that exits with 0 has printed all of it, and without `--trace` has printed nothing more.
+  run that exits with 0 has printed all of it, and without `--trace` or `--missed` has printed
+  nothing more.
+- **`--missed`** lists just the clicks that the waits cost a match, once each and in order, after the
+  report. Each has a setting, and the least value of it that saves the match. The line's wording is
+  only tested.
 
 **Checked on every run:** the collected verdicts are a single worker's. If they weren't, the program
 would panic and print no report. It's proved that a report which passes has each click once, with the
@@ -118,6 +153,8 @@ outcome that the three rules give.
   after every action, to see that none is lost, doubled or given up on too soon. They also crash
   each node at each tick of a handover, and run the built program on 200,000 clicks.
 - That markers advance, records match and displays are forgotten as soon as they can be.
+- That a verdict reaches the collector after its click's deadline, and within 30 ticks of it in a run
+  with no faults or worker changes and `--latency 1`.
 - The clock and the faults: the ticks at which things happen, that packets are lost, repeated and
   delayed as the options say, that a crash destroys what wasn't saved, and that a seed repeats its
   run.
