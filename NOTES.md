@@ -24,8 +24,8 @@ None.
 - Ids are compared byte for byte, and only ASCII white space divides words.
 - A stream with a wait sends a marker at tick 0, and at the tick after each deadline of the other
   stream's records. The marker is that tick, and the trace never says that the stream has ended.
-- With `keep` and either wait, a display is forgotten once no click to come can use it, and the late
-  clicks on it have their verdicts.
+- With `keep` and either wait, a display is forgotten once no click to come can use it, and the
+  clicks on it that came soon enough to use it have their verdicts. That may be after its deadline.
 - Two displays, or two clicks, with the same id are refused, and so is a setting that's given twice.
 - A line ends with LF or CR LF. One that has a CR in the middle is refused, even in its comment.
 - Each stream makes the worker changes in order of their times, or of their lines in a tie. A change

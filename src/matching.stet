@@ -126,8 +126,8 @@ pub fn Window.click_mark(self, clicked: Timing) -> Int {
 
 // Returns what the displays' marker has to pass before the click can be given up on.
 pub fn Window.due(self, clicked: Timing) -> Int {
-  claim result >= clicked.time
-  claim if @wait_for_displays is some(wait) { result == clicked.time + max(wait, clicked.delay) }
+  claim result
+    == clicked.time + if @wait_for_displays is some(wait) { max(wait, clicked.delay) } else { 0 }
 
   @click_deadline(clicked) else clicked.time
 }
