@@ -1,7 +1,13 @@
 # Notes
 
 ## Open questions about the spec
-None.
+- What should happen if a worker is retired before it has handed over? A lag, a cut, a crash or a
+  slow packet can leave it with the only copy of a record, a marker or a verdict. Switching it off
+  "at that tick" would then break rules 1, 2 and 4, so those win, and the retirement is put off.
+  Refusing such a scenario would make it depend on the seed whether there's a report. Keeping the
+  tick too would take a new protocol, in which the sources send a lost partition again.
+- Do packets that a worker sent before it was retired still arrive? They do, as after a crash. The
+  trace shows a message when it arrives, so one of them can follow the line `is retired`.
 
 ## Rules that must always hold
 1. Every click is reported exactly once, so none is matched twice and none goes missing.
@@ -15,12 +21,13 @@ None.
 5. A longer wait never loses a match, and waits that cover every delay give the same report as none.
 6. A crash never takes back something that another node has already been told.
 7. The same input and seed give the same run.
+8. Once the trace says that a worker is retired, it never sends, receives or restarts again.
 
 ## Other rules
 - The display stream has passed a click's window once it has passed the click's own time, since a
   display can only match a click that isn't before it.
 - Several clicks may name one display, and each of them can match it.
-- A crash destroys a node's memory and not its disk, and the node always comes back.
+- A crash destroys a node's memory and not its disk, and the node comes back unless it's retired.
 - Ids are compared byte for byte, and only ASCII white space divides words.
 - A stream with a wait sends a marker at tick 0, and at the tick after each deadline of the other
   stream's records. The marker is that tick, and the trace never says that the stream has ended.
@@ -30,11 +37,15 @@ None.
 - A line ends with LF or CR LF. One that has a CR in the middle is refused, even in its comment.
 - Each stream makes the worker changes in order of their times, or of their lines in a tie. A change
   with a short lag waits for an earlier one with a long lag.
-- A worker that's removed keeps running until it has handed over, and may be added again.
+- A worker that's removed keeps running until it's retired, and may be added again before then.
+- A retirement comes before the crashes, cuts, restarts and packets of its tick, unless it's put off.
+  Those of one tick are in order of their lines.
+- A worker whose retirement is put off can still crash, be cut off and restart.
 - A crash or a cut may name any worker that appears anywhere in the scenario. Crashes of one node
   that overlap last until the later restart, and cuts do likewise.
 - A node saves its inputs 2 ticks after the first of them, so a crash loses at most that much.
 - The second copy of a repeated packet may take up to ten times `--latency`.
-- A node doesn't retry while its peer is down or cut off, and does so as soon as that ends.
+- A node doesn't retry while its peer is down or cut off, and does so as soon as that ends. It
+  stops retrying once its peer is retired.
 - The trace shows a message again if a crash lost it and it was sent again. It doesn't show
   acknowledgments, except as packets that are lost.
