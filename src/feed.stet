@@ -1,7 +1,7 @@
 // Turns a scenario into the log that each source reads: its records as they arrive, its progress
 // markers, and the worker changes.
 import ./matching { Click, Ticks, Timing, Window, max_ticks }
-import ./scenario { Change, Scenario }
+import ./scenario { Change, Scenario, in_order }
 import ./source { Entry }
 import ./tenure { Marker, Stream }
 
@@ -140,8 +140,6 @@ fn merged(changes: [Timed], take others: List<Timed>) -> List<Timed> {
   log.extend(changes[made..])
   log
 }
-
-pub fn in_order(changes: [Change]) -> List<Change> { changes.sorted_by(change => change.time) }
 
 // Both streams must make the same changes in the same order, so a change waits for earlier ones.
 fn switches(changes: [Change], stream: Stream) -> List<Timed> {

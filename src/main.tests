@@ -434,3 +434,27 @@ test "misses take both a wait and the option, and ties are in order of id" with 
     "{unmatched}\nmissed c10 d wait-for-displays 5\nmissed c9 d wait-for-displays 5",
   )
 }
+
+test "a retirement that can't be made is refused, with no output" with scenarios {
+  start = "window 30\nworkers ann,bo\n10 display d1\n15 click c1 d1\n"
+  (lines, message) = each(
+    (
+      "500 workers bo\n499 retire ann",
+      "ann is retired at 499, but is one of the workers then or later",
+    ),
+    (
+      "20 workers bo\n5000 retire ann\n9000 workers ann,bo",
+      "ann is retired at 5000, but is one of the workers then or later",
+    ),
+    (
+      "20 workers bo\n5000 retire ann\n6000 retire ann",
+      "standard input, line 7: ann is retired twice",
+    ),
+    ("5000 retire collector", "collector is retired at 5000, but is never a worker"),
+    ("20 workers bo\n5000 retire ann for 10", "standard input, line 6: expected: TIME retire NAME"),
+  )
+  with_tool(() => {
+    expect run_command("", input: start + lines)
+      == CommandResult { exit_code: 1, stderr: "clickjoin: {message}\n" }
+  })
+}

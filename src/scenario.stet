@@ -8,9 +8,14 @@ const default_partitions = 16
 // A new set of workers. Each stream switches to it after a lag of its own.
 pub data Change { time: Ticks, workers: Workers, display_lag: Ticks = 0, click_lag: Ticks = 0 }
 
+pub fn in_order(changes: [Change]) -> List<Change> { changes.sorted_by(change => change.time) }
+
 // A node crashes and restarts, or two nodes can't reach each other for a while.
 pub type Fault = crash(Address) | cut(Address, Address)
 pub data Outage { time: Ticks, fault: Fault, duration: Ticks }
+
+// The tick at which each of these workers is to be switched off for good.
+pub type Retirements = Map<Text, Ticks>
 
 pub data Scenario {
   window: Window,
@@ -18,6 +23,7 @@ pub data Scenario {
   partitions: PartitionCount = default_partitions,
   changes: List<Change> = [],
   outages: List<Outage> = [],
+  retirements: Retirements = Map(),
   displays: List<Display> = [],
   clicks: List<Click> = [],
 }
@@ -54,6 +60,7 @@ pub type Reader {
   partitions: PartitionCount? = none,
   changes: List<Change> = [],
   outages: List<Outage> = [],
+  retirements: Retirements = Map(),
   displays: List<Display> = [],
   clicks: List<Click> = [],
   display_ids: Set<Text> = Set(),
@@ -86,6 +93,9 @@ pub fn Reader.add_line(edit self, line: [u8]) {
         parse_outage(time, :cut(Address.of_name(one), Address.of_name(other)), duration)
       )
     }
+    [time, "retire", name] => if @retirements.put(name, parse_ticks(time)) is not none {
+      fail invalid("{name} is retired twice")
+    }
     [time, "display", id, ..] => {
       shown = parse_ticks(time)
       if not @display_ids.add(id) { fail invalid("there's already a display {id}") }
@@ -116,11 +126,13 @@ pub fn Reader.finish(take self) -> Scenario {
     partitions: @partitions else default_partitions,
     changes: @changes,
     outages: @outages,
+    retirements: @retirements,
     displays: @displays,
     clicks: @clicks,
   }
 
   check_outages(scenario.outages, scenario.worker_names())
+  check_retirements(scenario.retirements, scenario.workers, in_order(scenario.changes))
   scenario
 }
 
@@ -135,6 +147,23 @@ fn check_outages(outages: [Outage], workers: Set<Text>) {
       if node is :worker(name) and not workers.has(name) {
         fail invalid("the crash or cut at {outage.time} names {name}, which is never a worker")
       }
+    }
+  }
+}
+
+// A worker can only be retired once it has been removed for the last time. The changes are in
+// order.
+fn check_retirements(retirements: Retirements, starting: Workers, changes: [Change]) {
+  // For each worker, the position of the change after the last one that lists it.
+  var removals = Map.of(starting, name => (name, 0))
+  for at, change in changes {
+    for name in change.workers { removals[name] = at + 1 }
+  }
+
+  for name, time in retirements {
+    at = removals.get(name) else fail invalid("{name} is retired at {time}, but is never a worker")
+    if at == changes.size or changes[at].time > time {
+      fail invalid("{name} is retired at {time}, but is one of the workers then or later")
     }
   }
 }
@@ -176,6 +205,7 @@ fn expected_form(words: [Str]) -> Text {
     [_, "cut", ..] => "expected: TIME cut NODE NODE for TICKS"
     [_, "display", ..] => "expected: TIME display ID [delay TICKS]"
     [_, "click", ..] => "expected: TIME click ID DISPLAY [delay TICKS]"
+    [_, "retire", ..] | ["retire", ..] => "expected: TIME retire NAME"
     else => "expected window, keep, wait-for-displays, wait-for-clicks, workers or partitions, "
       + "or a time and then what happens"
   }

@@ -73,6 +73,53 @@ test "a wait is refused for the same mistakes as keep" {
   expect problem(mistake.replace("keep", name)) == problem(mistake).replace("keep", name)
 }
 
+test "reads retirements, wherever their lines are" {
+  scenario = parse("9 retire b\nwindow 1\nworkers a,b\n5 workers c\n5 retire a")
+  expect scenario.retirements == Map.of_pairs([("a", 5), ("b", 9)])
+}
+
+fn retirement_problem(lines: Str) -> Text { problem("window 1\nworkers a,b\n5 workers b\n{lines}") }
+
+test retirement_problem {
+  "1000000000000000000 retire a"         => "accepted"
+  "1000000000000000001 retire a"         => "1000000000000000001 isn't a whole number from 0 to 10^18"
+  "9 retire"                             => "expected: TIME retire NAME"
+  "9 retire a for 1"                     => "expected: TIME retire NAME"
+  "retire a"                             => "expected: TIME retire NAME"
+  "9 retire c"                           => "c is retired at 9, but is never a worker"
+  "9 retire displays"                    => "displays is retired at 9, but is never a worker"
+  "9 retire clicks"                      => "clicks is retired at 9, but is never a worker"
+  "9 retire a\n9 retire a"               => "a is retired twice"
+  "4 retire a"                           => "a is retired at 4, but is one of the workers then or later"
+  "9 retire b"                           => "b is retired at 9, but is one of the workers then or later"
+  "6 workers c click-lag 90\n6 retire b" => "accepted"
+  "9 retire a\n10 crash a for 1"         => "accepted"
+}
+
+// Few times and names, so that changes tie with each other and with the retirement.
+type Small = Int where 0 <= it <= 3
+
+test "a retirement is accepted just if its worker has left for good by then" (
+  changes: [(Small, Small)],
+  time: Small,
+  retired: Small,
+) {
+  var text = "window 1\nworkers w0\n{time} retire w{retired}\n"
+  var current = 0, since = 0
+  for (tick, worker) in changes {
+    text.add("{tick} workers w{worker}\n")
+    if since <= tick <= time { (current, since) = (worker, tick) }
+  }
+
+  is_worker = retired == 0 or changes.any(((_, worker)) => worker == retired)
+  is_in_later_change = changes.any(((tick, worker)) => tick > time and worker == retired)
+  if is_worker and retired != current and not is_in_later_change {
+    expect problem(text) == "accepted"
+  } else {
+    expect problem(text).starts_with("w{retired} is retired at {time}, but")
+  }
+}
+
 expect words_of([0xff]) fails Invalid { message: "the line isn't UTF-8" }
 
 type Line =

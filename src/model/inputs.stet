@@ -1,11 +1,11 @@
 // The proof that the real logs and sources give a Chain all that it requires, for every scenario.
 import ../feed {
-  Timed, as_entries, changes_in, entries_of, in_order, settling_marker, times_given, times_logged,
+  Timed, as_entries, changes_in, entries_of, settling_marker, times_given, times_logged,
 }
 import ../matching { Click, Display, display_times }
 import ../messages { Outgoing, TenureId, times_sent }
 import ../placement { owner_of, partition_of }
-import ../scenario { Scenario }
+import ../scenario { Scenario, in_order }
 import ../source { Entry, Route, Source }
 import ../tenure { Event, Marker, Stream }
 import ./chain { Chain, Records }
