@@ -458,3 +458,103 @@ test "a retirement that can't be made is refused, with no output" with scenarios
       == CommandResult { exit_code: 1, stderr: "clickjoin: {message}\n" }
   })
 }
+
+const calm_trace = "--trace --latency 1 --loss 0 --repeat 0"
+
+const handing_over =
+  "window 30\nworkers ann\npartitions 1\n10 display d1\n20 workers bo\n35 click c1 d1 delay 200\n"
+
+// The trace of that scenario, with these lines between ann's handover and the click.
+fn trace_with(between: Str) -> Text {
+  """
+    3 displays > ann: displays have reached 10 [0.0]
+    3 clicks > ann: clicks have reached 35 [0.0]
+    13 displays > ann: display d1 at 10 [0.0]
+    13 displays > ann: displays have ended [0.0]
+    23 clicks > ann: clicks switch to bo [0.0]
+    23 displays > ann: displays switch to bo [0.0]
+    26 ann > bo: handover done, clicks have reached 35 [0.1]
+    26 ann > bo: display d1 at 10 [0.1]
+    26 ann > bo: handover done, displays have ended [0.1]
+    {between}
+    238 clicks > bo: click c1 on d1 at 35 [0.1]
+    238 clicks > bo: clicks have ended [0.1]
+    241 bo > collector: matched c1 d1
+    matched c1 d1
+    """
+}
+
+test "the trace shows a retirement once, at its tick" with scenarios {
+  expect_output(calm_trace, handing_over + "100 retire ann", trace_with("100 ann is retired"))
+}
+
+test "a retired worker doesn't restart, and later crashes and cuts that name it do nothing"
+    with scenarios {
+  faults = "80 crash ann for 50\n150 crash ann for 5\n160 cut bo ann for 500\n"
+  expect_output(
+    calm_trace,
+    "100 retire ann\n" + handing_over + faults,
+    trace_with("80 ann crashes, and loses 0 unsaved inputs\n100 ann is retired"),
+  )
+}
+
+test "a retirement comes before the restarts, crashes and cuts of its tick" with scenarios {
+  faults = "80 crash ann for 20\n100 crash ann for 5\n100 cut ann bo for 5\n"
+  expect_output(
+    calm_trace,
+    handing_over + faults + "100 retire ann",
+    trace_with("80 ann crashes, and loses 0 unsaved inputs\n100 ann is retired"),
+  )
+}
+
+test "a packet that reaches a retired worker is lost" with scenarios {
+  expect_output(
+    calm_trace,
+    handing_over + "27 retire ann",
+    trace_with("27 ann is retired\n29 bo > ann: a packet is lost"),
+  )
+}
+
+test "a source stops retrying once its worker is retired" with scenarios {
+  // The cut loses ann's acknowledgment of the switch.
+  input = handing_over + "24 cut clicks ann for 500\n100 retire ann"
+  with_tool(() => {
+    lines = run_command(calm_trace, input: input).stdout
+    expect lines.contains("26 ann > clicks: a packet is lost\n")
+    expect lines.contains("100 ann is retired\n238 clicks > bo")
+    expect lines.ends_with("241 bo > collector: matched c1 d1\nmatched c1 d1\n")
+  })
+}
+
+test "several workers can be retired, also at one tick or at the last" with scenarios {
+  input = """
+    window 30
+    keep 60
+    wait-for-displays 10
+    workers ann,bo
+    100 display d1
+    102 display d2 delay 40
+    110 click c1 d1 delay 90000
+    112 click c2 d2
+    150 click c3 d1
+    108 workers cy
+    200 workers ann,cy
+    300 workers cy,di
+    50000 retire ann
+    50000 retire bo
+    60000 display d3
+    60005 click c4 d3
+    60010 click c5 d9
+    70000 workers di
+    1000000000000000000 retire cy
+    """
+  lines = """
+    matched c1 d1
+    matched c4 d3
+    late c3 d1
+    no-display c2 d2
+    no-display c5 d9
+    missed c2 d2 wait-for-displays 30
+    """
+  expect_output("--missed --seed 7 --loss 40 --repeat 40 --latency 20", input, lines)
+}

@@ -14,6 +14,13 @@ pub fn in_order(changes: [Change]) -> List<Change> { changes.sorted_by(change =>
 pub type Fault = crash(Address) | cut(Address, Address)
 pub data Outage { time: Ticks, fault: Fault, duration: Ticks }
 
+pub fn Fault.nodes(self) -> List<Address> {
+  match self {
+    :crash(node) => [node]
+    :cut(one, other) => [one, other]
+  }
+}
+
 // The tick at which each of these workers is to be switched off for good.
 pub type Retirements = Map<Text, Ticks>
 
@@ -138,12 +145,7 @@ pub fn Reader.finish(take self) -> Scenario {
 
 fn check_outages(outages: [Outage], workers: Set<Text>) {
   for outage in outages {
-    nodes: List<Address> = match outage.fault {
-      :crash(node) => [node]
-      :cut(one, other) => [one, other]
-    }
-
-    for node in nodes {
+    for node in outage.fault.nodes() {
       if node is :worker(name) and not workers.has(name) {
         fail invalid("the crash or cut at {outage.time} names {name}, which is never a worker")
       }

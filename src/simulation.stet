@@ -15,8 +15,12 @@ const flush_delay = 2
 
 type Timer = restart | read_log | flush | timeout(peer: Address, end: Size)
 
-// A timer only fires if its node hasn't crashed since it was set.
-type Action = arrive(Envelope) | outage(Outage) | timer(Address, crash_count: Int, Timer)
+// A timer only fires if its node hasn't crashed or been retired since it was set.
+type Action =
+  | arrive(Envelope)
+  | outage(Outage)
+  | retire(Address)
+  | timer(Address, crash_count: Int, Timer)
 
 // Actions in the same tick happen in the order in which they were scheduled.
 type Scheduled { tick: Int, order: Int, action: Action }
@@ -33,7 +37,7 @@ type Host {
 }
 
 type Simulation {
-  hosts: Map<Address, Host> = Map(),
+  hosts: Map<Address, Host> = Map(),  // A worker that has been retired has none.
   network: Network,
   agenda: Heap<Scheduled> = Heap.of([], is_sooner),
   scheduled_count: Int = 0,
@@ -41,7 +45,7 @@ type Simulation {
   notes: List<Note> = [],  // what has happened in the current action
 }
 
-// Runs until every message has been acknowledged, and returns the verdicts that were collected.
+// Runs until there's nothing left to do, and returns the verdicts that were collected.
 // `observe` is told what happens, and at which tick.
 pub fn run<E>(
   scenario: Scenario,
@@ -66,6 +70,8 @@ fn Simulation.new(scenario: Scenario, conditions: Conditions) -> Simulation {
     simulation.set_timer(:source(stream), 0, :read_log)
   }
 
+  // These come first in their ticks.
+  for name, time in scenario.retirements { simulation.schedule(time, :retire(:worker(name))) }
   for outage in scenario.outages { simulation.schedule(outage.time, :outage(outage)) }
   simulation
 }
@@ -90,7 +96,8 @@ fn Simulation.step<E>(edit self, observe: fn(Int, Note) fails E) -> Bool {
   match next.action {
     :arrive(envelope) => @deliver(envelope)
     :outage(outage) => @begin_outage(outage)
-    :timer(address, crash_count, timer) => if crash_count == @hosts[address].crash_count {
+    :retire(address) => @retire(address)
+    :timer(address, crash_count, timer) => if @hosts.get(address)?.crash_count == crash_count {
       @fire(address, timer)
     }
   }
@@ -110,6 +117,8 @@ fn Simulation.fire(edit self, address: Address, timer: Timer) {
 }
 
 fn Simulation.begin_outage(edit self, outage: Outage) {
+  if outage.fault.nodes().any(address => @is_retired(address)) { return }
+
   until = outage.time + outage.duration
   match outage.fault {
     :crash(address) => @crash(address, until)
@@ -139,6 +148,13 @@ fn Simulation.restart(edit self, address: Address) {
   @flush_soon(address)
 }
 
+fn Simulation.retire(edit self, address: Address) {
+  @hosts.swap_remove(address)
+  @notes.push(:retired(address))
+}
+
+fn Simulation.is_retired(self, address: Address) -> Bool { not @hosts.has(address) }
+
 // Returns the first tick at which a packet could get through, given the outages so far.
 fn Simulation.reachable_at(self, from: Address, to: Address) -> Int {
   max(@network.mended_at(from, to), @hosts[to].down_until else 0)
@@ -167,7 +183,7 @@ fn Simulation.read_log(edit self, address: Address) {
 
 fn Simulation.deliver(edit self, envelope: Envelope) {
   is_cut_off = @network.mended_at(envelope.from, envelope.to) > @now
-  if is_cut_off or @hosts[envelope.to].down_until is not none {
+  if is_cut_off or @is_retired(envelope.to) or @hosts[envelope.to].down_until is not none {
     return @notes.push(:lost(envelope.from, envelope.to))
   }
 
@@ -201,7 +217,7 @@ fn Simulation.transmit(edit self, envelope: Envelope) {
 }
 
 fn Simulation.time_out(edit self, address: Address, peer: Address, end: Size) {
-  if not @hosts[address].node.awaits(peer, end) { return }
+  if not @hosts[address].node.awaits(peer, end) or @is_retired(peer) { return }
 
   // A real node would keep trying. Those packets would be lost, so skipping them lets a long outage
   // pass in one step.

@@ -521,7 +521,7 @@ test "the generated scenarios reach the hard cases" {
       :crashed(_, unsaved) => if unsaved > 0 { counts.increment("input lost in a crash") }
       :skipped(_, _, _) => counts.increment("repeat")
       :lost(_, _) => counts.increment("loss")
-      :restarted(_) | :cut(_, _, _) => {}
+      :restarted(_) | :cut(_, _, _) | :retired(_) => {}
     })
   }
 

@@ -11,6 +11,7 @@ pub type Note =
   | crashed(Address, unsaved: Int)
   | restarted(Address)
   | cut(Address, Address, until: Int)
+  | retired(Address)
 
 // Returns a line for each message in the note, or one line if it has none.
 pub fn Note.lines(self, tick: Int, window: Window) -> Text {
@@ -31,6 +32,7 @@ pub fn Note.lines(self, tick: Int, window: Window) -> Text {
     }
     :restarted(node) => "{tick} {node.name()} restarts\n"
     :cut(one, other, until) => "{tick} {one.name()} is cut off from {other.name()} until {until}\n"
+    :retired(worker) => "{tick} {worker.name()} is retired\n"
   }
 }
 
