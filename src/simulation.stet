@@ -1,4 +1,5 @@
 // Runs a scenario on simulated nodes. It owns the clock and the network, and none of the rules.
+import ./drain { Drains, drains_for }
 import ./feed { Timed }
 import ./matching { Verdict }
 import ./messages { Address }
@@ -38,6 +39,7 @@ type Host {
 
 type Simulation {
   hosts: Map<Address, Host> = Map(),  // A worker that has been retired has none.
+  drains: Drains = Map(),             // the workers whose retirements wait for their handovers
   network: Network,
   agenda: Heap<Scheduled> = Heap.of([], is_sooner),
   scheduled_count: Int = 0,
@@ -52,9 +54,21 @@ pub fn run<E>(
   conditions: Conditions,
   observe: fn(Int, Note) fails E,
 ) -> List<Verdict> {
+  must_wait = is_any_retired_too_soon(scenario, conditions)
   var simulation = Simulation(scenario, conditions)
+  if must_wait { simulation.drains = drains_for(scenario) }
   simulation.run_to_end(observe)
   simulation.verdicts()
+}
+
+// Whether a click would go without a verdict if every worker were retired on time. That can turn on
+// a packet that's still on its way, or a click that's still to come, so it takes a trial run.
+fn is_any_retired_too_soon(scenario: Scenario, conditions: Conditions) -> Bool {
+  if scenario.retirements.is_empty() { return false }
+
+  var trial = Simulation(scenario, conditions)
+  trial.run_to_end((_, _) => {})
+  trial.verdicts().size < scenario.clicks.size
 }
 
 fn Simulation.new(scenario: Scenario, conditions: Conditions) -> Simulation {
@@ -148,9 +162,22 @@ fn Simulation.restart(edit self, address: Address) {
   @flush_soon(address)
 }
 
+// If the worker has to hand over first, `check_drain` comes back to it.
 fn Simulation.retire(edit self, address: Address) {
+  if @drains.get(address) is some(drain) and not drain.is_done(@hosts[address].node.state) {
+    return
+  }
+
+  @drains.swap_remove(address)
   @hosts.swap_remove(address)
   @notes.push(:retired(address))
+}
+
+// The last thing that a drain waits for is always that a peer saves a message, and acknowledges it.
+fn Simulation.check_drain(edit self, sent: Envelope) {
+  edit drain = @drains.get(sent.to) else return
+  drain.observe(sent)
+  if drain.due <= @now { @retire(sent.to) }
 }
 
 fn Simulation.is_retired(self, address: Address) -> Bool { not @hosts.has(address) }
@@ -203,7 +230,10 @@ fn Simulation.flush_soon(edit self, address: Address) {
 fn Simulation.flush(edit self, address: Address) {
   @hosts[address].is_flush_due = false
   envelopes = @hosts[address].node.flush()
-  for envelope in envelopes { @transmit(envelope) }
+  for envelope in envelopes {
+    @transmit(envelope)
+    @check_drain(envelope)
+  }
 }
 
 fn Simulation.transmit(edit self, envelope: Envelope) {

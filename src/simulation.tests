@@ -82,6 +82,25 @@ fn some_scenario(seed: Int, has_waits: Bool) -> Scenario {
   if has_waits { waiting_scenario(seed) } else { busy_scenario(seed) }
 }
 
+// A scenario that also retires each worker that leaves, often before it can have handed over.
+fn retiring_scenario(seed: Int) -> Scenario {
+  var rng = random.stream(seed, 4)
+  var plan = some_scenario(seed, has_waits: rng.chance(0.5))
+  for name in plan.worker_names() {
+    var left_at: Int? = none, was_listed = plan.workers.has(name)
+    for change in plan.changes.sorted_by(change => change.time) {
+      if was_listed { left_at = change.time }
+      was_listed = change.workers.has(name)
+    }
+
+    if not was_listed and left_at is some(time) {
+      plan.retirements[name] = time + rng.below(if rng.chance(0.5) { 30 } else { 1500 })
+    }
+  }
+
+  plan
+}
+
 fn some_ticks(edit rng: random.Rng, limit: Int) -> Int {
   if rng.chance(0.6) { 0 } else { rng.below(limit) }
 }
@@ -257,6 +276,7 @@ fn Simulation.census(self) -> Census {
     }
 
     for peer, link in state.links {
+      if @is_retired(peer) { continue }  // What it didn't take is then missing from the census.
       received = @hosts[peer].node.state.links.get(address)?.received else 0
       for message in link.unacknowledged[received - link.acknowledged..] {
         census.add_message(address, message)
@@ -317,9 +337,14 @@ fn Census.expect_nothing_pending_for(self, click: Click, before: Census, plan: S
 test "after every action, no record is lost or doubled, or given up on too soon" (seed: u32) {
   set_time_limit(120s)
   plan = some_scenario(seed, has_waits: each(false, true))
-  var simulation = Simulation(plan, some_conditions(seed)), before = simulation.census()
-  while simulation.step((_, _) => {}) {
-    now = simulation.census()
+  var simulation = Simulation(plan, some_conditions(seed))
+  simulation.expect_every_action_safe(plan)
+}
+
+fn Simulation.expect_every_action_safe(edit self, plan: Scenario) {
+  var before = @census()
+  while @step((_, _) => {}) {
+    now = @census()
     expect now.clicks.size == plan.clicks.size and plan.clicks.all(click => now.clicks.has(click))
     now.expect_useful_displays_kept(plan)
     for click, place in now.clicks {
@@ -543,4 +568,159 @@ test "each of the generated waits costs matches and late clicks" {
   }
 
   expect counts.size == 4 and counts.all((_, count) => count >= 10)
+}
+
+type History = List<(Int, Note)>
+
+fn history_of(plan: Scenario, conditions: Conditions) -> History {
+  var history = History()
+  _ = run(plan, conditions, (tick, note) => history.push((tick, note)))
+  history
+}
+
+// Returns the tick at which each worker is retired, and checks the report on the way.
+fn retirement_ticks(plan: Scenario, conditions: Conditions) -> Map<Text, Int> {
+  var ticks = Map<Text, Int>()
+  verdicts = run(plan, conditions, (tick, note) => {
+    if note is :retired(worker) { expect ticks.put(worker.name(), tick) is none }
+  })
+
+  expect_one_right_verdict_each(plan, verdicts)
+  ticks
+}
+
+test "each worker is retired once, never early, and without costing a verdict" (seed: u32) {
+  plan = retiring_scenario(seed)
+  ticks = retirement_ticks(plan, some_conditions(seed))
+  expect ticks.size == plan.retirements.size
+  for name, time in plan.retirements { expect ticks[name] >= time }
+}
+
+test "a retired worker never sends, receives, crashes or restarts" (seed: u32) {
+  conditions = some_conditions(seed)
+  var retired_at = Map<Address, Int>()
+  for (tick, note) in history_of(retiring_scenario(seed), conditions) {
+    (sender, others): (Address?, List<Address>) = match note {
+      :received(from, to, _) | :skipped(from, to, _) => (from, [to])
+      :lost(from, _) => (from, [])
+      :crashed(node, _) | :restarted(node) | :retired(node) => (none, [node])
+      :cut(one, other, _) => (none, [one, other])
+    }
+
+    expect not others.any(node => retired_at.has(node))
+
+    // Only a packet that had already left can still turn up.
+    if sender is some(from) and retired_at.get(from) is some(since) {
+      expect tick <= since + 10 * conditions.latency
+    }
+
+    if note is :retired(worker) { retired_at[worker] = tick }
+  }
+}
+
+test "until the first worker is retired, the run is as it would be without them" (seed: u32) {
+  plan = retiring_scenario(seed)
+  history = history_of(plan, some_conditions(seed))
+  plain = history_of(Scenario { ..plan, retirements: Map() }, some_conditions(seed))
+  first = history.find_where(((_, note)) => note is :retired(_)) else return
+  expect history[..first] == plain[..first]
+  expect plain[first..].all(((tick, _)) => tick >= history[first].0)
+}
+
+// This has every worker wait, also where a run wouldn't need to.
+test "a worker that waits to be retired takes no record with it, and leaves nothing stuck" (
+  seed: u32,
+) {
+  set_time_limit(120s)
+  plan = retiring_scenario(seed)
+  var simulation = Simulation(plan, some_conditions(seed))
+  simulation.drains = drains_for(plan)
+  simulation.expect_every_action_safe(plan)
+  simulation.expect_nothing_left_over(plan)
+  expect plan.retirements.all((name, _) => simulation.is_retired(:worker(name)))
+}
+
+test "the generated scenarios have retirements that are on time, and ones that are put off" {
+  var counts = Map<Bool, Int>()
+  for seed in 0..100 {
+    plan = retiring_scenario(seed)
+    for name, tick in retirement_ticks(plan, some_conditions(seed)) {
+      counts.increment(tick == plan.retirements[name])
+    }
+  }
+
+  expect counts.size == 2 and counts.all((_, count) => count >= 20)
+}
+
+// In a calm run, ann sends the display at 25. It reaches bo at 26, who saves it at 28.
+fn handover_retiring_at(time: Int) -> Scenario {
+  Scenario {
+    window: Window { length: 30 },
+    workers: ["ann"],
+    partitions: 1,
+    changes: [Change { time: 20, workers: ["bo"] }],
+    retirements: Map.of_pairs([("ann", time)]),
+    displays: [Display { time: 10, id: "d" }],
+    clicks: [Click { time: 35, id: "c", display_id: "d" }],
+  }
+}
+
+test "a retirement is put off only if it would cost a verdict" {
+  time = each(20..35)
+  plan = handover_retiring_at(time)
+  expect retirement_ticks(plan, calm)["ann"] == if time <= 25 { 28 } else { time }
+
+  early = Click { time: 12, id: "c", display_id: "d" }
+  expect retirement_ticks(Scenario { ..plan, clicks: [early] }, calm)["ann"] == time
+}
+
+test "a retirement waits for whatever holds up the handover" {
+  (time, fault) = each(
+    (22, Fault.crash(:worker("ann"))),
+    (27, :crash(:worker("bo"))),
+    (19, :crash(:source(:displays))),
+    (22, :cut(:worker("ann"), :worker("bo"))),
+    (22, :cut(:worker("ann"), :source(:displays))),
+  )
+  duration = each(500, 1_000_000_000_000_000_000)
+  plan = Scenario { ..handover_retiring_at(100), outages: [Outage { time, fault, duration }] }
+  expect 0 < retirement_ticks(plan, calm)["ann"] - (time + duration) < 20
+}
+
+test "a retirement waits for a verdict that the collector hasn't saved" {
+  plan = Scenario {
+    ..handover_retiring_at(100),
+    clicks: [Click { time: 12, id: "c", display_id: "d" }],
+    outages: [Outage { time: 19, fault: :crash(:collector), duration: 481 }],
+  }
+
+  expect 500 < retirement_ticks(plan, calm)["ann"] < 520
+}
+
+test "a retirement waits for a tenure that hasn't begun, and holds up no worker that has finished" {
+  plan = Scenario {
+    ..handover_retiring_at(100),
+    changes: [
+      Change { time: 20, workers: ["bo"] },
+      Change { time: 40, workers: ["cy"], display_lag: 460, click_lag: 460 },
+      Change { time: 50, workers: ["di"] },
+    ],
+    retirements: Map.of_pairs([("ann", 100), ("cy", 100)]),
+    outages: [Outage { time: 27, fault: :crash(:worker("ann")), duration: 900 }],
+    clicks: [Click { time: 35, id: "c", display_id: "d", delay: 900 }],
+  }
+
+  ticks = retirement_ticks(plan, calm)
+  expect ticks["ann"] == 100 and 500 < ticks["cy"] < 520
+}
+
+test "a worker can be retired at any tick of a handover, while any node crashes" {
+  crash = Outage {
+    time: each(20..32),
+    fault: :crash(Address.of_name(each("ann", "bo", "displays", "clicks", "collector"))),
+    duration: 9,
+  }
+
+  plan = Scenario { ..handover_retiring_at(each(20..32)), outages: [crash] }
+  expect retirement_ticks(plan, Conditions { latency: 2 }).size == 1
 }

@@ -1,0 +1,53 @@
+// Tells when a worker that has been removed can be switched off without losing anything.
+//
+// Holding no tenure isn't enough, since a lagging source may have one to come. So this looks at the
+// whole run, as the operator could and the worker can't.
+import ./feed
+import ./matching { Ticks }
+import ./messages { Address }
+import ./node { Envelope, State }
+import ./scenario { Scenario }
+import ./source { Source }
+import ./tenure { Stream }
+
+pub type Drain {
+  pub readonly due: Ticks,            // the time on its `retire` line
+  expected: Int = 0,                  // how many messages the two sources will ever send it
+  saved: Map<Address, Size> = Map(),  // how many of its own each peer has saved
+}
+
+pub type Drains = Map<Address, Drain>
+
+// Returns one for each worker that's to be retired.
+pub fn drains_for(scenario: Scenario) -> Drains {
+  var drains = Drains()
+  for name, due in scenario.retirements { drains[:worker(name)] = Drain { due } }
+
+  // What a source sends depends only on its log.
+  for stream in Stream.all {
+    var source = Source(stream, scenario.partitions, scenario.workers)
+    for timed in feed.log_of(scenario, stream) {
+      for item in source.handle(timed.entry) {
+        if edit drains.get(item.to) is some(drain) { drain.expected += 1 }
+      }
+    }
+  }
+
+  drains
+}
+
+// Takes note of a packet that's sent to the worker. It needn't arrive, since its sender has already
+// saved all that it acknowledges.
+pub fn Drain.observe(edit self, envelope: Envelope) {
+  @saved[envelope.from] = envelope.packet.received
+}
+
+// Whether the worker has heard the last of both sources, has handed over every tenure, and has had
+// all of its handovers and verdicts saved.
+pub fn Drain.is_done(self, state: State) -> Bool {
+  :worker(worker) = state.role else panic("only a worker is retired")
+  heard = Stream.all.sum(stream => state.links.get(:source(stream))?.received else 0)
+  heard == @expected and worker.tenures.is_empty() and state.links.all((peer, link) => {
+    (@saved.get(peer) else 0) == link.acknowledged + link.unacknowledged.size
+  })
+}
