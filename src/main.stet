@@ -81,17 +81,24 @@ fn print_misses(misses: [Miss]) {
   io.with_stdout(print => for miss in misses { print(miss.line()) })
 }
 
-// Returns the verdicts that were collected, and prints the trace if that was asked for.
+// Returns the verdicts that were collected, and prints the trace if that was asked for. With or
+// without it, the operator is warned of each retirement that was put off.
 fn collect_verdicts(plan: Scenario, options: Options) -> List<Verdict> {
   claim if succeeds and not options.trace { io.printed() == "".bytes }
 
-  var verdicts = List<Verdict>()
+  var verdicts = List<Verdict>(), warnings = List<Text>()
   io.with_stdout(print => {
     verdicts = simulation.run(plan, options.conditions(), (tick, note) => {
       if options.trace { print(note.lines(tick, plan.window)) }
+      if note is :retired(:worker(name)) and tick > plan.retirements[name] {
+        warnings.push(
+          "{name} hadn't handed over at {plan.retirements[name]}, so it ran until {tick}"
+        )
+      }
     })
   })
 
+  for warning in warnings { io.print_error("clickjoin: {warning}") }
   verdicts
 }
 

@@ -558,3 +558,14 @@ test "several workers can be retired, also at one tick or at the last" with scen
     """
   expect_output("--missed --seed 7 --loss 40 --repeat 40 --latency 20", input, lines)
 }
+
+test "a retirement that's put off is traced when it happens, and warned of" with scenarios {
+  input = handing_over + "20 retire ann"
+  stderr = "clickjoin: ann hadn't handed over at 20, so it ran until 28\n"
+  lines = trace_with("28 ann is retired\n29 bo > ann: a packet is lost")
+  with_tool(() => {
+    expect run_command(calm_trace, input: input) == CommandResult { stdout: "{lines}\n", stderr }
+    expect run_command("--latency 1 --loss 0 --repeat 0", input: input)
+      == CommandResult { stdout: "matched c1 d1\n", stderr }
+  })
+}
