@@ -2,6 +2,7 @@
 """Runs the built program on large scenarios, and compares each report with a plain join's."""
 import os
 import random
+import re
 import subprocess
 
 WINDOW = 500
@@ -19,8 +20,11 @@ def wait_needed(display, click, keep, waits):
     return None
 
 
-def check(name, displays, clicks, keep=None, partitions=16, options=(), waits={}):
-    """displays holds (time, id, delay), and clicks holds (time, id, display's id, delay)."""
+def check(name, displays, clicks, keep=None, partitions=16, options=(), waits={}, grace=None):
+    """displays holds (time, id, delay), and clicks holds (time, id, display's id, delay).
+
+    With a grace, all the workers are replaced at the end, and retired that many ticks later.
+    """
     rng = random.Random(name)
     span = 1 + max(click[0] for click in clicks)
     lines = [f"window {WINDOW}", "workers " + ",".join(WORKERS), f"partitions {partitions}"]
@@ -35,6 +39,10 @@ def check(name, displays, clicks, keep=None, partitions=16, options=(), waits={}
         lines.append(f"{rng.randrange(span)} workers {workers} {lags}")
         lines.append(f"{rng.randrange(span)} crash {rng.choice(nodes)} for {rng.randrange(300)}")
         lines.append(f"{rng.randrange(span)} cut {' '.join(rng.sample(nodes, 2))} for 300")
+
+    if grace is not None:
+        lines.append(f"{span} workers last")
+        lines += [f"{span + grace} retire {worker}" for worker in WORKERS]
 
     lines += [f"{time} display {id} delay {delay}" for time, id, delay in displays]
     lines += [f"{time} click {id} {display} delay {delay}" for time, id, display, delay in clicks]
@@ -57,7 +65,11 @@ def check(name, displays, clicks, keep=None, partitions=16, options=(), waits={}
 
     command = [os.environ["PROGRAM"], *options, *(["--missed"] if waits else [])]
     run = subprocess.run(command, input="\n".join(lines), capture_output=True, text=True)
-    assert (run.returncode, run.stderr) == (0, ""), f"{name}: {run.returncode} {run.stderr}"
+    if grace == 0:
+        warning = rf"(clickjoin: w\d hadn't handed over at {span}, so it ran until \d+\n)+"
+        assert run.returncode == 0 and re.fullmatch(warning, run.stderr), f"{name}: {run.stderr}"
+    else:
+        assert (run.returncode, run.stderr) == (0, ""), f"{name}: {run.returncode} {run.stderr}"
     assert run.stdout == "".join(matched + late + no_display + missed), f"{name}: the report is wrong"
 
 
@@ -87,3 +99,5 @@ check(
     keep=2000,
     waits={"displays": 10**17, "clicks": 0},
 )
+check("workers retired in good time", *streams(50_000), grace=10**17)
+check("workers retired too soon", *streams(50_000), grace=0)
