@@ -153,13 +153,54 @@ fn check_outages(outages: [Outage], workers: Set<Text>) {
   }
 }
 
+// Says that it's a worker at some time, but not at this one or in a later change.
+spec fn has_left_by(time: Int, name: Text, starting: [Text], changes: [Change]) -> Bool {
+  current = if changes.find_last_where(change => change.time <= time) is some(at) {
+    changes[at].workers[..]
+  } else {
+    starting
+  }
+
+  (starting.has(name) or changes.any(change => change.workers.has(name)))
+    and not current.has(name)
+    and not changes.any(change => change.time > time and change.workers.has(name))
+}
+
+spec fn is_removal(position: Int?, name: Text, starting: [Text], changes: [Change]) -> Bool {
+  at = position
+    else return not starting.has(name) and changes.all(change => not change.workers.has(name))
+  0 <= at <= changes.size
+    and (if at == 0 { starting.has(name) } else { changes[at - 1].workers.has(name) })
+    and every later in at..changes.size { not changes[later].workers.has(name) }
+}
+
 // A worker can only be retired once it has been removed for the last time. The changes are in
 // order.
 fn check_retirements(retirements: Retirements, starting: Workers, changes: [Change]) {
+  proved require every later in 0..changes.size {
+    every at in 0..later { changes[at].time <= changes[later].time }
+  }
+
+  claim succeeds == every name, time in retirements { has_left_by(time, name, starting, changes) }
+
   // For each worker, the position of the change after the last one that lists it.
   var removals = Map.of(starting, name => (name, 0))
   for at, change in changes {
-    for name in change.workers { removals[name] = at + 1 }
+    invariant every name: Text {
+      is_removal(removals.get(name), name, starting, changes[..at])
+    }
+
+    for done, name in change.workers {
+      invariant every each: Text {
+        if change.workers[..done].has(each) {
+          removals.get(each) == at + 1
+        } else {
+          is_removal(removals.get(each), each, starting, changes[..at])
+        }
+      }
+
+      removals[name] = at + 1
+    }
   }
 
   for name, time in retirements {

@@ -46,6 +46,12 @@ type Simulation {
   now: Int = 0,
   notes: List<Note> = [],  // what has happened in the current action
 }
+  // A worker that has been retired never comes back.
+  claim every method except [add_host] {
+    every address: Address {
+      if @hosts.has(address) { (old @hosts).has(address) }
+    }
+  }
 
 // Runs until there's nothing left to do, and returns the verdicts that were collected.
 // `observe` is told what happens, and at which tick.
