@@ -49,6 +49,7 @@ order. A word that begins with `#` starts a comment. Times are whole ticks, from
 | `TIME workers NAME,NAME [display-lag TICKS] [click-lag TICKS]` | New workers. Each stream switches after its own lag. |
 | `TIME crash NODE for TICKS` | The node loses its memory, and later restarts from its disk. |
 | `TIME cut NODE NODE for TICKS` | No packets arrive between the two nodes. |
+| `TIME retire NAME` | A worker that has been removed is [switched off for good](#retiring-a-worker). |
 
 A node is a worker, one of the sources `displays` and `clicks`, or the `collector` of the verdicts.
 
@@ -70,6 +71,25 @@ without them and isn't, in order of time and then id, with the least setting tha
 
     missed c2 d2 wait-for-displays 11
 
+## Retiring a worker
+
+`100 retire ann` switches ann off at tick 100, and her memory and disk are gone. The trace says
+`100 ann is retired`. Packets that reach her afterwards are lost, she doesn't restart, and a crash or
+a cut that names her does nothing. A packet that she had already sent may still arrive. Until the
+first worker is retired, the run is as it would be without these lines.
+
+The scenario is refused if the name is never a worker's, has two `retire` lines, or is one of the
+workers at that time or in a later change. That goes by the times on the `workers` lines, without
+their lags.
+
+So a lag, a fault or a slow packet can leave a worker with something to hand over when its time
+comes. If retiring every worker on time would leave a click without a verdict, **the report comes
+first**. In such a run, each worker that's due runs on until other nodes have saved all of its
+handovers and verdicts. The trace gives the tick at which it really goes, the exit code is still 0,
+and standard error has a warning:
+
+    clickjoin: ann hadn't handed over at 100, so it ran until 149
+
 ## How it works
 
 - **A source** (src/source.stet) sends each record to its partition's owner, along with *markers*
@@ -84,14 +104,17 @@ without them and isn't, in order of time and then id, with the least setting tha
   owner is a *tenure*, and its *term* counts the changes of owner before it.
 - **Every node** (src/node.stet, src/link.stet) numbers its messages and repeats them until they're
   acknowledged. It saves its inputs in a journal before it sends anything that depends on them.
+- **A scenario with `retire` lines** first has a silent trial run, with each of them on time. If that
+  loses a verdict, src/drain.stet tells the real run when each worker has finished.
 
 src/simulation.stet supplies the clock and the faults. A million displays and a million clicks, with
 100 worker changes and 200 crashes, take about 14 s and 700 MB with `keep`, and 30 s and 1 GB
 without. Short waits add little. Waits that outlast the log have the workers hold every display and
-unmatched click through every change and crash, which takes 80 s and 1.6 GB. Three things make a run slower:
+unmatched click through every change and crash, which takes 80 s and 1.6 GB. Four things make a run slower:
 - Every marker goes to every partition, so 20,000 clicks take 5 s with 4096 of them.
 - A crash reloads all of its node's state. 5,000 of the collector, among 100,000 clicks, take 16 s.
 - A record that's waiting for a lagging stream passes through each of its partition's owners in turn.
+- The trial run for `retire` lines doubles the time, or triples it if they have to be put off.
 
 ## What's proved, and what isn't
 
@@ -103,7 +126,8 @@ records' delays give the same outcome as none.
 
 **Proved for a partition's whole chain of owners** (src/model/), for every scenario that can be read
 and every order in which an owner's messages can interleave. The model runs the program's own logs,
-sources and tenures, and supposes that each sender's messages arrive once and in order.
+sources and tenures, and supposes that each sender's messages arrive once and in order. It retires
+no worker.
 - Every verdict is the one that a single worker would give, by the three rules above.
 - Each click is always in just one place: judged, held or on its way. When no message is left to
   deliver, each has exactly one verdict.
@@ -140,6 +164,9 @@ sources and tenures, and supposes that each sender's messages arrive once and in
 - **`--missed`** lists just the clicks that the waits cost a match, once each and in order, after the
   report. Each has a setting, and the least value of it that saves the match. The line's wording is
   only tested.
+- **The check of the retirements** passes just if each names a worker that isn't one of the workers at
+  its time or in a later change. Refusing a second line for one worker is only tested.
+- **A retired worker's machine** never comes back into the simulation.
 
 **Checked on every run:** the collected verdicts are a single worker's. If they weren't, the program
 would panic and print no report. It's proved that a report which passes has each click once, with the
@@ -158,7 +185,9 @@ outcome that the three rules give.
 - The clock and the faults: the ticks at which things happen, that packets are lost, repeated and
   delayed as the options say, that a crash destroys what wasn't saved, and that a seed repeats its
   run.
+- That a retirement costs no verdict, is put off only as described above, and changes nothing before
+  it, and that a retired worker sends and receives nothing more.
 - Which worker the hashing picks, and that the worker changes are made in order of their times.
-- Reading a scenario, apart from a proof that its ids are unique.
-- The trace, and the exit codes.
+- Reading a scenario, apart from that check and a proof that its ids are unique.
+- The trace, the warnings and the exit codes.
 - Time and memory. Peak memory is checked by hand, with `slow/memory.py tmp/main`.

@@ -22,6 +22,7 @@ HOLDUPS = [
     {"click": f"delay {COUNT}"},
     {"outage": f"0 cut w0 w1 for {COUNT}"},
     *({"outage": f"0 crash {node} for {COUNT}"} for node in NODES),
+    {"change": f"display-lag {COUNT}", "outage": f"{COUNT} retire w1"},
 ]
 
 
