@@ -28,4 +28,4 @@ assert fresh < 10 * reused, f"{fresh:.1f} s with new workers, and {reused:.1f} s
 # The first of these puts off every retirement, and the second none. Both include a trial run.
 for grace in [0, 10**9]:
     retiring = cpu_seconds(CHANGES, grace)
-    assert retiring < 20 * reused, f"{retiring:.1f} s with a grace of {grace}, against {reused:.1f} s"
+    assert retiring < 20 * reused, f"{retiring:.1f} s with grace {grace}, against {reused:.1f} s"
