@@ -118,7 +118,9 @@ unmatched click through every change and crash, which takes 80 s and 1.6 GB. Fou
 
 ## What's proved, and what isn't
 
-The proofs are about calls that return. None says that the program can't panic, or that a run ends.
+No proof says that the program can't panic, that a message ever arrives, or that a run ends. The
+proofs that nothing is lost also suppose that no worker is retired. A retirement can destroy records
+and messages that the worker hasn't handed over, and it's only tested that this costs no verdict.
 
 **Proved of the matching rule:** a click is `matched` or `late` only if it meets its display, and is
 then judged by their times alone. A longer wait never loses a match, and waits that cover the two
@@ -126,22 +128,22 @@ records' delays give the same outcome as none.
 
 **Proved for a partition's whole chain of owners** (src/model/), for every scenario that can be read
 and every order in which an owner's messages can interleave. The model runs the program's own logs,
-sources and tenures, and supposes that each sender's messages arrive once and in order. It retires
-no worker.
-- Every verdict is the one that a single worker would give, by the three rules above.
+sources and tenures, and supposes that each sender's messages arrive once and in order.
+- Every verdict is the one that a single worker would give by the matching rule.
 - Each click is always in just one place: judged, held or on its way. When no message is left to
   deliver, each has exactly one verdict.
 - A display is held or on its way for as long as a click without a verdict could use it.
 - An owner gives up on a click, or forgets a display, only while it has both streams. No handover of
   that partition is pending then, and it holds every display before its marker that a click could
-  still use. It gives up on a click as soon as the displays' marker has passed it, and not before.
-  With `wait-for-displays`, that means its deadline.
+  still use.
+- An owner that has both streams gives up on an unmatched click just when the displays' marker has
+  passed the click's time, or its deadline if there's a `wait-for-displays`.
 
 **Proved of each part by itself:**
-- **A log** has each of its stream's records once, and never behind a marker that has passed it. It
-  has the same worker changes in the same order as the other log. Without a wait, it has a marker that
-  ends the stream. With one, no marker is ahead of its tick, and the displays' log has one at the tick
-  after each click's deadline.
+- **A log**, which is what a source reads, has each of its stream's records once, and never after a
+  marker that has passed it. Both logs have the same worker changes in the same order. A stream
+  without a wait has a marker that ends it. In a stream with a wait, no marker is ahead of the clock.
+  With `wait-for-displays`, the displays have a marker at the tick after each click's deadline.
 - **A source** sends each record, marker and switch once to the current owner of each partition
   that it concerns, and sends nothing else. Both sources take a partition through the same owners.
 - **A handover** happens just when the stream has switched away and its previous handover is in. It
@@ -159,18 +161,19 @@ no worker.
   lost, repeated or reordered, and whenever either crashes. The sender keeps each message until the
   receiver has saved it.
 - **A report** has one line for each of its verdicts, in the order given above, and nothing else. A
-  run that exits with 0 has printed all of it, and without `--trace` or `--missed` has printed
-  nothing more.
+  run that exits with 0 has printed all of it. Without `--trace` or `--missed`, there's nothing more
+  on standard output.
 - **`--missed`** lists just the clicks that the waits cost a match, once each and in order, after the
-  report. Each has a setting, and the least value of it that saves the match. The line's wording is
-  only tested.
-- **The check of the retirements** passes just if each names a worker that isn't one of the workers at
-  its time or in a later change. Refusing a second line for one worker is only tested.
-- **A retired worker's machine** never comes back into the simulation.
+  report. Each has a setting, and the least value of it that saves the match.
+- **The check of the `retire` lines** passes just if each names a worker that has been removed by its
+  time, and isn't added again. It doesn't show that the worker has handed over by then. That every
+  scenario gets this check, and that a second line for one worker is refused, are only tested.
+- **A worker that has been switched off** is never put back by a later step of the simulation. That
+  `retire` switches it off, and at which tick, is only tested.
 
 **Checked on every run:** the collected verdicts are a single worker's. If they weren't, the program
 would panic and print no report. It's proved that a report which passes has each click once, with the
-outcome that the three rules give.
+outcome that the matching rule gives.
 
 **Only tested:**
 - That the parts add up to the model: that packets go to the right node, that a node passes messages
@@ -188,6 +191,7 @@ outcome that the three rules give.
 - That a retirement costs no verdict, is put off only as described above, and changes nothing before
   it, and that a retired worker sends and receives nothing more.
 - Which worker the hashing picks, and that the worker changes are made in order of their times.
-- Reading a scenario, apart from that check and a proof that its ids are unique.
+- Reading a scenario, apart from the check of the `retire` lines and a proof that its ids are unique.
+- The wording of the output, including the word that's printed for each outcome.
 - The trace, the warnings and the exit codes.
 - Time and memory. Peak memory is checked by hand, with `slow/memory.py tmp/main`.
