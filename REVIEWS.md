@@ -63,3 +63,72 @@ These follow README.md and NOTES.md, but could hurt an operator. Each scenario b
 4. **The trace can show a worker's packet after its retirement.** Add `35 click c1 d1` and
    `26 retire ann`. Three `26 ann > bo` lines follow `26 ann is retired`. They were sent earlier, but
    the trace doesn't say so, and a reader who checks rule 8 by it will see a breach.
+
+## 2027-01-08, at e837c60
+A second review of the same code, where the first didn't look. One bug about time, and a small one in
+the trace. No wrong report, lost click or panic was found.
+
+### Tried
+- 40,000 random scenarios, with up to 30 crashes and 30 cuts, outages of 0 ticks and up to 90% loss.
+  Without `retire` lines, each gave the same trace and report as the build at c7208f2, before the
+  ticket. The report was the same with its lines shuffled, and with retirements (19,557 scenarios).
+- In those traces: nothing is received while down or cut off, restarts come at their ticks, no record
+  or marker is early, and a match doesn't wait in a calm run. Each scenario's first `missed` line was
+  run again with its setting, which saved the match, and with one tick less, which didn't.
+- The edges of each option and of numbers, a pipe as a file, 5,000 files, a file name that isn't
+  UTF-8, a closed standard input, and a full or closed standard error when there's a warning.
+- Time, in 32 shapes of up to 200,000 displays and clicks: long latencies, streams that arrive
+  backwards, times in nanoseconds, hundreds of workers, 20,000 changes, and faults that keep recurring.
+
+### Bug: a flapping link takes time in the square of the log's length
+This is 500,000 displays and clicks, and a link that comes back for 2 ticks in every 100:
+
+    awk 'BEGIN {
+      print "window 30\nworkers ann,bo"
+      for (i = 0; i < 500000; i++) {
+        print 10 * i, "display d" i; print 10 * i + 3, "click c" i, "d" i
+      }
+      for (t = 0; t < 5000000; t += 100) print t, "cut displays ann for 98"
+    }' > /tmp/flap.txt
+    time tmp/main /tmp/flap.txt > /dev/null
+
+| The last loop | Time |
+|-|-|
+| as above | 156 s |
+| `for 100`, so that the link never comes back | 6 s |
+| `for 90` | 5 s |
+| every 1000 ticks, `crash ann for 995` | 280 s |
+| every 1000 ticks, `crash ann for 1000` | 5 s |
+
+With both loops cut to a quarter and to a half, the first row takes 9 s and 40 s. It takes a gap that's
+too short for a packet to get through: among 200,000 pairs, gaps of 1, 2 and 4 ticks took 18 to 24 s,
+and one of 5 took 3 s. `cut ann collector` does it too.
+
+**The right answer** is the same report in about the time of the unbroken outage, which holds up at
+least as much. The reports are right. None of README.md's four causes of a slow run applies to the
+cuts, though its cause for crashes may be part of the 280 s. This isn't the first review's bug, since
+it needs no `keep`, and one long outage is fast.
+
+### Small bug: a node that restarts retries to a peer that's retired or down
+NOTES.md says "A node doesn't retry while its peer is down or cut off", and "It stops retrying once its
+peer is retired". Run `window 30`, `workers ann`, `20 workers bo`, `21 retire ann` and
+`500 crash displays for 5` with `--trace --latency 1 --loss 0 --repeat 0`. The trace should end at
+`505 displays restarts`, but it goes on to `508 displays > ann: a packet is lost`. The same happens
+with `0 crash ann for 1000` in place of the change and the retirement. It's one packet for each peer
+at each restart, and the report is right, so it may be the note that should change.
+
+### For the owner to decide
+1. **The warning can blame a handover that was finished.** Run `window 1000`, `workers ann`,
+   `partitions 1`, `10 display d1`, `15 click c1 d1`, `20 workers bo`, `0 crash collector for 5000` and
+   `100 retire ann` with the options above. bo has both of ann's handovers at 26, and she's only
+   waiting for the collector. The warning is `ann hadn't handed over at 100, so it ran until 5005`,
+   which sends the operator to the wrong node.
+2. **A file that's cut short can give a wrong verdict with exit code 0.** A last line needs no line
+   end, so `15 click c1 d12` cut to `15 click c1 d1` is read as a click on d1.
+3. **An invisible character in an id loses the match silently.** With a zero-width space after `d1` in
+   `10 display d1`, `15 click c1 d1` is `no-display`. NOTES.md does say that ids are compared byte for
+   byte, but the two look the same in the file.
+4. **One slow click makes every worker change dear, even with `keep`.** 200,000 pairs as above, with
+   `keep 30` and 1,000 changes between two workers, take 1 s. With `0 click slow d0 delay 2000000` they
+   take 43 s, and with `wait-for-clicks 100` too they take 1 s again. That follows from the rules, but
+   isn't among README.md's causes of a slow run.
