@@ -569,3 +569,116 @@ test "a retirement that's put off is traced when it happens, and warned of" with
       == CommandResult { stdout: "matched c1 d1\n", stderr }
   })
 }
+
+const first_owner = "window 1000\nworkers ann\npartitions 1\n10 display d1\n20 workers bo\n"
+
+fn expect_warning(input: Str, lines: Str, warning: Str) {
+  with_tool(() => {
+    expect run_command(calm_trace, input: input)
+      == CommandResult { stdout: "{lines}\n", stderr: "clickjoin: {warning}\n" }
+  })
+}
+
+test "a worker hands over a display that nobody clicks before it's retired" with scenarios {
+  lines = """
+    3 displays > ann: displays have reached 10 [0.0]
+    3 clicks > ann: clicks have ended [0.0]
+    13 displays > ann: display d1 at 10 [0.0]
+    13 displays > ann: displays have ended [0.0]
+    23 clicks > ann: clicks switch to bo [0.0]
+    23 displays > ann: displays switch to bo [0.0]
+    26 ann > bo: handover done, clicks have ended [0.1]
+    26 ann > bo: display d1 at 10 [0.1]
+    26 ann > bo: handover done, displays have ended [0.1]
+    28 ann is retired
+    29 bo > ann: a packet is lost
+    """
+  expect_warning(
+    first_owner + "21 retire ann",
+    lines,
+    "ann hadn't handed over at 21, so it ran until 28",
+  )
+}
+
+test "a retirement waits for lagging streams, though no click needs what the worker has"
+    with scenarios {
+  input = """
+    window 100
+    partitions 1
+    workers ann
+    10 display d1
+    50 workers bo display-lag 100 click-lag 100
+    60 retire ann
+    170 display d2
+    180 click c2 d2
+    """
+  lines = """
+    3 displays > ann: displays have reached 10 [0.0]
+    3 clicks > ann: clicks have reached 180 [0.0]
+    13 displays > ann: display d1 at 10 [0.0]
+    13 displays > ann: displays have reached 170 [0.0]
+    153 clicks > ann: clicks switch to bo [0.0]
+    153 displays > ann: displays switch to bo [0.0]
+    156 ann > bo: handover done, clicks have reached 180 [0.1]
+    156 ann > bo: display d1 at 10 [0.1]
+    156 ann > bo: handover done, displays have reached 170 [0.1]
+    158 ann is retired
+    159 bo > ann: a packet is lost
+    173 displays > bo: display d2 at 170 [0.1]
+    173 displays > bo: displays have ended [0.1]
+    183 clicks > bo: click c2 on d2 at 180 [0.1]
+    183 clicks > bo: clicks have ended [0.1]
+    186 bo > collector: matched c2 d2
+    matched c2 d2
+    """
+  expect_warning(input, lines, "ann hadn't handed over at 60, so it ran until 158")
+}
+
+// The trace of `first_owner` with `35 click c1 d1`, as far as ann's handover.
+const until_handover = """
+  3 displays > ann: displays have reached 10 [0.0]
+  3 clicks > ann: clicks have reached 35 [0.0]
+  13 displays > ann: display d1 at 10 [0.0]
+  13 displays > ann: displays have ended [0.0]
+  23 clicks > ann: clicks switch to bo [0.0]
+  23 displays > ann: displays switch to bo [0.0]
+  26 ann > bo: handover done, clicks have reached 35 [0.1]
+  26 ann > bo: display d1 at 10 [0.1]
+  26 ann > bo: handover done, displays have ended [0.1]
+  """
+
+test "a retirement waits for a handover that comes after the last verdict" with scenarios {
+  input = first_owner + "35 click c1 d1\n70 workers cy display-lag 100000\n80 retire bo"
+  lines = """
+    {until_handover}
+    38 clicks > bo: click c1 on d1 at 35 [0.1]
+    38 clicks > bo: clicks have ended [0.1]
+    41 bo > collector: matched c1 d1
+    73 clicks > bo: clicks switch to cy [0.1]
+    76 bo > cy: handover done, clicks have ended [0.2]
+    100073 displays > bo: displays switch to cy [0.1]
+    100076 bo > cy: display d1 at 10 [0.2]
+    100076 bo > cy: handover done, displays have ended [0.2]
+    100078 bo is retired
+    100079 cy > bo: a packet is lost
+    matched c1 d1
+    """
+  expect_warning(input, lines, "bo hadn't handed over at 80, so it ran until 100078")
+}
+
+test "a retirement waits for a handover that has been sent, and not saved" with scenarios {
+  lines = """
+    {until_handover}
+    28 ann is retired
+    29 bo > ann: a packet is lost
+    38 clicks > bo: click c1 on d1 at 35 [0.1]
+    38 clicks > bo: clicks have ended [0.1]
+    41 bo > collector: matched c1 d1
+    matched c1 d1
+    """
+  expect_warning(
+    first_owner + "35 click c1 d1\n26 retire ann",
+    lines,
+    "ann hadn't handed over at 26, so it ran until 28",
+  )
+}
