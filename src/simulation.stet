@@ -60,11 +60,16 @@ pub fn run<E>(
   conditions: Conditions,
   observe: fn(Int, Note) fails E,
 ) -> List<Verdict> {
+  var simulation = prepare(scenario, conditions)
+  simulation.run_to_end(observe)
+  simulation.verdicts()
+}
+
+fn prepare(scenario: Scenario, conditions: Conditions) -> Simulation {
   must_wait = is_any_retired_too_soon(scenario, conditions)
   var simulation = Simulation(scenario, conditions)
   if must_wait { simulation.drains = drains_for(scenario) }
-  simulation.run_to_end(observe)
-  simulation.verdicts()
+  simulation
 }
 
 // Whether a click would go without a verdict if every worker were retired on time. That can turn on

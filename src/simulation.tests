@@ -2,7 +2,7 @@ import random
 import ./matching { Click, Display, Outcome, Window }
 import ./messages { Message, TenureId }
 import ./model/inputs { chain_for }
-import ./placement { partition_of }
+import ./placement { owner_of, partition_of }
 import ./scenario { Change, Fault }
 
 const names = ["ann", "bo", "cy", "di"]
@@ -625,6 +625,64 @@ test "until the first worker is retired, the run is as it would be without them"
   first = history.find_where(((_, note)) => note is :retired(_)) else return
   expect history[..first] == plain[..first]
   expect plain[first..].all(((tick, _)) => tick >= history[first].0)
+}
+
+fn count_sent(from: Node, to: Address) -> Int {
+  link = from.state.links.get(to) else return 0
+  link.acknowledged + link.unacknowledged.size
+}
+
+fn count_received(to: Node, from: Address) -> Int { to.state.links.get(from)?.received else 0 }
+
+// Whether this source has a partition with the worker, or will have.
+fn Host.has_partition_for(self, name: Text) -> Bool {
+  :source(source) = @node.state.role else return false
+  source.routes.any(route => route.owner == name) or @log[@node.state.entries_read..].any(timed => {
+    timed.entry is :change(workers)
+      and source.routes.any(route => owner_of(route.tenure.partition, workers) == name)
+  })
+}
+
+// Returns the nodes that would lack one of this worker's messages if they crashed now, or none if
+// it still has work to do. It looks at the nodes themselves, and shares no code with a Drain.
+fn Simulation.holdouts(self, name: Text, node: Node) -> List<Address>? {
+  :worker(worker) = node.state.role else panic("that's its role")
+  is_busy = not worker.tenures.is_empty() or @hosts.any((peer, host) => {
+    host.has_partition_for(name)
+      or count_sent(host.node, :worker(name)) > count_received(node, peer)
+  })
+
+  if is_busy { return none }
+
+  @hosts.keys().filter(peer => {
+    var restarted = copy @hosts[peer].node
+    restarted.crash()
+    count_received(restarted, :worker(name)) < count_sent(node, peer)
+  })
+}
+
+test "a worker is retired on time if it has finished, and otherwise just when it has" (seed: u32) {
+  set_time_limit(120s)
+  var plan = retiring_scenario(seed)
+  if each(false, true) { plan.clicks.clear() }
+
+  var simulation = prepare(plan, some_conditions(seed))
+  var running = Map<Text, Node>(), finished_at = Map<Text, Int>()
+  for name, _ in plan.retirements { running[name] = simulation.hosts[:worker(name)].node }
+  while simulation.step((_, _) => {}) {
+    for name in running.keys() {
+      if simulation.hosts.get(:worker(name)) is some(host) { running[name] = host.node }
+      has_finished = simulation.holdouts(name, running[name])?.is_empty() == true
+      if has_finished and not finished_at.has(name) { finished_at[name] = simulation.now }
+      if simulation.is_retired(:worker(name)) {
+        expect has_finished
+        expect simulation.now == max(plan.retirements[name], finished_at[name])
+        running.swap_remove(name)
+      }
+    }
+  }
+
+  expect running.is_empty()
 }
 
 // This has every worker wait, also where a run wouldn't need to.
