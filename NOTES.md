@@ -1,13 +1,7 @@
 # Notes
 
 ## Open questions about the spec
-- What should happen if a worker is retired before it has handed over? A lag, a cut, a crash or a
-  slow packet can leave it with the only copy of a record, a marker or a verdict. Switching it off
-  "at that tick" would then break rules 1, 2 and 4, so those win, and the retirement is put off.
-  Refusing such a scenario would make it depend on the seed whether there's a report. Keeping the
-  tick too would take a new protocol, in which the sources send a lost partition again.
-- Do packets that a worker sent before it was retired still arrive? They do, as after a crash. The
-  trace shows a message when it arrives, so one of them can follow the line `is retired`.
+None.
 
 ## Rules that must always hold
 1. Every click is reported exactly once, so none is matched twice and none goes missing.
@@ -22,6 +16,9 @@
 6. A crash never takes back something that another node has already been told.
 7. The same input and seed give the same run.
 8. Once the trace says that a worker is retired, it never sends, receives or restarts again.
+9. No worker is retired before it has finished, whatever the clicks and the other `retire` lines are:
+   neither source has anything more for it, it has handed over every partition, and other nodes have
+   saved all of its handovers and verdicts.
 
 ## Other rules
 - The display stream has passed a click's window once it has passed the click's own time, since a

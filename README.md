@@ -75,18 +75,20 @@ without them and isn't, in order of time and then id, with the least setting tha
 
 `100 retire ann` switches ann off at tick 100, and her memory and disk are gone. The trace says
 `100 ann is retired`. Packets that reach her afterwards are lost, she doesn't restart, and a crash or
-a cut that names her does nothing. A packet that she had already sent may still arrive. Until the
-first worker is retired, the run is as it would be without these lines.
+a cut that names her does nothing. A packet that she had already sent may still arrive, but it has
+only repeats, which are skipped. Until the first worker is retired, the run is as it would be without
+these lines.
 
 The scenario is refused if the name is never a worker's, has two `retire` lines, or is one of the
 workers at that time or in a later change. That goes by the times on the `workers` lines, without
 their lags.
 
 So a lag, a fault or a slow packet can leave a worker with something to hand over when its time
-comes. If retiring every worker on time would leave a click without a verdict, **the report comes
-first**. In such a run, each worker that's due runs on until other nodes have saved all of its
-handovers and verdicts. The trace gives the tick at which it really goes, the exit code is still 0,
-and standard error has a warning:
+comes. **A worker is only retired once it has finished:** neither source has anything more for it, it
+has handed over every partition, and other nodes have saved all of its handovers and verdicts. One
+that has finished goes on time, even if it's down. Any other runs on until it has. The trace gives
+the tick at which it really goes, and the exit code is still 0. If that's a later tick, standard
+error has one warning for the worker:
 
     clickjoin: ann hadn't handed over at 100, so it ran until 149
 
@@ -104,23 +106,21 @@ and standard error has a warning:
   owner is a *tenure*, and its *term* counts the changes of owner before it.
 - **Every node** (src/node.stet, src/link.stet) numbers its messages and repeats them until they're
   acknowledged. It saves its inputs in a journal before it sends anything that depends on them.
-- **A scenario with `retire` lines** first has a silent trial run, with each of them on time. If that
-  loses a verdict, src/drain.stet tells the real run when each worker has finished.
+- **A retirement** waits until src/drain.stet says that the worker has finished.
 
 src/simulation.stet supplies the clock and the faults. A million displays and a million clicks, with
 100 worker changes and 200 crashes, take about 14 s and 700 MB with `keep`, and 30 s and 1 GB
 without. Short waits add little. Waits that outlast the log have the workers hold every display and
-unmatched click through every change and crash, which takes 80 s and 1.6 GB. Four things make a run slower:
+unmatched click through every change and crash, which takes 80 s and 1.6 GB. Three things make a run slower:
 - Every marker goes to every partition, so 20,000 clicks take 5 s with 4096 of them.
 - A crash reloads all of its node's state. 5,000 of the collector, among 100,000 clicks, take 16 s.
 - A record that's waiting for a lagging stream passes through each of its partition's owners in turn.
-- The trial run for `retire` lines doubles the time, or triples it if they have to be put off.
 
 ## What's proved, and what isn't
 
 No proof says that the program can't panic, that a message ever arrives, or that a run ends. The
-proofs that nothing is lost also suppose that no worker is retired. A retirement can destroy records
-and messages that the worker hasn't handed over, and it's only tested that this costs no verdict.
+proofs that nothing is lost also suppose that no worker is retired. It's only tested that a worker
+has finished when it's retired, and so takes nothing with it.
 
 **Proved of the matching rule:** a click is `matched` or `late` only if it meets its display, and is
 then judged by their times alone. A longer wait never loses a match, and waits that cover the two
@@ -188,8 +188,8 @@ outcome that the matching rule gives.
 - The clock and the faults: the ticks at which things happen, that packets are lost, repeated and
   delayed as the options say, that a crash destroys what wasn't saved, and that a seed repeats its
   run.
-- That a retirement costs no verdict, is put off only as described above, and changes nothing before
-  it, and that a retired worker sends and receives nothing more.
+- That a retirement loses no record or verdict, is put off just as described above, and changes
+  nothing before it, and that a retired worker sends and receives nothing more.
 - Which worker the hashing picks, and that the worker changes are made in order of their times.
 - Reading a scenario, apart from the check of the `retire` lines and a proof that its ids are unique.
 - The wording of the output, including the word that's printed for each outcome.

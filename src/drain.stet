@@ -22,6 +22,7 @@ pub type Drains = Map<Address, Drain>
 pub fn drains_for(scenario: Scenario) -> Drains {
   var drains = Drains()
   for name, due in scenario.retirements { drains[:worker(name)] = Drain { due } }
+  if drains.is_empty() { return drains }
 
   // What a source sends depends only on its log.
   for stream in Stream.all {

@@ -510,8 +510,8 @@ test "a retirement comes before the restarts, crashes and cuts of its tick" with
 test "a packet that reaches a retired worker is lost" with scenarios {
   expect_output(
     calm_trace,
-    handing_over + "27 retire ann",
-    trace_with("27 ann is retired\n29 bo > ann: a packet is lost"),
+    handing_over + "28 retire ann",
+    trace_with("28 ann is retired\n29 bo > ann: a packet is lost"),
   )
 }
 

@@ -39,7 +39,7 @@ type Host {
 
 type Simulation {
   hosts: Map<Address, Host> = Map(),  // A worker that has been retired has none.
-  drains: Drains = Map(),             // the workers whose retirements wait for their handovers
+  drains: Drains,                     // the workers that are still to be retired
   network: Network,
   agenda: Heap<Scheduled> = Heap.of([], is_sooner),
   scheduled_count: Int = 0,
@@ -60,30 +60,13 @@ pub fn run<E>(
   conditions: Conditions,
   observe: fn(Int, Note) fails E,
 ) -> List<Verdict> {
-  var simulation = prepare(scenario, conditions)
+  var simulation = Simulation(scenario, conditions)
   simulation.run_to_end(observe)
   simulation.verdicts()
 }
 
-fn prepare(scenario: Scenario, conditions: Conditions) -> Simulation {
-  must_wait = is_any_retired_too_soon(scenario, conditions)
-  var simulation = Simulation(scenario, conditions)
-  if must_wait { simulation.drains = drains_for(scenario) }
-  simulation
-}
-
-// Whether a click would go without a verdict if every worker were retired on time. That can turn on
-// a packet that's still on its way, or a click that's still to come, so it takes a trial run.
-fn is_any_retired_too_soon(scenario: Scenario, conditions: Conditions) -> Bool {
-  if scenario.retirements.is_empty() { return false }
-
-  var trial = Simulation(scenario, conditions)
-  trial.run_to_end((_, _) => {})
-  trial.verdicts().size < scenario.clicks.size
-}
-
 fn Simulation.new(scenario: Scenario, conditions: Conditions) -> Simulation {
-  var simulation = Simulation { network: Network(conditions) }
+  var simulation = Simulation { drains: drains_for(scenario), network: Network(conditions) }
   simulation.add_host(:collector, :collector([]))
   for name in scenario.worker_names() {
     simulation.add_host(:worker(name), :worker(Worker(scenario.window)))
@@ -173,11 +156,9 @@ fn Simulation.restart(edit self, address: Address) {
   @flush_soon(address)
 }
 
-// If the worker has to hand over first, `check_drain` comes back to it.
+// If the worker hasn't finished, `check_drain` comes back to it.
 fn Simulation.retire(edit self, address: Address) {
-  if @drains.get(address) is some(drain) and not drain.is_done(@hosts[address].node.state) {
-    return
-  }
+  if not @drains[address].is_done(@hosts[address].node.state) { return }
 
   @drains.swap_remove(address)
   @hosts.swap_remove(address)

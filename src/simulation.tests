@@ -609,9 +609,9 @@ test "a retired worker never sends, receives, crashes or restarts" (seed: u32) {
 
     expect not others.any(node => retired_at.has(node))
 
-    // Only a packet that had already left can still turn up.
+    // Only a packet that had already left can still turn up, and it has nothing new.
     if sender is some(from) and retired_at.get(from) is some(since) {
-      expect tick <= since + 10 * conditions.latency
+      expect tick <= since + 10 * conditions.latency and note is not :received(_, _, _)
     }
 
     if note is :retired(worker) { retired_at[worker] = tick }
@@ -666,7 +666,7 @@ test "a worker is retired on time if it has finished, and otherwise just when it
   var plan = retiring_scenario(seed)
   if each(false, true) { plan.clicks.clear() }
 
-  var simulation = prepare(plan, some_conditions(seed))
+  var simulation = Simulation(plan, some_conditions(seed))
   var running = Map<Text, Node>(), finished_at = Map<Text, Int>()
   for name, _ in plan.retirements { running[name] = simulation.hosts[:worker(name)].node }
   while simulation.step((_, _) => {}) {
@@ -685,14 +685,10 @@ test "a worker is retired on time if it has finished, and otherwise just when it
   expect running.is_empty()
 }
 
-// This has every worker wait, also where a run wouldn't need to.
-test "a worker that waits to be retired takes no record with it, and leaves nothing stuck" (
-  seed: u32,
-) {
+test "a worker that's retired takes no record with it, and leaves nothing stuck" (seed: u32) {
   set_time_limit(120s)
   plan = retiring_scenario(seed)
   var simulation = Simulation(plan, some_conditions(seed))
-  simulation.drains = drains_for(plan)
   simulation.expect_every_action_safe(plan)
   simulation.expect_nothing_left_over(plan)
   expect plan.retirements.all((name, _) => simulation.is_retired(:worker(name)))
@@ -723,13 +719,14 @@ fn handover_retiring_at(time: Int) -> Scenario {
   }
 }
 
-test "a retirement is put off only if it would cost a verdict" {
+test "a retirement is put off until the handover is saved, whenever the click comes" {
   time = each(20..35)
   plan = handover_retiring_at(time)
-  expect retirement_ticks(plan, calm)["ann"] == if time <= 25 { 28 } else { time }
+  expect retirement_ticks(plan, calm)["ann"] == max(time, 28)
 
+  // With this one the clicks switch first, and the display waits for the answer to their handover.
   early = Click { time: 12, id: "c", display_id: "d" }
-  expect retirement_ticks(Scenario { ..plan, clicks: [early] }, calm)["ann"] == time
+  expect retirement_ticks(Scenario { ..plan, clicks: [early] }, calm)["ann"] == max(time, 32)
 }
 
 test "a retirement waits for whatever holds up the handover" {

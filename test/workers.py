@@ -25,7 +25,7 @@ def cpu_seconds(names, grace=None):
 reused, fresh = cpu_seconds(2), cpu_seconds(CHANGES)
 assert fresh < 10 * reused, f"{fresh:.1f} s with new workers, and {reused:.1f} s with the same two"
 
-# The first of these puts off every retirement, and the second none. Both include a trial run.
+# The first of these puts off every retirement, and the second none.
 for grace in [0, 10**9]:
     retiring = cpu_seconds(CHANGES, grace)
     assert retiring < 20 * reused, f"{retiring:.1f} s with grace {grace}, against {reused:.1f} s"
