@@ -682,3 +682,29 @@ test "a retirement waits for a handover that has been sent, and not saved" with 
     "ann hadn't handed over at 26, so it ran until 28",
   )
 }
+
+test "a warning names the collector if that's all that the worker was waiting for" with scenarios {
+  (time, reason) = each((100, "was waiting for the collector"), (21, "hadn't handed over"))
+  input = first_owner + "15 click c1 d1\n0 crash collector for 5000\n{time} retire ann"
+  lines = """
+    0 collector crashes, and loses 0 unsaved inputs
+    3 displays > ann: displays have reached 10 [0.0]
+    3 clicks > ann: clicks have reached 15 [0.0]
+    13 displays > ann: display d1 at 10 [0.0]
+    13 displays > ann: displays have ended [0.0]
+    18 clicks > ann: click c1 on d1 at 15 [0.0]
+    18 clicks > ann: clicks have ended [0.0]
+    21 ann > collector: a packet is lost
+    23 displays > ann: displays switch to bo [0.0]
+    23 clicks > ann: clicks switch to bo [0.0]
+    26 ann > bo: display d1 at 10 [0.1]
+    26 ann > bo: handover done, displays have ended [0.1]
+    26 ann > bo: handover done, clicks have ended [0.1]
+    5000 collector restarts
+    5003 ann > collector: matched c1 d1
+    5005 ann is retired
+    5006 collector > ann: a packet is lost
+    matched c1 d1
+    """
+  expect_warning(input, lines, "ann {reason} at {time}, so it ran until 5005")
+}
