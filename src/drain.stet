@@ -10,8 +10,15 @@ import ./scenario { Scenario }
 import ./source { Source }
 import ./tenure { Stream }
 
+// What a worker's retirement is waiting for.
+pub table Holdup | wording: Str {
+  handover  | "hadn't handed over"
+  collector | "was waiting for the collector"
+}
+
 pub type Drain {
   pub readonly due: Ticks,            // the time on its `retire` line
+  pub holdup_when_due: Holdup? = none,
   expected: Int = 0,                  // how many messages the two sources will ever send it
   saved: Map<Address, Size> = Map(),  // how many of its own each peer has saved
 }

@@ -90,9 +90,9 @@ fn collect_verdicts(plan: Scenario, options: Options) -> List<Verdict> {
   io.with_stdout(print => {
     verdicts = simulation.run(plan, options.conditions(), (tick, note) => {
       if options.trace { print(note.lines(tick, plan.window)) }
-      if note is :retired(:worker(name)) and tick > plan.retirements[name] {
+      if note is :retired(:worker(name), some(holdup)) and tick > plan.retirements[name] {
         warnings.push(
-          "{name} hadn't handed over at {plan.retirements[name]}, so it ran until {tick}"
+          "{name} {holdup.wording} at {plan.retirements[name]}, so it ran until {tick}"
         )
       }
     })

@@ -104,7 +104,7 @@ fn Simulation.step<E>(edit self, observe: fn(Int, Note) fails E) -> Bool {
   match next.action {
     :arrive(envelope) => @deliver(envelope)
     :outage(outage) => @begin_outage(outage)
-    :retire(address) => @retire(address)
+    :retire(address) => @begin_retirement(address)
     :timer(address, crash_count, timer) => if @hosts.get(address)?.crash_count == crash_count {
       @fire(address, timer)
     }
@@ -157,19 +157,23 @@ fn Simulation.restart(edit self, address: Address) {
 }
 
 // If the worker hasn't finished, `check_drain` comes back to it.
-fn Simulation.retire(edit self, address: Address) {
-  if not @drains[address].is_done(@hosts[address].node.state) { return }
+fn Simulation.begin_retirement(edit self, address: Address) {
+  edit drain = @drains[address]
+  if drain.is_done(@hosts[address].node.state) { return @retire(address) }
+  drain.holdup_when_due = :handover
+}
 
+fn Simulation.retire(edit self, address: Address) {
+  @notes.push(:retired(address, @drains[address].holdup_when_due))
   @drains.swap_remove(address)
   @hosts.swap_remove(address)
-  @notes.push(:retired(address))
 }
 
 // The last thing that a drain waits for is always that a peer saves a message, and acknowledges it.
 fn Simulation.check_drain(edit self, sent: Envelope) {
   edit drain = @drains.get(sent.to) else return
   drain.observe(sent)
-  if drain.due <= @now { @retire(sent.to) }
+  if drain.due <= @now and drain.is_done(@hosts[sent.to].node.state) { @retire(sent.to) }
 }
 
 fn Simulation.is_retired(self, address: Address) -> Bool { not @hosts.has(address) }

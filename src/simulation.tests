@@ -1,4 +1,5 @@
 import random
+import ./drain { Holdup }
 import ./matching { Click, Display, Outcome, Window }
 import ./messages { Message, TenureId }
 import ./model/inputs { chain_for }
@@ -546,7 +547,7 @@ test "the generated scenarios reach the hard cases" {
       :crashed(_, unsaved) => if unsaved > 0 { counts.increment("input lost in a crash") }
       :skipped(_, _, _) => counts.increment("repeat")
       :lost(_, _) => counts.increment("loss")
-      :restarted(_) | :cut(_, _, _) | :retired(_) => {}
+      :restarted(_) | :cut(_, _, _) | :retired(_, _) => {}
     })
   }
 
@@ -582,7 +583,7 @@ fn history_of(plan: Scenario, conditions: Conditions) -> History {
 fn retirement_ticks(plan: Scenario, conditions: Conditions) -> Map<Text, Int> {
   var ticks = Map<Text, Int>()
   verdicts = run(plan, conditions, (tick, note) => {
-    if note is :retired(worker) { expect ticks.put(worker.name(), tick) is none }
+    if note is :retired(worker, _) { expect ticks.put(worker.name(), tick) is none }
   })
 
   expect_one_right_verdict_each(plan, verdicts)
@@ -603,7 +604,7 @@ test "a retired worker never sends, receives, crashes or restarts" (seed: u32) {
     (sender, others): (Address?, List<Address>) = match note {
       :received(from, to, _) | :skipped(from, to, _) => (from, [to])
       :lost(from, _) => (from, [])
-      :crashed(node, _) | :restarted(node) | :retired(node) => (none, [node])
+      :crashed(node, _) | :restarted(node) | :retired(node, _) => (none, [node])
       :cut(one, other, _) => (none, [one, other])
     }
 
@@ -614,7 +615,7 @@ test "a retired worker never sends, receives, crashes or restarts" (seed: u32) {
       expect tick <= since + 10 * conditions.latency and note is not :received(_, _, _)
     }
 
-    if note is :retired(worker) { retired_at[worker] = tick }
+    if note is :retired(worker, _) { retired_at[worker] = tick }
   }
 }
 
@@ -622,7 +623,7 @@ test "until the first worker is retired, the run is as it would be without them"
   plan = retiring_scenario(seed)
   history = history_of(plan, some_conditions(seed))
   plain = history_of(Scenario { ..plan, retirements: Map() }, some_conditions(seed))
-  first = history.find_where(((_, note)) => note is :retired(_)) else return
+  first = history.find_where(((_, note)) => note is :retired(_, _)) else return
   expect history[..first] == plain[..first]
   expect plain[first..].all(((tick, _)) => tick >= history[first].0)
 }
@@ -683,6 +684,30 @@ test "a worker is retired on time if it has finished, and otherwise just when it
   }
 
   expect running.is_empty()
+}
+
+test "a retirement is blamed on the collector just if nothing else was left when it was due" (
+  seed: u32,
+) {
+  var plan = retiring_scenario(seed)
+  if each(false, true) {
+    plan.outages.push(Outage { time: 0, fault: :crash(:collector), duration: 1000 })
+  }
+
+  var simulation = Simulation(plan, some_conditions(seed)), expected = Map<Address, Holdup?>()
+  while simulation.agenda.peek() is some(next) {
+    if next.action is :retire(worker) {
+      expected[worker] = match simulation.holdouts(worker.name(), simulation.hosts[worker].node) {
+        some([]) => none
+        some([:collector]) => :collector
+        else => :handover
+      }
+    }
+
+    _ = simulation.step((_, note) => {
+      if note is :retired(worker, holdup) { expect holdup == expected[worker] }
+    })
+  }
 }
 
 test "a worker that's retired takes no record with it, and leaves nothing stuck" (seed: u32) {
