@@ -1,7 +1,8 @@
 # Notes
 
 ## Open questions about the spec
-None.
+- Which warning does a worker get if its last handover is saved during the booked tick, and it then
+  waits for the collector? It gets `hadn't handed over`, since a retirement comes first in its tick.
 
 ## Rules that must always hold
 1. Every click is reported exactly once, so none is matched twice and none goes missing.

@@ -92,6 +92,10 @@ error has one warning for the worker:
 
     clickjoin: ann hadn't handed over at 100, so it ran until 149
 
+If all that was left at the booked tick was for the collector to save its verdicts, that's:
+
+    clickjoin: ann was waiting for the collector at 100, so it ran until 5005
+
 ## How it works
 
 - **A source** (src/source.stet) sends each record to its partition's owner, along with *markers*

@@ -12,12 +12,12 @@ import ./tenure { Stream }
 
 // What a worker's retirement is waiting for.
 pub table Holdup | wording: Str {
-  handover  | "hadn't handed over"
-  collector | "was waiting for the collector"
+  handover       | "hadn't handed over"
+  collector      | "was waiting for the collector"
 }
 
 pub type Drain {
-  pub readonly due: Ticks,            // the time on its `retire` line
+  pub readonly due: Ticks,  // the time on its `retire` line
   pub holdup_when_due: Holdup? = none,
   expected: Int = 0,                  // how many messages the two sources will ever send it
   saved: Map<Address, Size> = Map(),  // how many of its own each peer has saved
@@ -50,12 +50,19 @@ pub fn Drain.observe(edit self, envelope: Envelope) {
   @saved[envelope.from] = envelope.packet.received
 }
 
-// Whether the worker has heard the last of both sources, has handed over every tenure, and has had
-// all of its handovers and verdicts saved.
-pub fn Drain.is_done(self, state: State) -> Bool {
+// Returns none once the worker has finished: it has heard the last of both sources, has handed over
+// every tenure, and has had all of its handovers and verdicts saved.
+pub fn Drain.holdup(self, state: State) -> Holdup? {
   :worker(worker) = state.role else panic("only a worker is retired")
   heard = Stream.all.sum(stream => state.links.get(:source(stream))?.received else 0)
-  heard == @expected and worker.tenures.is_empty() and state.links.all((peer, link) => {
-    (@saved.get(peer) else 0) == link.acknowledged + link.unacknowledged.size
-  })
+  if heard != @expected or not worker.tenures.is_empty() { return :handover }
+
+  var holdup: Holdup? = none
+  for peer, link in state.links {
+    if (@saved.get(peer) else 0) == link.acknowledged + link.unacknowledged.size { continue }
+    if peer != :collector { return :handover }
+    holdup = :collector
+  }
+
+  holdup
 }

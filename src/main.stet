@@ -91,9 +91,7 @@ fn collect_verdicts(plan: Scenario, options: Options) -> List<Verdict> {
     verdicts = simulation.run(plan, options.conditions(), (tick, note) => {
       if options.trace { print(note.lines(tick, plan.window)) }
       if note is :retired(:worker(name), some(holdup)) and tick > plan.retirements[name] {
-        warnings.push(
-          "{name} {holdup.wording} at {plan.retirements[name]}, so it ran until {tick}"
-        )
+        warnings.push("{name} {holdup.wording} at {plan.retirements[name]}, so it ran until {tick}")
       }
     })
   })

@@ -159,8 +159,8 @@ fn Simulation.restart(edit self, address: Address) {
 // If the worker hasn't finished, `check_drain` comes back to it.
 fn Simulation.begin_retirement(edit self, address: Address) {
   edit drain = @drains[address]
-  if drain.is_done(@hosts[address].node.state) { return @retire(address) }
-  drain.holdup_when_due = :handover
+  drain.holdup_when_due = drain.holdup(@hosts[address].node.state)
+  if drain.holdup_when_due is none { @retire(address) }
 }
 
 fn Simulation.retire(edit self, address: Address) {
@@ -173,7 +173,7 @@ fn Simulation.retire(edit self, address: Address) {
 fn Simulation.check_drain(edit self, sent: Envelope) {
   edit drain = @drains.get(sent.to) else return
   drain.observe(sent)
-  if drain.due <= @now and drain.is_done(@hosts[sent.to].node.state) { @retire(sent.to) }
+  if drain.due <= @now and drain.holdup(@hosts[sent.to].node.state) is none { @retire(sent.to) }
 }
 
 fn Simulation.is_retired(self, address: Address) -> Bool { not @hosts.has(address) }
