@@ -44,6 +44,7 @@
 - A node saves its inputs 2 ticks after the first of them, so a crash loses at most that much.
 - The second copy of a repeated packet may take up to ten times `--latency`.
 - A node doesn't retry while its peer is down or cut off, and does so as soon as that ends. It
-  stops retrying once its peer is retired.
+  stops retrying once its peer is retired. But a node that restarts may try each peer once, even one
+  that's down, cut off or retired.
 - The trace shows a message again if a crash lost it and it was sent again. It doesn't show
   acknowledgments, except as packets that are lost.

@@ -708,3 +708,19 @@ test "a warning names the collector if that's all that the worker was waiting fo
     """
   expect_warning(input, lines, "ann {reason} at {time}, so it ran until 5005")
 }
+
+test "a node that restarts tries a peer that's down just once" with scenarios {
+  input = "window 30\nworkers ann\npartitions 1\n0 crash ann for 1000\n500 crash displays for 5"
+  lines = """
+    0 ann crashes, and loses 0 unsaved inputs
+    3 displays > ann: a packet is lost
+    3 clicks > ann: a packet is lost
+    500 displays crashes, and loses 0 unsaved inputs
+    505 displays restarts
+    508 displays > ann: a packet is lost
+    1000 ann restarts
+    1003 clicks > ann: clicks have ended [0.0]
+    1003 displays > ann: displays have ended [0.0]
+    """
+  expect_output(calm_trace, input, lines)
+}
