@@ -1,6 +1,7 @@
 import random
+import sim
 import ./drain { Holdup }
-import ./matching { Click, Display, Outcome, Window }
+import ./matching { Click, Display, Outcome, Ticks, Window }
 import ./messages { Message, TenureId }
 import ./model/inputs { chain_for }
 import ./placement { owner_of, partition_of }
@@ -803,4 +804,42 @@ test "a worker can be retired at any tick of a handover, while any node crashes"
 
   plan = Scenario { ..handover_retiring_at(each(20..32)), outages: [crash] }
   expect retirement_ticks(plan, Conditions { latency: 2 }).size == 1
+}
+
+// A display every 10 ticks, and a click on each 3 ticks later.
+fn steady_scenario(pairs: Size, keep: Ticks?) -> Scenario {
+  Scenario {
+    window: Window { length: 30, keep },
+    workers: ["ann"],
+    partitions: 1,
+    displays: List.filled_by(pairs, at => Display { time: 10 * at, id: "d{at}" }),
+    clicks: List.filled_by(pairs, at => Click {
+      time: 10 * at + 3,
+      id: "c{at}",
+      display_id: "d{at}",
+    }),
+  }
+}
+
+// Unlike the time that a run takes, this is the same on every machine.
+fn bytes_to_run(plan: Scenario, conditions: Conditions) -> Int {
+  sim.bytes_allocated(() => {
+    expect run(plan, conditions, (_, _) => {}).size == plan.clicks.size
+  })
+}
+
+test "a backlog that has cleared doesn't make the rest of the run dearer" {
+  set_time_limit(120s)
+  plan = steady_scenario(10_000, keep: 30)
+  outage = Outage { time: 0, fault: :crash(:source(:clicks)), duration: 40_000 }
+  slow = Click { time: 0, id: "slow", display_id: "d0", delay: 40_000 }
+  burst = List.filled_by(5000, at => Display { time: 0, id: "unclicked{at}" })
+
+  limit = bytes_to_run(plan, calm) * 3 / 2
+  held_up = each(
+    Scenario { ..plan, outages: [outage] },
+    Scenario { ..plan, clicks: plan.clicks + [slow] },
+    Scenario { ..plan, displays: plan.displays + burst },
+  )
+  expect bytes_to_run(held_up, calm) < limit
 }
