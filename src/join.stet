@@ -2,6 +2,7 @@
 // that have no verdict. It's the caller who knows when it's safe to give up on either.
 import sorted { SortedMap }
 import ./matching { Click, Display, Timing, Verdict, Window }
+import ./room { Room }
 
 // Clicks wait in the order in which they fall due.
 pub data Waiting { due: Int, click: Click }
@@ -17,6 +18,7 @@ pub type Join {
   pub readonly displays: Map<Text, Timing> = Map(),
   pub readonly waiting: SortedMap<Waiting, ()> = SortedMap.new(),
   by_display: ClickIndex = Map(),  // the same clicks
+  room: Room = Room(),
 
   // These two only suggest what to look at. A mistake in one could keep a display too long, but
   // couldn't change a verdict.
@@ -76,6 +78,7 @@ pub fn Join.add_click(edit self, click: Click) -> List<Verdict> {
     return [Verdict { click, outcome: :matched }]
   }
 
+  @room.add_entry()
   @by_display.get_or_insert(click.display_id, Set()).add(click)
   _ = @waiting.put(Waiting.of(click, @window), ())
   []
@@ -97,6 +100,7 @@ pub fn Join.add_display(edit self, display: Display) -> List<Verdict> {
     times_judged(result, click) + @times_held(click) == (old self).times_held(click)
   }
 
+  @room.add_entry()
   @displays[display.id] = display.timing()
   @queue_expiry(display.id, display.timing())
 
@@ -198,6 +202,20 @@ fn last_user(index: ClickIndex, window: Window, id: Text, shown: Timing) -> Clic
   clicks = try index.get(id)
   users = clicks.keys().filter(click => window.could_use(click.timing(), shown))
   users.max_by(click => window.due(click.timing()))
+}
+
+pub fn Join.record_count(self) -> Int { @displays.size + @waiting.size }
+
+// Gives back the room of the records that have gone, once they're most of it.
+pub fn Join.shrink(edit self) {
+  claim @window == old @window
+  claim identical(@displays, old @displays) and identical(@waiting, old @waiting)
+
+  if not @room.reclaim(@record_count()) { return }
+  @displays.shrink_to_fit()
+  @last_users.shrink_to_fit()
+  @by_display.shrink_to_fit()
+  for _, edit clicks in @by_display { clicks.shrink_to_fit() }
 }
 
 // Removes all the displays, so that they can be handed over. It frees their room too, as `clear`

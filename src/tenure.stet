@@ -216,6 +216,7 @@ pub fn Tenure.handle(edit self, event: Event) -> Effects {
     @join.forget_displays(@forgetting_marker())
   }
 
+  @join.shrink()
   Effects { verdicts }
 }
 

@@ -1,9 +1,14 @@
 // The rules of a worker, which runs a tenure for each partition that it owns or is handing over.
 import ./matching { Window }
 import ./messages { Message, Outgoing, TenureId }
+import ./room { Room }
 import ./tenure { Effects, Event, Tenure }
 
-pub type Worker { window: Window, pub readonly tenures: Map<TenureId, Tenure> = Map() }
+pub type Worker {
+  window: Window,
+  pub readonly tenures: Map<TenureId, Tenure> = Map(),
+  room: Room = Room(),
+}
 
 pub fn Worker.new(window: Window) -> Worker {
   claim result.window == window and result.tenures.is_empty()
@@ -13,7 +18,7 @@ pub fn Worker.new(window: Window) -> Worker {
 
 // Counts the displays and clicks that it holds.
 pub fn Worker.record_count(self) -> Int {
-  @tenures.map((_, tenure) => tenure.join.displays.size + tenure.join.waiting.size).sum()
+  @tenures.map((_, tenure) => tenure.join.record_count()).sum()
 }
 
 // For the claims: what an event does to the tenure with this id, and what that then sends. A tenure
@@ -101,7 +106,11 @@ fn Worker.handle_event(edit self, id: TenureId, event: Event) -> List<Outgoing> 
     other == id or identical(@tenures.get(other), (old @tenures).get(other))
   }
 
-  if not @tenures.has(id) { @tenures[id] = Tenure(@window, is_first: id.term == 0) }
+  if not @tenures.has(id) {
+    @room.add_entry()
+    @tenures[id] = Tenure(@window, is_first: id.term == 0)
+  }
+
   edit tenure = @tenures[id]
   effects = tenure.handle(event)
 
@@ -112,6 +121,7 @@ fn Worker.handle_event(edit self, id: TenureId, event: Event) -> List<Outgoing> 
     }
 
     @tenures.swap_remove(id)
+    if @room.reclaim(@tenures.size) { @tenures.shrink_to_fit() }
   }
 
   addressed(effects, id)
