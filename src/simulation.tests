@@ -843,3 +843,25 @@ test "a backlog that has cleared doesn't make the rest of the run dearer" {
   )
   expect bytes_to_run(held_up, calm) < limit
 }
+
+// The same scenario, with an outage at the start of each period until the last click.
+fn with_flapping(plan: Scenario, fault: Fault, period: Ticks, duration: Ticks) -> Scenario {
+  var flapping = plan
+  for time in 0..10 * plan.clicks.size by period {
+    flapping.outages.push(Outage { time, fault, duration })
+  }
+
+  flapping
+}
+
+test "a link or a worker that keeps coming back costs about as much as a dead one" {
+  set_time_limit(120s)
+  (fault, period, duration) = each(
+    (Fault.cut(:source(:displays), :worker("ann")), 100, 98),
+    (:crash(:worker("ann")), 1000, 995),
+  )
+  plan = steady_scenario(10_000, keep: none)
+  conditions = Conditions { loss: 10, repeat: 10 }
+  dead = bytes_to_run(with_flapping(plan, fault, period, period), conditions)
+  expect bytes_to_run(with_flapping(plan, fault, period, duration), conditions) < 2 * dead
+}
