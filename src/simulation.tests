@@ -865,3 +865,33 @@ test "a link or a worker that keeps coming back costs about as much as a dead on
   dead = bytes_to_run(with_flapping(plan, fault, period, period), conditions)
   expect bytes_to_run(with_flapping(plan, fault, period, duration), conditions) < 2 * dead
 }
+
+// The gap may be too short for a packet, for a save or for the answer, or long enough for all
+// three. Another node may be down throughout, so that the one which flaps has a backlog of its own.
+test "no fault that keeps recurring costs much more than an unbroken one, or than none" (seed: u8) {
+  set_time_limit(120s)
+  var rng = random.new(seed)
+  var plan = steady_scenario(1500, keep: if rng.chance(0.3) { 30 } else { none })
+  nodes = rng.sample(["displays", "clicks", "collector"], 2).map(name => Address.of_name(name))
+  fault = each(Fault.cut(nodes[0], :worker("ann")), :crash(nodes[0]), :crash(:worker("ann")))
+  if rng.chance(0.3) {
+    plan.outages.push(Outage {
+      time: 0,
+      fault: :cut(rng.sample(nodes, 1)[0], :worker("ann")),
+      duration: 15_000,
+    })
+  }
+
+  conditions = Conditions {
+    seed,
+    latency: rng.between(1, 5),
+    loss: rng.below(20),
+    repeat: rng.below(50),
+  }
+
+  period = rng.between(20, 40)
+  duration = period - rng.between(1, 15)
+  dead = bytes_to_run(with_flapping(plan, fault, period, period), conditions)
+  limit = 2 * max(dead, bytes_to_run(plan, conditions))
+  expect bytes_to_run(with_flapping(plan, fault, period, duration), conditions) < limit
+}
