@@ -3,11 +3,12 @@
 //
 // Messages are numbered from 0. A packet carries all that haven't been acknowledged, so it never
 // leaves a gap, and the receiver only has to skip the ones that it already has.
+import ./backlog { Backlog }
 
 pub data Packet<T: Owned> {
-  first: Size,                // the number of the first message
-  messages: Frozen<List<T>>,  // shared with the link, so that retries and repeats cost little
-  received: Size,             // how many of the other end's messages this end has
+  first: Size,           // the number of the first message
+  messages: Backlog<T>,  // shared with the link, so that retries and repeats cost little
+  received: Size,        // how many of the other end's messages this end has
 }
 
 // The number after the last message's.
@@ -16,7 +17,7 @@ pub fn Packet.end(self) -> Size { @first + @messages.size }
 // One node's end of its link with another.
 pub type Link<T: Owned> {
   pub readonly acknowledged: Size = 0,
-  pub readonly unacknowledged: Frozen<List<T>> = Frozen.of([]),
+  pub readonly unacknowledged: Backlog<T> = Backlog.of([]),
   pub readonly received: Size = 0,
   pub readonly sent: ProofOnly<List<T>> = proof_only([]),
 
@@ -25,7 +26,7 @@ pub type Link<T: Owned> {
   owes_reply: Bool = false,
 }
   // A message is kept until it has been acknowledged.
-  claim @acknowledged <= @sent.size and @unacknowledged.value == @sent[@acknowledged..]
+  claim @acknowledged <= @sent.size and @unacknowledged.items() == @sent[@acknowledged..]
 
 pub fn Link.new<T: Owned>() -> Link<T> { Link<T> {} }
 
@@ -33,7 +34,7 @@ pub fn Link.send<T: Copy + Owned>(edit self, take message: T) {
   claim @sent == old @sent + [old message]
 
   @sent = proof_only(@sent + [message])
-  @unacknowledged.edit_value(messages => messages.push(message))
+  @unacknowledged.push(message)
 }
 
 // Says that it owes no reply, and has no message that it's free to send.
@@ -46,14 +47,14 @@ pub fn Link.next_packet<T: Owned>(edit self) -> Packet<T>? {
   claim @sent == old @sent and @received == old @received
   claim (result is none) == (old self).is_quiet() and @is_quiet()
   claim if result is some(packet) {
-    is_part(@sent, packet.first, packet.messages) and packet.received == @received
+    is_part(@sent, packet.first, packet.messages.items()) and packet.received == @received
   }
 
   // Unless it's waiting for an answer, it sends all that hasn't been acknowledged.
   claim if result is some(packet) { packet.first == @acknowledged }
   claim if old @awaited is none and not @unacknowledged.is_empty() {
     result is some(packet)
-      and packet.messages == @unacknowledged
+      and packet.messages.items() == @unacknowledged.items()
       and @awaited == packet.first + packet.messages.size
   }
 
@@ -62,7 +63,7 @@ pub fn Link.next_packet<T: Owned>(edit self) -> Packet<T>? {
 
   @owes_reply = false
   if not is_sending {
-    return Packet { first: @acknowledged, messages: Frozen.of([]), received: @received }
+    return Packet { first: @acknowledged, messages: Backlog.of([]), received: @received }
   }
 
   @awaited = @acknowledged + @unacknowledged.size
@@ -85,14 +86,13 @@ pub fn Link.receive<T: Copy + Equal + Owned>(edit self, packet: Packet<T>) -> Li
 
   // Whichever of the other end's packets this is, the messages carry on just where they left off.
   claim every sent: List<T> {
-    if is_part(sent, packet.first, packet.messages) and old @received <= sent.size {
+    if is_part(sent, packet.first, packet.messages.items()) and old @received <= sent.size {
       result == sent[old @received..@received]
     }
   }
 
   if packet.received > @acknowledged {
-    // A new list, since the old one has room for the largest handover that it ever held.
-    @unacknowledged = Frozen.of(copy @unacknowledged[packet.received - @acknowledged..])
+    @unacknowledged = Backlog.of(@unacknowledged.after(packet.received - @acknowledged))
     @acknowledged = packet.received
   }
 
@@ -103,7 +103,7 @@ pub fn Link.receive<T: Copy + Equal + Owned>(edit self, packet: Packet<T>) -> Li
   if packet.end() <= @received { return [] }
   known = @received - packet.first
   @received = packet.end()
-  copy packet.messages[known..]
+  packet.messages.after(known)
 }
 
 // Whether the packet with this end is still unanswered.

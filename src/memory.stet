@@ -39,7 +39,7 @@ spec fn Memory.describes(self, role: Role, entries_read: Int, links: Links) -> B
 // Says that a packet's messages still have its numbers, and that what it acknowledged is still
 // here.
 spec fn Ledger.stands_by(self, packet: Packet<Message>) -> Bool {
-  is_part(@sent, packet.first, packet.messages) and packet.received <= @received
+  is_part(@sent, packet.first, packet.messages.items()) and packet.received <= @received
 }
 
 spec fn Ledger.extends(self, earlier: Ledger) -> Bool {
@@ -47,7 +47,7 @@ spec fn Ledger.extends(self, earlier: Ledger) -> Bool {
 }
 
 spec fn Ledger.new_messages(self, packet: Packet<Message>) -> [Message] {
-  packet.messages[min(max(@received - packet.first, 0), packet.messages.size)..]
+  packet.messages.items()[min(max(@received - packet.first, 0), packet.messages.size)..]
 }
 
 spec fn Ledger.after(self, packet: Packet<Message>) -> Ledger {

@@ -280,7 +280,7 @@ fn Simulation.census(self) -> Census {
     for peer, link in state.links {
       if @is_retired(peer) { continue }  // What it didn't take is then missing from the census.
       received = @hosts[peer].node.state.links.get(address)?.received else 0
-      for message in link.unacknowledged[received - link.acknowledged..] {
+      for message in link.unacknowledged.after(received - link.acknowledged) {
         census.add_message(address, message)
       }
     }
