@@ -109,15 +109,15 @@ If all that was left at the booked tick was for the collector to save its verdic
   both streams and no handover to it is pending for that partition. Each spell as a partition's
   owner is a *tenure*, and its *term* counts the changes of owner before it.
 - **Every node** (src/node.stet, src/link.stet) numbers its messages and repeats them until they're
-  acknowledged. It saves its inputs in a journal before it sends anything that depends on them.
+  acknowledged. It gathers inputs, and acts on them as it saves them in a journal, so nothing that it
+  sends depends on one that a crash could lose.
 - **A retirement** waits until src/drain.stet says that the worker has finished.
 
 src/simulation.stet supplies the clock and the faults. A million displays and a million clicks, with
 100 worker changes and 200 crashes, take about 14 s and 700 MB with `keep`, and 30 s and 1 GB
 without. Short waits add little. Waits that outlast the log have the workers hold every display and
-unmatched click through every change and crash, which takes 80 s and 1.6 GB. Three things make a run slower:
+unmatched click through every change and crash, which takes 80 s and 1.6 GB. Two things make a run slower:
 - Every marker goes to every partition, so 20,000 clicks take 5 s with 4096 of them.
-- A crash reloads all of its node's state. 5,000 of the collector, among 100,000 clicks, take 16 s.
 - A record that's waiting for a lagging stream passes through each of its partition's owners in turn.
 
 ## What's proved, and what isn't

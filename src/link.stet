@@ -14,6 +14,13 @@ pub data Packet<T: Owned> {
 // The number after the last message's.
 pub fn Packet.end(self) -> Size { @first + @messages.size }
 
+// Counts its messages that aren't new to an end which has received this many.
+pub fn Packet.repeats(self, received: Size) -> Size {
+  require @first <= received
+
+  min(received - @first, @messages.size)
+}
+
 // One node's end of its link with another.
 pub type Link<T: Owned> {
   pub readonly acknowledged: Size = 0,

@@ -58,12 +58,6 @@ spec fn Ledger.after(self, packet: Packet<Message>) -> Ledger {
   }
 }
 
-// Says that only a packet changes the counts of messages, and only those for its sender.
-spec fn Memory.has_counted(self, before: Memory, input: Input) -> Bool {
-  counted = if input is :packet(from, packet) { before.after_receipt(from, packet) } else { before }
-  identical(@received, counted.received) and identical(@acknowledged, counted.acknowledged)
-}
-
 // These two let a claim name what a role does, since it can't edit one.
 fn entry_step(take role: Role, entry: Entry) -> (Role, List<Outgoing>)? {
   outgoing = role.handle_entry(entry)
@@ -108,6 +102,7 @@ spec fn Memory.after(self, input: Input) -> Memory {
     }
     :packet(from, packet) =>
       @after_receipt(from, packet).after_messages(@ledger(from).new_messages(packet))
+    :retry(_) => self
   }
 }
 

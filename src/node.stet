@@ -1,9 +1,10 @@
 // What every node does, whatever its role: it talks over reliable links, and it survives crashes.
 //
-// A node acts on an input at once, but only in memory. Nothing leaves it, not even an
-// acknowledgment, until a flush has added that input to the journal on its disk. After a crash it
-// replays the journal. Its rules are deterministic, so that gives the same messages with the same
-// numbers, and its peers skip the ones they have. What it hadn't saved, they send again.
+// A node gathers inputs in memory, and a flush adds them to the journal on its disk. It only acts
+// on them then, so a crash leaves nothing to undo, and nothing has left that depends on a lost
+// input. After a crash it replays the journal. Its rules are deterministic, so that gives the same
+// messages with the same numbers, and its peers skip the ones they have. What it hadn't saved, they
+// send again.
 part memory, pair
 
 import ./link { Link, Packet, is_part }
@@ -16,7 +17,8 @@ pub type Role = source(Source) | worker(Worker) | collector(List<Verdict>)
 
 pub data Envelope { from: Address, to: Address, packet: Packet<Message> }
 
-pub type Input = entry(Entry) | packet(from: Address, Packet<Message>)
+// A retry takes its turn among the others, but isn't saved, since a restart retries everything.
+pub type Input = entry(Entry) | packet(from: Address, Packet<Message>) | retry(peer: Address)
 
 pub type Links = Map<Address, Link<Message>>
 
@@ -41,14 +43,9 @@ fn State.new(role: Role) -> State {
   State { role, memory: proof_only(Memory { role }) }
 }
 
-// Returns the messages in the input that were new.
-fn State.apply(edit self, input: Input) -> List<Message> {
+fn State.apply(edit self, input: Input) {
   claim identical(@memory, (old @memory).after(input))
   claim every peer: Address { ledger_of(@links, peer).extends(ledger_of(old @links, peer)) }
-  claim @memory.has_counted(old @memory, input)
-  claim if input is :packet(from, packet) {
-    result == (old @memory).ledger(from).new_messages(packet)
-  }
 
   @work += input.weight(@links)
   match input {
@@ -58,7 +55,6 @@ fn State.apply(edit self, input: Input) -> List<Message> {
       @memory =
         proof_only(Memory { ..@memory.with_step(@role, outgoing), entries_read: @entries_read })
       send(edit @links, edit @touched, outgoing)
-      []
     }
     :packet(from, packet) => {
       messages = receive(edit @links, edit @touched, from, packet)
@@ -78,8 +74,8 @@ fn State.apply(edit self, input: Input) -> List<Message> {
       }
 
       @memory = proof_only(memory)
-      messages
     }
+    :retry(peer) => @retry(peer)
   }
 }
 
@@ -159,7 +155,7 @@ fn State.weight(self) -> Int {
 // A message that's acknowledged weighs more here than it did in the state. So a large snapshot is
 // replaced once its records have been handed over, even if the node never has another input.
 fn Input.weight(self, links: Links) -> Int {
-  :packet(from, packet) = self else return 1
+  :packet(from, packet) = self else return Int(self is :entry(_))
   acknowledged = max(packet.received - (links.get(from)?.acknowledged else 0), 0)
   1 + packet.messages.size + 2 * acknowledged
 }
@@ -180,24 +176,27 @@ fn Storage.save(edit self, take inputs: List<Input>, current: State) {
   claim identical(@memory(), current.memory)
 
   proof journals_join(@snapshot.memory, @journal, inputs)
+  inputs.retain(input => input is not :retry(_))
   @journal.append(inputs)
   if current.work > @max_work {
     self = Storage { snapshot: current, max_work: current.work + current.weight() }
   }
 }
 
-fn Storage.recover(self) -> State {
-  claim identical(result.memory, @memory())
+// Brings the snapshot up to date, so that no input is replayed twice, however often a node crashes.
+fn Storage.replay(edit self) {
+  claim identical(@memory(), (old self).memory()) and @journal.is_empty()
 
-  var state = @snapshot
-  for input in @journal { _ = state.apply(input) }
-  state
+  for input in @journal { @snapshot.apply(input) }
+  @journal.clear()
 }
 
 pub type Node {
   address: Address,
   pub readonly state: State,
-  pub readonly unsaved: List<Input> = [],
+  unsaved: List<Input> = [],
+  pub readonly entries_read: Size = 0,  // This counts the unsaved ones too.
+  heard: Map<Address, Size> = Map(),    // So does this, of the messages from each peer among them.
   storage: Storage,
   told: ProofOnly<List<Envelope>> = proof_only([]),  // all that has ever left the node
 }
@@ -212,39 +211,57 @@ pub type Node {
     identical(@told, old @told) and identical(@storage, old @storage)
   }
 
-  // The state is what's on the disk, and then the unsaved inputs.
-  claim identical(@state.memory, @storage.memory().after_all(@unsaved))
-  claim every peer: Address {
-    ledger_of(@state.links, peer).extends(@storage.memory().ledger(peer))
-  }
+  // The state is never ahead of the disk.
+  claim identical(@state.memory, @storage.memory())
+  claim @entries_read == @memory().entries_read
+  claim every peer: Address { @heard_from(peer) == @memory().ledger(peer).received }
+
+// What the state will be after the next flush.
+spec fn Node.memory(self) -> Memory { @state.memory.after_all(@unsaved) }
 
 pub fn Node.new(address: Address, role: Role) -> Node {
   Node { address, state: State(role), storage: Storage { snapshot: State(role) } }
 }
 
 // Gives a source the next entry in its log.
-pub fn Node.read(edit self, entry: Entry) { _ = @accept(:entry(entry)) }
+pub fn Node.read(edit self, entry: Entry) {
+  claim identical(@unsaved, old @unsaved + [:entry(entry)])
 
-// Returns the messages that were new.
-pub fn Node.receive(edit self, envelope: Envelope) -> List<Message> {
-  @accept(:packet(envelope.from, envelope.packet))
+  @unsaved.push(:entry(entry))
+  @entries_read += 1
 }
 
-fn Node.accept(edit self, take input: Input) -> List<Message> {
-  claim identical(@unsaved, old @unsaved + [input])
+// Returns how many of the packet's messages are repeats. The rest are new.
+pub fn Node.receive(edit self, envelope: Envelope) -> Size {
+  spec before = (old self).memory().ledger(envelope.from)
 
-  messages = @state.apply(input)
-  @unsaved.push(input)
-  messages
+  require envelope.packet.first <= @heard_from(envelope.from)
+  claim identical(@unsaved, old @unsaved + [:packet(envelope.from, envelope.packet)])
+  claim result <= envelope.packet.messages.size
+  claim envelope.packet.messages.items()[result..] == before.new_messages(envelope.packet)
+
+  known = @heard_from(envelope.from)
+  @unsaved.push(:packet(envelope.from, envelope.packet))
+  @heard[envelope.from] = max(known, envelope.packet.end())
+  envelope.packet.repeats(known)
 }
 
-// Saves the inputs so far, and then returns the packets to send. There's no other way to get one.
+fn Node.heard_from(self, peer: Address) -> Size {
+  @heard.get(peer) else (@state.links.get(peer)?.received else 0)
+}
+
+pub fn Node.unsaved_count(self) -> Int { @unsaved.count(input => input is not :retry(_)) }
+
+// Acts on the inputs so far and saves them, and then returns the packets to send. There's no other
+// way to get one.
 pub fn Node.flush(edit self) -> List<Envelope> {
   claim identical(@told, old @told + result)
   claim every envelope in result { envelope.from == @address }
   claim every _, link in @state.links { link.is_quiet() }
-  claim identical(@storage.memory(), old @state.memory) and @unsaved.is_empty()
+  claim identical(@storage.memory(), (old self).memory()) and @unsaved.is_empty()
 
+  for input in @unsaved { @state.apply(input) }
+  @heard.clear()
   @storage.save(replace(edit @unsaved, []), @state)
   envelopes = @state.next_packets(@address)
   @told = proof_only(@told + envelopes)
@@ -275,13 +292,13 @@ fn State.next_packets(edit self, from: Address) -> List<Envelope> {
   envelopes
 }
 
-// Whether the packet with this end is still unanswered.
+// Whether the packet with this end was still unanswered at the last flush.
 pub fn Node.awaits(self, peer: Address, end: Size) -> Bool {
   @state.links.get(peer) is some(link) and link.awaits(end)
 }
 
 // Has the next flush repeat what the peer hasn't acknowledged.
-pub fn Node.retry(edit self, peer: Address) { @state.retry(peer) }
+pub fn Node.retry(edit self, peer: Address) { @unsaved.push(:retry(peer)) }
 
 fn State.retry(edit self, peer: Address) {
   claim identical(@memory, old @memory)
@@ -296,8 +313,21 @@ pub fn Node.crash(edit self) {
   claim identical(@state.memory, @storage.memory()) and @unsaved.is_empty()
 
   @unsaved.clear()
-  @state = @storage.recover()
+  @heard.clear()
+  @storage.replay()
+  @state.reload(@storage.snapshot)
+  @entries_read = @state.entries_read
   @state.retry_all()
+}
+
+// The role is proved to be the same as the disk's already. Copying it would make every crash cost
+// as much as all the records that the node holds.
+fn State.reload(edit self, saved: State) {
+  proved require identical(@memory, saved.memory)
+  claim identical(@role, saved.role) and identical(@memory, saved.memory)
+
+  @links = saved.links
+  @touched = saved.touched
 }
 
 fn State.retry_all(edit self) {

@@ -12,6 +12,10 @@ fn Node.flush_to(edit self, peer: Address) -> Envelope {
   envelopes.first_where(envelope => envelope.to == peer) else panic("expected a packet")
 }
 
+fn Node.new_count(edit self, envelope: Envelope) -> Int {
+  envelope.packet.messages.size - @receive(envelope)
+}
+
 test "a crash loses the inputs since the last flush, and no others" (saved: u8, unsaved: u8) {
   var source = source_node()
   for marker in 0..Int(saved) {
@@ -21,21 +25,21 @@ test "a crash loses the inputs since the last flush, and no others" (saved: u8, 
 
   for _ in 0..unsaved { source.read(:click(click)) }
   source.crash()
-  expect source.state.entries_read == saved
+  expect source.entries_read == saved
   expect source.flush().sum(envelope => envelope.packet.messages.size) == saved
 }
 
 test "a message that a crash lost wasn't acknowledged, and is taken when it comes again" {
   var source = source_node(), ann = worker_node()
   source.read(:click(click))
-  expect ann.receive(source.flush_to(:worker("ann"))).size == 1
+  expect ann.new_count(source.flush_to(:worker("ann"))) == 1
   ann.crash()
   expect ann.flush().is_empty() and source.awaits(:worker("ann"), 1)
 
   source.retry(:worker("ann"))
-  expect ann.receive(source.flush_to(:worker("ann"))).size == 1
+  expect ann.new_count(source.flush_to(:worker("ann"))) == 1
   _ = source.receive(ann.flush_to(:source(:clicks)))
-  expect not source.awaits(:worker("ann"), 1)
+  expect source.flush().is_empty() and not source.awaits(:worker("ann"), 1)
 }
 
 test "a match that's sent again after a crash is collected once" {
@@ -49,6 +53,7 @@ test "a match that's sent again after a crash is collected once" {
     ann.crash()
   }
 
+  _ = collector.flush()
   expect collector.state.role is :collector(verdicts)
     and verdicts == [Verdict { click, outcome: :matched }]
 }
@@ -87,7 +92,7 @@ fn Cluster.move_to(edit self, name: Text) {
 fn Cluster.read_clicks(edit self, count: Size) {
   edit source = @nodes[:source(:clicks)]
   for _ in 0..count {
-    source.read(:click(Click { ..click, id: "c{source.state.entries_read}" }))
+    source.read(:click(Click { ..click, id: "c{source.entries_read}" }))
   }
 }
 

@@ -8,7 +8,7 @@ part of node
 // A node, and the messages from the other end that its state and its disk have taken in.
 type End { node: Node, taken: List<Message> = [], saved: List<Message> = [] }
 
-spec fn End.in_memory(self, peer: End) -> Ledger { @node.state.memory.ledger(peer.node.address) }
+spec fn End.in_memory(self, peer: End) -> Ledger { @node.memory().ledger(peer.node.address) }
 spec fn End.on_disk(self, peer: End) -> Ledger { @node.storage.memory().ledger(peer.node.address) }
 
 // Says that it has the sender's first messages, with no repeat or gap, and knows how many.
@@ -61,8 +61,10 @@ pub fn Pair.receive(edit self, envelope: Envelope) {
     @near.taken.size >= envelope.packet.first + envelope.packet.messages.size
   }
 
-  messages = @near.node.receive(envelope)
-  if envelope.from == @far.node.address { @near.taken.append(messages) }
+  repeats = @near.node.receive(envelope)
+  if envelope.from == @far.node.address {
+    @near.taken.append(envelope.packet.messages.after(repeats))
+  }
 }
 
 pub fn Pair.flush(edit self) -> List<Envelope> {

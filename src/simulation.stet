@@ -141,7 +141,7 @@ fn Simulation.begin_outage(edit self, outage: Outage) {
 fn Simulation.crash(edit self, address: Address, until: Int) {
   edit host = @hosts[address]
   restart_tick = max(until, host.down_until else until)
-  @notes.push(:crashed(address, host.node.unsaved.size))
+  @notes.push(:crashed(address, host.node.unsaved_count()))
   host.node.crash()
   host.crash_count += 1
   host.is_flush_due = false
@@ -195,11 +195,11 @@ fn Simulation.set_timer(edit self, address: Address, tick: Int, timer: Timer) {
 // Gives a source the entries that are due, and wakes it again for the next.
 fn Simulation.read_log(edit self, address: Address) {
   edit host = @hosts[address]
-  while host.log.get(host.node.state.entries_read) is some(timed) and timed.tick <= @now {
+  while host.log.get(host.node.entries_read) is some(timed) and timed.tick <= @now {
     host.node.read(timed.entry)
   }
 
-  next_tick = host.log.get(host.node.state.entries_read)?.tick
+  next_tick = host.log.get(host.node.entries_read)?.tick
   if next_tick is some(tick) { @set_timer(address, tick, :read_log) }
   @flush_soon(address)
 }
@@ -210,10 +210,13 @@ fn Simulation.deliver(edit self, envelope: Envelope) {
     return @notes.push(:lost(envelope.from, envelope.to))
   }
 
-  messages = @hosts[envelope.to].node.receive(envelope)
-  repeats = envelope.packet.messages.size - messages.size
+  messages = envelope.packet.messages
+  repeats = @hosts[envelope.to].node.receive(envelope)
   if repeats > 0 { @notes.push(:skipped(envelope.from, envelope.to, repeats)) }
-  if not messages.is_empty() { @notes.push(:received(envelope.from, envelope.to, messages)) }
+  if repeats < messages.size {
+    @notes.push(:received(envelope.from, envelope.to, messages, repeats))
+  }
+
   @flush_soon(envelope.to)
 }
 

@@ -1,4 +1,5 @@
 // Describes what happens during a run, for an operator who wants to watch it.
+import ./backlog { Backlog }
 import ./drain { Holdup }
 import ./feed { end_marker, has_wait }
 import ./matching { Window }
@@ -6,7 +7,8 @@ import ./messages { Address, Message, TenureId }
 import ./tenure { Event, Marker, Stream }
 
 pub type Note =
-  | received(from: Address, to: Address, List<Message>)  // Only the messages that were new.
+  // New messages follow the repeats.
+  | received(from: Address, to: Address, Backlog<Message>, repeats: Size)
   | skipped(from: Address, to: Address, repeats: Int)
   | lost(from: Address, to: Address)
   | crashed(Address, unsaved: Int)
@@ -17,8 +19,8 @@ pub type Note =
 // Returns a line for each message in the note, or one line if it has none.
 pub fn Note.lines(self, tick: Int, window: Window) -> Text {
   match self {
-    :received(from, to, messages) => {
-      messages
+    :received(from, to, messages, repeats) => {
+      messages.after(repeats)
         .map(message => "{tick} {from.name()} > {to.name()}: {describe(message, window)}\n")
         .join("")
     }
