@@ -162,3 +162,19 @@ test "what it costs any node to try again doesn't depend on what it has to say" 
     expect sim.bytes_allocated(() => { _ = node.flush() }) < 2000
   }
 }
+
+// As when the answers are lost, and the packets aren't.
+test "a backlog that's sent again and again costs its receiver only what's new" {
+  var source = source_node(), ann = worker_node()
+  count = 4000
+  used = sim.bytes_allocated(
+    () => for number in 0..count {
+      source.read(:click(Click { ..click, id: "c{number}" }))
+      if number > 0 { source.retry(:worker("ann")) }
+      expect ann.new_count(source.flush_to(:worker("ann"))) == 1
+      _ = ann.flush()
+    }
+  )
+
+  expect used < 30_000 * count
+}
