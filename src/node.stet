@@ -7,6 +7,7 @@
 // send again.
 part memory, pair
 
+import ./backlog { part_size }
 import ./link { Link, Packet, is_part }
 import ./matching { Verdict }
 import ./messages { Address, Message, Outgoing }
@@ -154,10 +155,14 @@ fn State.weight(self) -> Int {
 
 // A message that's acknowledged weighs more here than it did in the state. So a large snapshot is
 // replaced once its records have been handed over, even if the node never has another input.
+//
+// Repeats are skipped at once, and the journal shares all but their last part with the sender. If
+// they all counted, each retry of a long backlog would cost its receiver a snapshot.
 fn Input.weight(self, links: Links) -> Int {
   :packet(from, packet) = self else return Int(self is :entry(_))
   acknowledged = max(packet.received - (links.get(from)?.acknowledged else 0), 0)
-  1 + packet.messages.size + 2 * acknowledged
+  repeats = packet.repeats(links.get(from)?.received else 0)
+  1 + (packet.messages.size - repeats) + min(repeats, part_size) + 2 * acknowledged
 }
 
 type Storage {
