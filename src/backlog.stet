@@ -11,18 +11,18 @@ type Part<T: Owned> = Frozen<List<T>>
 pub type Backlog<T: Owned> {
   pub readonly size: Size,
   closed: List<Part<T>> = [],  // Each is larger than the next, and they double, so there are few.
-  last: Part<T>,
+  last: List<T>,
 }
   claim @size == @items().size
 
 spec fn joined<T: Owned>(parts: [Part<T>]) -> [T] { parts.flat_map(part => part.value) }
 
-pub spec fn Backlog.items<T: Owned>(self) -> [T] { joined(@closed) + @last.value }
+pub spec fn Backlog.items<T: Owned>(self) -> [T] { joined(@closed) + @last }
 
 pub fn Backlog.of<T: Owned>(take items: List<T>) -> Backlog<T> {
   claim result.items() == old items
 
-  Backlog { size: items.size, last: Frozen.of(items) }
+  Backlog { size: items.size, last: items }
 }
 
 pub fn Backlog.is_empty(self) -> Bool { @size == 0 }
@@ -30,23 +30,23 @@ pub fn Backlog.is_empty(self) -> Bool { @size == 0 }
 pub fn Backlog.push<T: Copy + Owned>(edit self, take item: T) {
   claim @items() == (old self).items() + [old item]
 
-  if @last.size >= part_size { close(edit @closed, replace(edit @last, Frozen.of([]))) }
-  @last.edit_value(items => items.push(item))
+  if @last.size >= part_size { close(edit @closed, replace(edit @last, [])) }
+  @last.push(item)
   @size += 1
 }
 
-fn close<T: Copy + Owned>(edit parts: List<Part<T>>, take part: Part<T>) {
-  claim joined(parts) == joined(old parts) + (old part).value
+fn close<T: Copy + Owned>(edit parts: List<Part<T>>, take part: List<T>) {
+  claim joined(parts) == joined(old parts) + old part
 
   while parts.last() is some(before) and before.size <= part.size {
-    invariant joined(parts) + part.value == joined(old parts) + (old part).value
+    invariant joined(parts) + part == joined(old parts) + old part
 
     var merged = parts.remove(parts.size - 1).into_owned()
-    merged.append(part.into_owned())
-    part = Frozen.of(merged)
+    merged.append(part)
+    part = merged
   }
 
-  parts.push(part)
+  parts.push(Frozen.of(part))
 }
 
 // Returns all but the first `count` items, and doesn't look at those.

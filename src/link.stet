@@ -6,9 +6,9 @@
 import ./backlog { Backlog }
 
 pub data Packet<T: Owned> {
-  first: Size,           // the number of the first message
-  messages: Backlog<T>,  // shared with the link, so that retries and repeats cost little
-  received: Size,        // how many of the other end's messages this end has
+  first: Size,                   // the number of the first message
+  messages: Frozen<Backlog<T>>,  // shared with the link, so that retries and repeats cost little
+  received: Size,                // how many of the other end's messages this end has
 }
 
 // The number after the last message's.
@@ -24,7 +24,7 @@ pub fn Packet.repeats(self, received: Size) -> Size {
 // One node's end of its link with another.
 pub type Link<T: Owned> {
   pub readonly acknowledged: Size = 0,
-  pub readonly unacknowledged: Backlog<T> = Backlog.of([]),
+  pub readonly unacknowledged: Frozen<Backlog<T>> = Frozen.of(Backlog.of([])),
   pub readonly received: Size = 0,
   pub readonly sent: ProofOnly<List<T>> = proof_only([]),
 
@@ -41,7 +41,7 @@ pub fn Link.send<T: Copy + Owned>(edit self, take message: T) {
   claim @sent == old @sent + [old message]
 
   @sent = proof_only(@sent + [message])
-  @unacknowledged.push(message)
+  @unacknowledged.edit_value(messages => messages.push(message))
 }
 
 // Says that it owes no reply, and has no message that it's free to send.
@@ -70,7 +70,7 @@ pub fn Link.next_packet<T: Owned>(edit self) -> Packet<T>? {
 
   @owes_reply = false
   if not is_sending {
-    return Packet { first: @acknowledged, messages: Backlog.of([]), received: @received }
+    return Packet { first: @acknowledged, messages: Frozen.of(Backlog.of([])), received: @received }
   }
 
   @awaited = @acknowledged + @unacknowledged.size
@@ -99,7 +99,7 @@ pub fn Link.receive<T: Copy + Equal + Owned>(edit self, packet: Packet<T>) -> Li
   }
 
   if packet.received > @acknowledged {
-    @unacknowledged = Backlog.of(@unacknowledged.after(packet.received - @acknowledged))
+    @unacknowledged = Frozen.of(Backlog.of(@unacknowledged.after(packet.received - @acknowledged)))
     @acknowledged = packet.received
   }
 

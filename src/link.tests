@@ -56,7 +56,8 @@ test "new messages wait for the answer to the last packet" {
   expect receiver.receive(packet) == [7]
   answer = receiver.next_packet() else panic("there's an answer")
   expect sender.receive(answer) == []
-  expect sender.next_packet() == Packet { first: 1, messages: Backlog.of([8]), received: 0 }
+  expect sender.next_packet()
+    == Packet { first: 1, messages: Frozen.of(Backlog.of([8])), received: 0 }
 }
 
 test "packets that are lost don't each copy a backlog that's still growing" {

@@ -213,7 +213,7 @@ pub type Node {
     @storage.memory().ledger(envelope.to).stands_by(envelope.packet)
   }
   claim every method except [flush] {
-    identical(@told, old @told) and identical(@storage, old @storage)
+    identical(@told, old @told) and identical(@storage.memory(), (old @storage).memory())
   }
 
   // The state is never ahead of the disk.
@@ -240,14 +240,13 @@ pub fn Node.read(edit self, entry: Entry) {
 pub fn Node.receive(edit self, envelope: Envelope) -> Size {
   spec before = (old self).memory().ledger(envelope.from)
 
-  require envelope.packet.first <= @heard_from(envelope.from)
   claim identical(@unsaved, old @unsaved + [:packet(envelope.from, envelope.packet)])
   claim result <= envelope.packet.messages.size
   claim envelope.packet.messages.items()[result..] == before.new_messages(envelope.packet)
 
   known = @heard_from(envelope.from)
   @unsaved.push(:packet(envelope.from, envelope.packet))
-  @heard[envelope.from] = max(known, envelope.packet.end())
+  if envelope.packet.end() > known { @heard[envelope.from] = envelope.packet.end() }
   envelope.packet.repeats(known)
 }
 

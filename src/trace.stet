@@ -8,7 +8,7 @@ import ./tenure { Event, Marker, Stream }
 
 pub type Note =
   // New messages follow the repeats.
-  | received(from: Address, to: Address, Backlog<Message>, repeats: Size)
+  | received(from: Address, to: Address, Frozen<Backlog<Message>>, repeats: Size)
   | skipped(from: Address, to: Address, repeats: Int)
   | lost(from: Address, to: Address)
   | crashed(Address, unsaved: Int)
