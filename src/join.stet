@@ -208,8 +208,8 @@ pub fn Join.record_count(self) -> Int { @displays.size + @waiting.size }
 
 // Gives back the room of the records that have gone, once they're most of it.
 pub fn Join.shrink(edit self) {
-  claim @window == old @window
-  claim identical(@displays, old @displays) and identical(@waiting, old @waiting)
+  claim @window == old @window and identical(@waiting, old @waiting)
+  claim every id: Text { @displays.get(id) == (old @displays).get(id) }
 
   if not @room.reclaim(@record_count()) { return }
   @displays.shrink_to_fit()

@@ -58,6 +58,25 @@ spec fn Ledger.after(self, packet: Packet<Message>) -> Ledger {
   }
 }
 
+// Counts the messages and acknowledgments in this peer's packets, without acting on them.
+spec fn Ledger.after_inputs(self, peer: Address, inputs: [Input]) -> Ledger {
+  claim result.sent == @sent and result.received >= @received
+
+  last = inputs.last() else return self
+  before = @after_inputs(peer, inputs[..inputs.size - 1])
+  if last is :packet(from, packet) and from == peer { before.after(packet) } else { before }
+}
+
+spec fn Ledger.has_counts_of(self, other: Ledger) -> Bool {
+  @received == other.received and @acknowledged == other.acknowledged
+}
+
+// Says that only a packet changes the counts of messages, and only those for its sender.
+spec fn Memory.has_counted(self, before: Memory, input: Input) -> Bool {
+  counted = if input is :packet(from, packet) { before.after_receipt(from, packet) } else { before }
+  identical(@received, counted.received) and identical(@acknowledged, counted.acknowledged)
+}
+
 // These two let a claim name what a role does, since it can't edit one.
 fn entry_step(take role: Role, entry: Entry) -> (Role, List<Outgoing>)? {
   outgoing = role.handle_entry(entry)
@@ -109,6 +128,15 @@ spec fn Memory.after(self, input: Input) -> Memory {
 spec fn Memory.after_all(self, inputs: [Input]) -> Memory {
   last = inputs.last() else return self
   @after_all(inputs[..inputs.size - 1]).after(last)
+}
+
+proof fn retries_change_nothing(memory: Memory, inputs: [Input]) {
+  claim identical(
+    memory.after_all(inputs.filter(input => input is not :retry(_))),
+    memory.after_all(inputs),
+  )
+
+  if inputs.size > 0 { retries_change_nothing(memory, inputs[..inputs.size - 1]) }
 }
 
 proof fn journals_join(memory: Memory, first: [Input], second: [Input]) {

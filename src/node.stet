@@ -47,6 +47,8 @@ fn State.new(role: Role) -> State {
 fn State.apply(edit self, input: Input) {
   claim identical(@memory, (old @memory).after(input))
   claim every peer: Address { ledger_of(@links, peer).extends(ledger_of(old @links, peer)) }
+  claim @memory.has_counted(old @memory, input)
+  claim @entries_read == old @entries_read + Int(input is :entry(_))
 
   @work += input.weight(@links)
   match input {
@@ -78,6 +80,28 @@ fn State.apply(edit self, input: Input) {
     }
     :retry(peer) => @retry(peer)
   }
+}
+
+fn State.apply_all(edit self, inputs: [Input]) {
+  claim identical(@memory, (old @memory).after_all(inputs))
+  claim @has_advanced(old self, inputs)
+
+  for at, input in inputs {
+    invariant identical(@memory, (old @memory).after_all(inputs[..at]))
+    invariant @has_advanced(old self, inputs[..at])
+
+    @apply(input)
+  }
+}
+
+// Says that it has counted these inputs, and taken nothing back.
+spec fn State.has_advanced(self, before: State, inputs: [Input]) -> Bool {
+  @entries_read == before.entries_read + inputs.count(input => input is :entry(_))
+    and every peer: Address {
+      earlier = before.memory.ledger(peer)
+      @memory.ledger(peer).extends(earlier)
+        and @memory.ledger(peer).has_counts_of(earlier.after_inputs(peer, inputs))
+    }
 }
 
 fn receive(
@@ -170,7 +194,7 @@ type Storage {
   journal: List<Input> = [],
 
   // A snapshot replaces the journal once that outweighs the last one. So the cost of snapshots is
-  // in proportion to the inputs, and the cost of a restart to the state.
+  // in proportion to the inputs, and the journal's size to the state.
   max_work: Int = 0,
 }
 
@@ -180,8 +204,9 @@ fn Storage.save(edit self, take inputs: List<Input>, current: State) {
   proved require identical(current.memory, @memory().after_all(inputs))
   claim identical(@memory(), current.memory)
 
-  proof journals_join(@snapshot.memory, @journal, inputs)
+  proof retries_change_nothing(@memory(), inputs)
   inputs.retain(input => input is not :retry(_))
+  proof journals_join(@snapshot.memory, @journal, inputs)
   @journal.append(inputs)
   if current.work > @max_work {
     self = Storage { snapshot: current, max_work: current.work + current.weight() }
@@ -192,7 +217,7 @@ fn Storage.save(edit self, take inputs: List<Input>, current: State) {
 fn Storage.replay(edit self) {
   claim identical(@memory(), (old self).memory()) and @journal.is_empty()
 
-  for input in @journal { @snapshot.apply(input) }
+  @snapshot.apply_all(@journal)
   @journal.clear()
 }
 
@@ -218,11 +243,14 @@ pub type Node {
 
   // The state is never ahead of the disk.
   claim identical(@state.memory, @storage.memory())
-  claim @entries_read == @memory().entries_read
-  claim every peer: Address { @heard_from(peer) == @memory().ledger(peer).received }
 
-// What the state will be after the next flush.
-spec fn Node.memory(self) -> Memory { @state.memory.after_all(@unsaved) }
+  // The counts that it keeps of the unsaved inputs are the ones that the state will have.
+  claim @entries_read == @state.entries_read + @unsaved.count(input => input is :entry(_))
+  claim every peer: Address { @heard_from(peer) == @ledger(peer).received }
+
+spec fn Node.ledger(self, peer: Address) -> Ledger {
+  @state.memory.ledger(peer).after_inputs(peer, @unsaved)
+}
 
 pub fn Node.new(address: Address, role: Role) -> Node {
   Node { address, state: State(role), storage: Storage { snapshot: State(role) } }
@@ -238,7 +266,7 @@ pub fn Node.read(edit self, entry: Entry) {
 
 // Returns how many of the packet's messages are repeats. The rest are new.
 pub fn Node.receive(edit self, envelope: Envelope) -> Size {
-  spec before = (old self).memory().ledger(envelope.from)
+  spec before = (old self).ledger(envelope.from)
 
   claim identical(@unsaved, old @unsaved + [:packet(envelope.from, envelope.packet)])
   claim result <= envelope.packet.messages.size
@@ -262,9 +290,10 @@ pub fn Node.flush(edit self) -> List<Envelope> {
   claim identical(@told, old @told + result)
   claim every envelope in result { envelope.from == @address }
   claim every _, link in @state.links { link.is_quiet() }
-  claim identical(@storage.memory(), (old self).memory()) and @unsaved.is_empty()
+  claim identical(@storage.memory(), (old @state.memory).after_all(old @unsaved))
+  claim @state.has_advanced(old @state, old @unsaved) and @unsaved.is_empty()
 
-  for input in @unsaved { @state.apply(input) }
+  @state.apply_all(@unsaved)
   @heard.clear()
   @storage.save(replace(edit @unsaved, []), @state)
   envelopes = @state.next_packets(@address)

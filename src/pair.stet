@@ -8,7 +8,7 @@ part of node
 // A node, and the messages from the other end that its state and its disk have taken in.
 type End { node: Node, taken: List<Message> = [], saved: List<Message> = [] }
 
-spec fn End.in_memory(self, peer: End) -> Ledger { @node.memory().ledger(peer.node.address) }
+spec fn End.in_memory(self, peer: End) -> Ledger { @node.ledger(peer.node.address) }
 spec fn End.on_disk(self, peer: End) -> Ledger { @node.storage.memory().ledger(peer.node.address) }
 
 // Says that it has the sender's first messages, with no repeat or gap, and knows how many.
