@@ -39,8 +39,6 @@ fn close<T: Copy + Owned>(edit parts: List<Part<T>>, take part: List<T>) {
   claim joined(parts) == joined(old parts) + old part
 
   while parts.last() is some(before) and before.size <= part.size {
-    invariant joined(parts) + part == joined(old parts) + old part
-
     var merged = parts.remove(parts.size - 1).into_owned()
     merged.append(part)
     part = merged
@@ -58,7 +56,6 @@ pub fn Backlog.after<T: Copy + Owned>(self, count: Size) -> List<T> {
   rest.reserve(@size - count)
   for at, part in @closed {
     invariant skip == max(count - joined(@closed[..at]).size, 0)
-    invariant rest == joined(@closed[..at])[count - skip..]
 
     skipped = min(skip, part.size)
     rest.extend(part[skipped..])

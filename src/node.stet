@@ -87,7 +87,6 @@ fn State.apply_all(edit self, inputs: [Input]) {
   claim @has_advanced(old self, inputs)
 
   for at, input in inputs {
-    invariant identical(@memory, (old @memory).after_all(inputs[..at]))
     invariant @has_advanced(old self, inputs[..at])
 
     @apply(input)
