@@ -724,3 +724,36 @@ test "a node that restarts tries a peer that's down just once" with scenarios {
     """
   expect_output(calm_trace, input, lines)
 }
+
+test "a slow click, flapping faults and an early retirement don't change the report"
+    with scenarios {
+  var input = "window 30\nkeep 30\nworkers ann,bo\n"
+  for at in 0..10 {
+    gap = [3, 30, 31, 60, 61][at % 5]
+    input.add("{100 * at} display d{at}\n{100 * at + gap} click c{at} d{at}\n")
+  }
+
+  input.add("0 click slow d0 delay 4000\n")
+  for time in 0..1000 by 100 { input.add("{time} cut displays ann for 98\n") }
+  for time in 0..1000 by 200 { input.add("{time} crash bo for 195\n") }
+  input.add("450 workers bo,cy\n460 retire ann\n")
+  lines = """
+    matched slow d0
+    matched c0 d0
+    matched c1 d1
+    matched c5 d5
+    matched c6 d6
+    late c2 d2
+    late c3 d3
+    late c7 d7
+    late c8 d8
+    no-display c4 d4
+    no-display c9 d9
+    """
+  with_tool(() => {
+    outcome = run_command("", input: input)
+    expect outcome.exit_code == 0 and outcome.stdout == "{lines}\n"
+    expect outcome.stderr.starts_with("clickjoin: ann hadn't handed over at 460, so it ran until ")
+    expect outcome.stderr.lines().size == 1
+  })
+}

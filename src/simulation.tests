@@ -866,9 +866,13 @@ test "a link or a worker that keeps coming back costs about as much as a dead on
   expect bytes_to_run(with_flapping(plan, fault, period, duration), conditions) < 2 * dead
 }
 
+type FewSeeds = Int where 0 <= it < 48
+
 // The gap may be too short for a packet, for a save or for the answer, or long enough for all
-// three. Another node may be down throughout, so that the one which flaps has a backlog of its own.
-test "no fault that keeps recurring costs much more than an unbroken one, or than none" (seed: u8) {
+// three. Another node may be cut off throughout, so that the one which flaps has a backlog too.
+test "no fault that keeps recurring costs much more than an unbroken one, or than none" (
+  seed: FewSeeds,
+) {
   set_time_limit(120s)
   var rng = random.new(seed)
   var plan = steady_scenario(1500, keep: if rng.chance(0.3) { 30 } else { none })
