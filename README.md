@@ -109,16 +109,19 @@ If all that was left at the booked tick was for the collector to save its verdic
   both streams and no handover to it is pending for that partition. Each spell as a partition's
   owner is a *tenure*, and its *term* counts the changes of owner before it.
 - **Every node** (src/node.stet, src/link.stet) numbers its messages and repeats them until they're
-  acknowledged. It gathers inputs, and acts on them as it saves them in a journal, so nothing that it
-  sends depends on one that a crash could lose.
+  acknowledged. It gathers inputs, and acts on them as it saves them in a journal, so nothing that
+  it sends depends on one that a crash could lose.
 - **A retirement** waits until src/drain.stet says that the worker has finished.
 
 src/simulation.stet supplies the clock and the faults. A million displays and a million clicks, with
 100 worker changes and 200 crashes, take about 14 s and 700 MB with `keep`, and 30 s and 1 GB
 without. Short waits add little. Waits that outlast the log have the workers hold every display and
-unmatched click through every change and crash, which takes 80 s and 1.6 GB. Two things make a run slower:
+unmatched click through every change, which takes 80 s and 1.6 GB. A backlog doesn't slow the rest of
+a run once it has cleared, and a link or a node that keeps failing costs about as much as one long
+outage. Three things make a run slower:
 - Every marker goes to every partition, so 20,000 clicks take 5 s with 4096 of them.
 - A record that's waiting for a lagging stream passes through each of its partition's owners in turn.
+- `--trace` prints a backlog again each time that it arrives and a crash loses it.
 
 ## What's proved, and what isn't
 
@@ -198,4 +201,5 @@ outcome that the matching rule gives.
 - Reading a scenario, apart from the check of the `retire` lines and a proof that its ids are unique.
 - The wording of the output, including the word that's printed for each outcome.
 - The trace, the warnings and the exit codes.
-- Time and memory. Peak memory is checked by hand, with `slow/memory.py tmp/main`.
+- Time and memory. Peak memory is checked by hand, with `slow/memory.py tmp/main`, and the time of
+  long runs with backlogs and recurring faults with `slow/backlogs.py tmp/main`.

@@ -11,7 +11,7 @@ type Part<T: Owned> = Frozen<List<T>>
 pub type Backlog<T: Owned> {
   pub readonly size: Size,
   closed: List<Part<T>> = [],  // Each is larger than the next, and they double, so there are few.
-  last: List<T>,
+  last: List<T>,               // This is only long if the backlog was made from a long list.
 }
   claim @size == @items().size
 
