@@ -289,8 +289,8 @@ fn Simulation.census(self) -> Census {
   census
 }
 
-// Rule 4. A display may only be gone once it's too old for every click that could yet reach its
-// partition, whichever display that click names. With a wait, it's once no such click needs it.
+// A display may only be gone once it's too old for every click that could yet reach its partition,
+// whichever display that click names. With a wait, it's once no such click needs it.
 fn Census.expect_useful_displays_kept(self, plan: Scenario) {
   var earliest = List.filled(plan.partitions, Int.max_value())
   for click, place in @clicks {
@@ -319,7 +319,7 @@ fn Census.expect_useful_displays_kept(self, plan: Scenario) {
   }
 }
 
-// Rule 3, for a click that the action since `before` has given up on.
+// The action since `before` has given up on this click, so no handover or display may be pending.
 fn Census.expect_nothing_pending_for(self, click: Click, before: Census, plan: Scenario) {
   (:sent_to(judge) | :held_by(judge)) =
     before.clicks[click] else panic("only a tenure judges a click")
