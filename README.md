@@ -164,7 +164,7 @@ sources and tenures, and supposes that each sender's messages arrive once and in
 - **A node** comes back from a crash with the records, messages and place in its log that it had at
   its last save. Packets only leave just after a save. Every message that has left keeps its number,
   and every acknowledgment stays true, through any later input or crash.
-- **Any two nodes** (src/pair.stet) take each other's messages once and in order, however packets are
+- **Any two nodes** (src/node/pair.stet) take each other's messages once and in order, however packets are
   lost, repeated or reordered, and whenever either crashes. The sender keeps each message until the
   receiver has saved it.
 - **A report** has one line for each of its verdicts, in the order given above, and nothing else. A

@@ -1,6 +1,8 @@
 import sim
-import ./matching { Click, Display, Window }
+import ./matching { Click, Display, Verdict, Window }
+import ./source { Source }
 import ./tenure { Stream }
+import ./worker { Worker }
 
 const click = Click { time: 110, id: "c", display_id: "d" }
 

@@ -4,7 +4,8 @@ import ./feed { Timed }
 import ./matching { Verdict }
 import ./messages { Address }
 import ./network { Conditions, Network }
-import ./node { Envelope, Node, Role }
+import ./node { Envelope, Node }
+import ./role { Role }
 import ./scenario { Outage, Scenario }
 import ./source { Source }
 import ./tenure { Stream }

@@ -1,5 +1,5 @@
-// For the claims in node.stet: the part of a node's state that has to survive a crash, and what
-// each input does to it. It leaves out only when a link will next send, which is safe to forget.
+// For the claims about a node: the part of its state that has to survive a crash, and what each
+// input does to it. It leaves out only when a link will next send, which is safe to forget.
 part of node
 
 pub spec data Memory {
