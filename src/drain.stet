@@ -54,12 +54,12 @@ pub fn Drain.observe(edit self, envelope: Envelope) {
 // every tenure, and has had all of its handovers and verdicts saved.
 pub fn Drain.holdup(self, state: State) -> Holdup? {
   :worker(worker) = state.role else panic("only a worker is retired")
-  heard = Stream.all.sum(stream => state.links.get(:source(stream))?.received else 0)
+  heard = Stream.all.sum(stream => state.received_from(:source(stream)))
   if heard != @expected or not worker.tenures.is_empty() { return :handover }
 
   var holdup: Holdup? = none
   for peer, link in state.links {
-    if (@saved.get(peer) else 0) == link.acknowledged + link.unacknowledged.size { continue }
+    if (@saved.get(peer) else 0) == link.sent_count() { continue }
     if peer != :collector { return :handover }
     holdup = :collector
   }

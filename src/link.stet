@@ -37,6 +37,9 @@ pub type Link<T: Owned> {
 
 pub fn Link.new<T: Owned>() -> Link<T> { Link<T> {} }
 
+// Counts every message that it has been given to send, whether or not that has left yet.
+pub fn Link.sent_count(self) -> Size { @acknowledged + @unacknowledged.size }
+
 pub fn Link.send<T: Copy + Owned>(edit self, take message: T) {
   claim @sent == old @sent + [old message]
 
@@ -73,7 +76,7 @@ pub fn Link.next_packet<T: Owned>(edit self) -> Packet<T>? {
     return Packet { first: @acknowledged, messages: Frozen.of(Backlog.of([])), received: @received }
   }
 
-  @awaited = @acknowledged + @unacknowledged.size
+  @awaited = @sent_count()
   Packet { first: @acknowledged, messages: @unacknowledged, received: @received }
 }
 
@@ -86,7 +89,7 @@ pub spec fn is_part<T: Exact>(sent: [T], first: Int, messages: [T]) -> Bool {
 pub fn Link.receive<T: Copy + Equal + Owned>(edit self, packet: Packet<T>) -> List<T> {
   // Either of these would mean that a crash took back something that the other end was told.
   require packet.first <= @received
-  require packet.received <= @acknowledged + @unacknowledged.size
+  require packet.received <= @sent_count()
 
   claim @sent == old @sent and @acknowledged == max(old @acknowledged, packet.received)
   claim @received == max(old @received, packet.first + packet.messages.size)
@@ -108,9 +111,9 @@ pub fn Link.receive<T: Copy + Equal + Owned>(edit self, packet: Packet<T>) -> Li
   // A repeat is answered too, since it may mean that the last answer was lost.
   if not packet.messages.is_empty() { @owes_reply = true }
   if packet.end() <= @received { return [] }
-  known = @received - packet.first
+  repeats = packet.repeats(@received)
   @received = packet.end()
-  packet.messages.after(known)
+  packet.messages.after(repeats)
 }
 
 // Whether the packet with this end is still unanswered.

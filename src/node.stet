@@ -72,9 +72,7 @@ pub fn Node.receive(edit self, envelope: Envelope) -> Size {
   envelope.packet.repeats(known)
 }
 
-fn Node.heard_from(self, peer: Address) -> Size {
-  @heard.get(peer) else (@state.links.get(peer)?.received else 0)
-}
+fn Node.heard_from(self, peer: Address) -> Size { @heard.get(peer) else @state.received_from(peer) }
 
 pub fn Node.unsaved_count(self) -> Int { @unsaved.count(input => input is not :retry(_)) }
 

@@ -27,13 +27,17 @@ fn State.new(role: Role) -> State {
   State { role, memory: proof_only(Memory { role }) }
 }
 
+// These two count messages. There's no link with a peer until one end has sent something.
+pub fn State.received_from(self, peer: Address) -> Size { @links.get(peer)?.received else 0 }
+fn State.acknowledged_by(self, peer: Address) -> Size { @links.get(peer)?.acknowledged else 0 }
+
 fn State.apply(edit self, input: Input) {
   claim identical(@memory, (old @memory).after(input))
   claim every peer: Address { ledger_of(@links, peer).extends(ledger_of(old @links, peer)) }
   claim @memory.has_counted(old @memory, input)
   claim @entries_read == old @entries_read + Int(input is :entry(_))
 
-  @work += input.weight(@links)
+  @work += input.weight(self)
   match input {
     :entry(entry) => {
       outgoing = @role.handle_entry(entry)

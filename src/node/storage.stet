@@ -49,9 +49,9 @@ fn State.weight(self) -> Int {
 //
 // Repeats are skipped at once, and the journal shares all but their last part with the sender. If
 // they all counted, each retry of a long backlog would cost its receiver a snapshot.
-fn Input.weight(self, links: Links) -> Int {
+fn Input.weight(self, state: State) -> Int {
   :packet(from, packet) = self else return Int(self is :entry(_))
-  acknowledged = max(packet.received - (links.get(from)?.acknowledged else 0), 0)
-  repeats = packet.repeats(links.get(from)?.received else 0)
+  acknowledged = max(packet.received - state.acknowledged_by(from), 0)
+  repeats = packet.repeats(state.received_from(from))
   1 + (packet.messages.size - repeats) + min(repeats, part_size) + 2 * acknowledged
 }
