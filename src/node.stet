@@ -18,9 +18,12 @@ pub data Envelope { from: Address, to: Address, packet: Packet<Message> }
 pub type Node {
   address: Address,
   pub readonly state: State,
+
+  // The inputs since the last flush, and how many entries and new messages are among them.
   unsaved: List<Input> = [],
-  pub readonly entries_read: Size = 0,  // This counts the unsaved ones too.
-  heard: Map<Address, Size> = Map(),    // So does this, of the messages from each peer among them.
+  unsaved_entries: Size = 0,
+  unsaved_messages: Map<Address, Size> = Map(),  // by sender
+
   storage: Storage,
   told: ProofOnly<List<Envelope>> = proof_only([]),  // all that has ever left the node
 }
@@ -39,8 +42,8 @@ pub type Node {
   claim identical(@state.memory, @storage.memory())
 
   // The counts that it keeps of the unsaved inputs are the ones that the state will have.
-  claim @entries_read == @state.entries_read + @unsaved.count(input => input is :entry(_))
-  claim every peer: Address { @heard_from(peer) == @ledger(peer).received }
+  claim @unsaved_entries == @unsaved.count(input => input is :entry(_))
+  claim every peer: Address { @next_number_from(peer) == @ledger(peer).received }
 
 spec fn Node.ledger(self, peer: Address) -> Ledger {
   @state.memory.ledger(peer).after_inputs(peer, @unsaved)
@@ -50,12 +53,20 @@ pub fn Node.new(address: Address, role: Role) -> Node {
   Node { address, state: State(role), storage: Storage { snapshot: State(role) } }
 }
 
+// The position of the entry that a source has to read next.
+pub fn Node.next_entry(self) -> Size { @state.entries_read + @unsaved_entries }
+
+// The number of the first message that it doesn't have from this peer, saved or unsaved.
+fn Node.next_number_from(self, peer: Address) -> Size {
+  @state.received_from(peer) + (@unsaved_messages.get(peer) else 0)
+}
+
 // Gives a source the next entry in its log.
 pub fn Node.read(edit self, entry: Entry) {
   claim identical(@unsaved, old @unsaved + [:entry(entry)])
 
   @unsaved.push(:entry(entry))
-  @entries_read += 1
+  @unsaved_entries += 1
 }
 
 // Returns how many of the packet's messages are repeats. The rest are new.
@@ -66,13 +77,15 @@ pub fn Node.receive(edit self, envelope: Envelope) -> Size {
   claim result <= envelope.packet.messages.size
   claim envelope.packet.messages.items()[result..] == before.new_messages(envelope.packet)
 
-  known = @heard_from(envelope.from)
+  repeats = envelope.packet.repeats(@next_number_from(envelope.from))
+  new_count = envelope.packet.messages.size - repeats
   @unsaved.push(:packet(envelope.from, envelope.packet))
-  if envelope.packet.end() > known { @heard[envelope.from] = envelope.packet.end() }
-  envelope.packet.repeats(known)
-}
+  if new_count > 0 {
+    @unsaved_messages.get_or_insert(envelope.from, 0) += new_count
+  }
 
-fn Node.heard_from(self, peer: Address) -> Size { @heard.get(peer) else @state.received_from(peer) }
+  repeats
+}
 
 pub fn Node.unsaved_count(self) -> Int { @unsaved.count(input => input is not :retry(_)) }
 
@@ -86,7 +99,8 @@ pub fn Node.flush(edit self) -> List<Envelope> {
   claim @state.has_advanced(old @state, old @unsaved) and @unsaved.is_empty()
 
   @state.apply_all(@unsaved)
-  @heard.clear()
+  @unsaved_entries = 0
+  @unsaved_messages.clear()
   @storage.save(replace(edit @unsaved, []), @state)
   envelopes = @state.next_packets(@address)
   @told = proof_only(@told + envelopes)
@@ -101,14 +115,16 @@ pub fn Node.awaits(self, peer: Address, end: Size) -> Bool {
 // Has the next flush repeat what the peer hasn't acknowledged.
 pub fn Node.retry(edit self, peer: Address) { @unsaved.push(:retry(peer)) }
 
-// Loses all that's in memory, and starts again from the disk.
+// Loses the unsaved inputs, takes its links from the disk again, and has them all retry. It keeps
+// its role and its place in its log, which are proved to be the same as the disk's. Copying the
+// role would make every crash cost as much as all the records that the node holds.
 pub fn Node.crash(edit self) {
   claim identical(@state.memory, @storage.memory()) and @unsaved.is_empty()
 
   @unsaved.clear()
-  @heard.clear()
+  @unsaved_entries = 0
+  @unsaved_messages.clear()
   @storage.replay()
-  @state.reload(@storage.snapshot)
-  @entries_read = @state.entries_read
+  @state.reload_links(@storage.snapshot)
   @state.retry_all()
 }

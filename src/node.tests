@@ -27,7 +27,7 @@ test "a crash loses the inputs since the last flush, and no others" (saved: u8, 
 
   for _ in 0..unsaved { source.read(:click(click)) }
   source.crash()
-  expect source.entries_read == saved
+  expect source.next_entry() == saved
   expect source.flush().sum(envelope => envelope.packet.messages.size) == saved
 }
 
@@ -94,7 +94,7 @@ fn Cluster.move_to(edit self, name: Text) {
 fn Cluster.read_clicks(edit self, count: Size) {
   edit source = @nodes[:source(:clicks)]
   for _ in 0..count {
-    source.read(:click(Click { ..click, id: "c{source.entries_read}" }))
+    source.read(:click(Click { ..click, id: "c{source.next_entry()}" }))
   }
 }
 

@@ -196,11 +196,11 @@ fn Simulation.set_timer(edit self, address: Address, tick: Int, timer: Timer) {
 // Gives a source the entries that are due, and wakes it again for the next.
 fn Simulation.read_log(edit self, address: Address) {
   edit host = @hosts[address]
-  while host.log.get(host.node.entries_read) is some(timed) and timed.tick <= @now {
+  while host.log.get(host.node.next_entry()) is some(timed) and timed.tick <= @now {
     host.node.read(timed.entry)
   }
 
-  next_tick = host.log.get(host.node.entries_read)?.tick
+  next_tick = host.log.get(host.node.next_entry())?.tick
   if next_tick is some(tick) { @set_timer(address, tick, :read_log) }
   @flush_soon(address)
 }

@@ -163,9 +163,7 @@ fn State.retry(edit self, peer: Address) {
   @links.value_at(position).retry()
 }
 
-// The role is proved to be the same as the disk's already. Copying it would make every crash cost
-// as much as all the records that the node holds.
-fn State.reload(edit self, saved: State) {
+fn State.reload_links(edit self, saved: State) {
   proved require identical(@memory, saved.memory)
   claim identical(@role, saved.role) and identical(@memory, saved.memory)
 
