@@ -7,13 +7,19 @@
 // send again.
 part node/state, node/storage, node/memory, node/pair
 
-import ./backlog { part_size }
+import ./backlog { Backlog, part_size }
 import ./link { Link, Packet, is_part }
 import ./messages { Address, Message, Outgoing }
 import ./role { Role }
 import ./source { Entry }
 
 pub data Envelope { from: Address, to: Address, packet: Packet<Message> }
+
+// The messages of a packet that has been received. The repeats come first, and the rest are new.
+pub data Receipt { messages: Frozen<Backlog<Message>>, repeats: Size }
+
+pub fn Receipt.new_count(self) -> Size { @messages.size - @repeats }
+pub fn Receipt.new_messages(self) -> List<Message> { @messages.after(@repeats) }
 
 pub type Node {
   address: Address,
@@ -69,22 +75,21 @@ pub fn Node.read(edit self, entry: Entry) {
   @unsaved_entries += 1
 }
 
-// Returns how many of the packet's messages are repeats. The rest are new.
-pub fn Node.receive(edit self, envelope: Envelope) -> Size {
+pub fn Node.receive(edit self, envelope: Envelope) -> Receipt {
   spec before = (old self).ledger(envelope.from)
 
   claim identical(@unsaved, old @unsaved + [:packet(envelope.from, envelope.packet)])
-  claim result <= envelope.packet.messages.size
-  claim envelope.packet.messages.items()[result..] == before.new_messages(envelope.packet)
+  claim result.repeats <= result.messages.size and result.messages == envelope.packet.messages
+  claim result.messages.items()[result.repeats..] == before.new_messages(envelope.packet)
 
   repeats = envelope.packet.repeats(@next_number_from(envelope.from))
-  new_count = envelope.packet.messages.size - repeats
+  receipt = Receipt { messages: envelope.packet.messages, repeats }
   @unsaved.push(:packet(envelope.from, envelope.packet))
-  if new_count > 0 {
-    @unsaved_messages.get_or_insert(envelope.from, 0) += new_count
+  if receipt.new_count() > 0 {
+    @unsaved_messages.get_or_insert(envelope.from, 0) += receipt.new_count()
   }
 
-  repeats
+  receipt
 }
 
 pub fn Node.unsaved_count(self) -> Int { @unsaved.count(input => input is not :retry(_)) }

@@ -14,10 +14,6 @@ fn Node.flush_to(edit self, peer: Address) -> Envelope {
   envelopes.first_where(envelope => envelope.to == peer) else panic("expected a packet")
 }
 
-fn Node.new_count(edit self, envelope: Envelope) -> Int {
-  envelope.packet.messages.size - @receive(envelope)
-}
-
 test "a crash loses the inputs since the last flush, and no others" (saved: u8, unsaved: u8) {
   var source = source_node()
   for marker in 0..Int(saved) {
@@ -34,12 +30,12 @@ test "a crash loses the inputs since the last flush, and no others" (saved: u8, 
 test "a message that a crash lost wasn't acknowledged, and is taken when it comes again" {
   var source = source_node(), ann = worker_node()
   source.read(:click(click))
-  expect ann.new_count(source.flush_to(:worker("ann"))) == 1
+  expect ann.receive(source.flush_to(:worker("ann"))).new_count() == 1
   ann.crash()
   expect ann.flush().is_empty() and source.awaits(:worker("ann"), 1)
 
   source.retry(:worker("ann"))
-  expect ann.new_count(source.flush_to(:worker("ann"))) == 1
+  expect ann.receive(source.flush_to(:worker("ann"))).new_count() == 1
   _ = source.receive(ann.flush_to(:source(:clicks)))
   expect source.flush().is_empty() and not source.awaits(:worker("ann"), 1)
 }
@@ -173,7 +169,7 @@ test "a backlog that's sent again and again costs its receiver only what's new" 
     () => for number in 0..count {
       source.read(:click(Click { ..click, id: "c{number}" }))
       if number > 0 { source.retry(:worker("ann")) }
-      expect ann.new_count(source.flush_to(:worker("ann"))) == 1
+      expect ann.receive(source.flush_to(:worker("ann"))).new_count() == 1
       _ = ann.flush()
     }
   )

@@ -211,13 +211,12 @@ fn Simulation.deliver(edit self, envelope: Envelope) {
     return @notes.push(:lost(envelope.from, envelope.to))
   }
 
-  messages = envelope.packet.messages
-  repeats = @hosts[envelope.to].node.receive(envelope)
-  if repeats > 0 { @notes.push(:skipped(envelope.from, envelope.to, repeats)) }
-  if repeats < messages.size {
-    @notes.push(:received(envelope.from, envelope.to, messages, repeats))
+  receipt = @hosts[envelope.to].node.receive(envelope)
+  if receipt.repeats > 0 {
+    @notes.push(:skipped(envelope.from, envelope.to, receipt.repeats))
   }
 
+  if receipt.new_count() > 0 { @notes.push(:received(envelope.from, envelope.to, receipt)) }
   @flush_soon(envelope.to)
 }
 

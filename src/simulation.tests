@@ -204,8 +204,8 @@ test "a worker gives up on a click only after it was sent every earlier display"
 
   var seen = Set<(Address, Text)>()
   _ = run(plan, some_conditions(seed), (_, note) => {
-    :received(from, to, messages, repeats) = note else return
-    for message in messages.after(repeats) {
+    :received(from, to, receipt) = note else return
+    for message in receipt.new_messages() {
       if message is :event(_, :display(display)) { seen.add((to, display.id)) }
       if message is :verdict(verdict) and verdict.outcome != :matched {
         partition = partition_of(verdict.click.display_id, plan.partitions)
@@ -367,8 +367,8 @@ test "no click is given up on before its deadline, or long after it in a calm ru
   is_calm = each(false, true)
   if is_calm { plan = Scenario { ..plan, changes: [], outages: [] } }
   _ = run(plan, if is_calm { calm } else { some_conditions(seed) }, (tick, note) => {
-    :received(_, :collector, messages, repeats) = note else return
-    for message in messages.after(repeats) {
+    :received(_, :collector, receipt) = note else return
+    for message in receipt.new_messages() {
       :verdict(Verdict { click, outcome }) = message else panic("that's all that it's sent")
       if outcome == :matched {
         display =
@@ -412,8 +412,8 @@ test "with keep and both waits, a display is forgotten on time, however slow oth
 test "a stream with a wait never gets ahead of the clock" (seed: u32) {
   plan = waiting_scenario(seed)
   _ = run(plan, some_conditions(seed), (tick, note) => {
-    :received(_, _, messages, repeats) = note else return
-    for message in messages.after(repeats) {
+    :received(_, _, receipt) = note else return
+    for message in receipt.new_messages() {
       if message is :progress(_, stream, marker) | :event(_, :handed_over(stream, marker)) {
         expect marker <= tick or not feed.has_wait(plan.window, stream)
       }
@@ -425,7 +425,7 @@ test "a stream with a wait never gets ahead of the clock" (seed: u32) {
 fn verdict_tick(plan: Scenario) -> Int {
   var ticks = List<Int>()
   _ = run(plan, Conditions { latency: 1 }, (tick, note) => {
-    if note is :received(_, :collector, _, _) { ticks.push(tick) }
+    if note is :received(_, :collector, _) { ticks.push(tick) }
   })
 
   expect ticks.size == 1
@@ -500,8 +500,8 @@ test "a crash destroys a message that wasn't saved yet, and no other" {
 
   var arrivals = 0
   _ = run(plan, Conditions { latency: 1 }, (_, note) => {
-    :received(_, _, messages, repeats) = note else return
-    arrivals += messages.after(repeats).count(message => message is :event(_, :click(_)))
+    :received(_, _, receipt) = note else return
+    arrivals += receipt.new_messages().count(message => message is :event(_, :click(_)))
   })
 
   expect arrivals == if crash_tick <= 105 { 2 } else { 1 }
@@ -537,7 +537,7 @@ test "the generated scenarios reach the hard cases" {
   var counts = Map<Text, Int>()
   for seed in 0..50 {
     _ = run(busy_scenario(seed), some_conditions(seed), (_, note) => match note {
-      :received(from, _, messages, repeats) => for message in messages.after(repeats) {
+      :received(from, _, receipt) => for message in receipt.new_messages() {
         match message {
           :event(_, :display(_)) if from is :worker(_) => counts.increment("display handed over")
           :event(_, :click(_)) if from is :worker(_) => counts.increment("click handed over")
@@ -603,7 +603,7 @@ test "a retired worker never sends, receives, crashes or restarts" (seed: u32) {
   var retired_at = Map<Address, Int>()
   for (tick, note) in history_of(retiring_scenario(seed), conditions) {
     (sender, others): (Address?, List<Address>) = match note {
-      :received(from, to, _, _) | :skipped(from, to, _) => (from, [to])
+      :received(from, to, _) | :skipped(from, to, _) => (from, [to])
       :lost(from, _) => (from, [])
       :crashed(node, _) | :restarted(node) | :retired(node, _) => (none, [node])
       :cut(one, other, _) => (none, [one, other])
@@ -613,7 +613,7 @@ test "a retired worker never sends, receives, crashes or restarts" (seed: u32) {
 
     // Only a packet that had already left can still turn up, and it has nothing new.
     if sender is some(from) and retired_at.get(from) is some(since) {
-      expect tick <= since + 10 * conditions.latency and note is not :received(_, _, _, _)
+      expect tick <= since + 10 * conditions.latency and note is not :received(_, _, _)
     }
 
     if note is :retired(worker, _) { retired_at[worker] = tick }

@@ -1,14 +1,13 @@
 // Describes what happens during a run, for an operator who wants to watch it.
-import ./backlog { Backlog }
 import ./drain { Holdup }
 import ./feed { end_marker, has_wait }
 import ./matching { Window }
 import ./messages { Address, Message, TenureId }
+import ./node { Receipt }
 import ./tenure { Event, Marker, Stream }
 
 pub type Note =
-  // New messages follow the repeats.
-  | received(from: Address, to: Address, Frozen<Backlog<Message>>, repeats: Size)
+  | received(from: Address, to: Address, Receipt)
   | skipped(from: Address, to: Address, repeats: Int)
   | lost(from: Address, to: Address)
   | crashed(Address, unsaved: Int)
@@ -19,8 +18,8 @@ pub type Note =
 // Returns a line for each message in the note, or one line if it has none.
 pub fn Note.lines(self, tick: Int, window: Window) -> Text {
   match self {
-    :received(from, to, messages, repeats) => {
-      messages.after(repeats)
+    :received(from, to, receipt) => {
+      receipt.new_messages()
         .map(message => "{tick} {from.name()} > {to.name()}: {describe(message, window)}\n")
         .join("")
     }

@@ -61,10 +61,8 @@ pub fn Pair.receive(edit self, envelope: Envelope) {
     @near.taken.size >= envelope.packet.first + envelope.packet.messages.size
   }
 
-  repeats = @near.node.receive(envelope)
-  if envelope.from == @far.node.address {
-    @near.taken.append(envelope.packet.messages.after(repeats))
-  }
+  receipt = @near.node.receive(envelope)
+  if envelope.from == @far.node.address { @near.taken.append(receipt.new_messages()) }
 }
 
 pub fn Pair.flush(edit self) -> List<Envelope> {
