@@ -111,7 +111,7 @@ If all that was left at the booked tick was for the collector to save its verdic
 - **Every node** (src/node.stet, src/link.stet) numbers its messages and repeats them until they're
   acknowledged. It gathers inputs, and acts on them as it saves them in a journal, so nothing that
   it sends depends on one that a crash could lose.
-- **A retirement** waits until src/drain.stet says that the worker has finished.
+- **A retirement** waits until src/retirement.stet says that the worker has finished.
 
 src/simulation.stet supplies the clock and the faults. A million displays and a million clicks, with
 100 worker changes and 200 crashes, take about 14 s and 700 MB with `keep`, and 30 s and 1 GB

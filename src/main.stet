@@ -9,8 +9,9 @@ import ./missed { Miss, misses_in }
 import ./network { Conditions, Latency, LossPercent, Percent }
 import ./node
 import ./report { Report, line_of }
+import ./retirement { Departure }
 import ./scenario { Invalid, Scenario }
-import ./simulation
+import ./simulation { Results }
 
 // No packet leaves a node except by a flush, which first saves all that the packet depends on.
 claim never uses link.Link.next_packet except [node.Node.flush]
@@ -81,23 +82,24 @@ fn print_misses(misses: [Miss]) {
   io.with_stdout(print => for miss in misses { print(miss.line()) })
 }
 
-// Returns the verdicts that were collected, and prints the trace if that was asked for. With or
-// without it, the operator is warned of each retirement that was put off.
-fn collect_verdicts(plan: Scenario, options: Options) -> List<Verdict> {
+// Prints the trace as the run goes, if that was asked for.
+fn simulate_and_trace(plan: Scenario, options: Options) -> Results {
   claim if succeeds and not options.trace { io.printed() == "".bytes }
 
-  var verdicts = List<Verdict>(), warnings = List<Text>()
+  var results = Results { verdicts: [], departures: [] }
   io.with_stdout(print => {
-    verdicts = simulation.run(plan, options.conditions(), (tick, note) => {
+    results = simulation.run(plan, options.conditions(), (tick, note) => {
       if options.trace { print(note.lines(tick, plan.window)) }
-      if note is :retired(:worker(name), some(holdup)) and tick > plan.retirements[name] {
-        warnings.push("{name} {holdup.wording} at {plan.retirements[name]}, so it ran until {tick}")
-      }
     })
   })
 
-  for warning in warnings { io.print_error("clickjoin: {warning}") }
-  verdicts
+  results
+}
+
+fn print_warnings(departures: [Departure]) {
+  for departure in departures {
+    if departure.warning() is some(warning) { io.print_error("clickjoin: {warning}") }
+  }
 }
 
 fn main() -> u8 {
@@ -106,7 +108,7 @@ fn main() -> u8 {
   claim before print_report(printed) { last checked_report returned checked and checked == printed }
   claim print_report.calls.size <= 1
   claim never uses Stdout except [
-    collect_verdicts,
+    simulate_and_trace,
     print_report,
     print_misses,
     cli.read,
@@ -140,8 +142,11 @@ fn main() -> u8 {
   }
 
   {
+    Results { verdicts, departures } = simulate_and_trace(plan, options)
+    print_warnings(departures)
+
     // A difference would be a bug in the nodes' rules, so that report is never printed.
-    checked = checked_report(plan, collect_verdicts(plan, options))
+    checked = checked_report(plan, verdicts)
       else panic("the workers' verdicts differ from a single worker's")
     print_report(checked)
     if options.missed { print_misses(misses_in(plan)) }

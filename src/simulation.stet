@@ -1,10 +1,10 @@
 // Runs a scenario on simulated nodes. It owns the clock and the network, and none of the rules.
-import ./drain { Drains, drains_for }
 import ./feed { Timed }
 import ./matching { Verdict }
 import ./messages { Address }
 import ./network { Conditions, Network }
 import ./node { Envelope, Node }
+import ./retirement { Departure, Retirement, retirements_in }
 import ./role { Role }
 import ./scenario { Outage, Scenario }
 import ./source { Source }
@@ -39,8 +39,9 @@ type Host {
 }
 
 type Simulation {
-  hosts: Map<Address, Host> = Map(),  // A worker that has been retired has none.
-  drains: Drains,                     // the workers that are still to be retired
+  hosts: Map<Address, Host> = Map(),      // A worker that has been retired has none.
+  retirements: Map<Address, Retirement>,  // for the workers that are still to be retired
+  departures: List<Departure> = [],
   network: Network,
   agenda: Heap<Scheduled> = Heap.of([], is_sooner),
   scheduled_count: Int = 0,
@@ -54,20 +55,26 @@ type Simulation {
     }
   }
 
-// Runs until there's nothing left to do, and returns the verdicts that were collected.
-// `observe` is told what happens, and at which tick.
+// The verdicts that were collected, and the retirements in the order in which they happened.
+pub data Results { verdicts: List<Verdict>, departures: List<Departure> }
+
+// Runs until there's nothing left to do. `observe` is told what happens, and at which tick.
 pub fn run<E>(
   scenario: Scenario,
   conditions: Conditions,
   observe: fn(Int, Note) fails E,
-) -> List<Verdict> {
+) -> Results {
   var simulation = Simulation(scenario, conditions)
   simulation.run_to_end(observe)
-  simulation.verdicts()
+  Results { verdicts: simulation.verdicts(), departures: simulation.departures }
 }
 
 fn Simulation.new(scenario: Scenario, conditions: Conditions) -> Simulation {
-  var simulation = Simulation { drains: drains_for(scenario), network: Network(conditions) }
+  var simulation = Simulation {
+    retirements: retirements_in(scenario),
+    network: Network(conditions),
+  }
+
   simulation.add_host(:collector, :collector([]))
   for name in scenario.worker_names() {
     simulation.add_host(:worker(name), :worker(Worker(scenario.window)))
@@ -105,7 +112,7 @@ fn Simulation.step<E>(edit self, observe: fn(Int, Note) fails E) -> Bool {
   match next.action {
     :arrive(envelope) => @deliver(envelope)
     :outage(outage) => @begin_outage(outage)
-    :retire(address) => @begin_retirement(address)
+    :retire(address) => @review_retirement(address)
     :timer(address, crash_count, timer) => if @hosts.get(address)?.crash_count == crash_count {
       @fire(address, timer)
     }
@@ -157,24 +164,13 @@ fn Simulation.restart(edit self, address: Address) {
   @flush_soon(address)
 }
 
-// If the worker hasn't finished, `check_drain` comes back to it.
-fn Simulation.begin_retirement(edit self, address: Address) {
-  edit drain = @drains[address]
-  drain.holdup_when_due = drain.holdup(@hosts[address].node.state)
-  if drain.holdup_when_due is none { @retire(address) }
-}
-
-fn Simulation.retire(edit self, address: Address) {
-  @notes.push(:retired(address, @drains[address].holdup_when_due))
-  @drains.swap_remove(address)
+// Switches the worker off, if its retirement says so.
+fn Simulation.review_retirement(edit self, address: Address) {
+  departure = @retirements[address].review(@now, @hosts[address].node.state) else return
+  @departures.push(departure)
+  @notes.push(:retired(address))
+  @retirements.swap_remove(address)
   @hosts.swap_remove(address)
-}
-
-// The last thing that a drain waits for is always that a peer saves a message, and acknowledges it.
-fn Simulation.check_drain(edit self, sent: Envelope) {
-  edit drain = @drains.get(sent.to) else return
-  drain.observe(sent)
-  if drain.due <= @now and drain.holdup(@hosts[sent.to].node.state) is none { @retire(sent.to) }
 }
 
 fn Simulation.is_retired(self, address: Address) -> Bool { not @hosts.has(address) }
@@ -221,17 +217,22 @@ fn Simulation.deliver(edit self, envelope: Envelope) {
 }
 
 fn Simulation.flush_soon(edit self, address: Address) {
-  if @hosts[address].is_flush_due { return }
-  @hosts[address].is_flush_due = true
+  edit host = @hosts[address]
+  if host.is_flush_due { return }
+  host.is_flush_due = true
   @set_timer(address, @now + flush_delay, :flush)
 }
 
 fn Simulation.flush(edit self, address: Address) {
-  @hosts[address].is_flush_due = false
-  envelopes = @hosts[address].node.flush()
+  edit host = @hosts[address]
+  host.is_flush_due = false
+  envelopes = host.node.flush()
   for envelope in envelopes {
     @transmit(envelope)
-    @check_drain(envelope)
+    if edit @retirements.get(envelope.to) is some(retirement) {
+      retirement.observe(envelope)
+      @review_retirement(envelope.to)
+    }
   }
 }
 

@@ -1,10 +1,10 @@
 import random
 import sim
-import ./drain { Holdup }
 import ./matching { Click, Display, Outcome, Ticks, Window }
 import ./messages { Message, TenureId }
 import ./model/inputs { chain_for }
 import ./placement { owner_of, partition_of }
+import ./retirement { Holdup }
 import ./scenario { Change, Fault }
 
 const names = ["ann", "bo", "cy", "di"]
@@ -529,7 +529,7 @@ test "any node can crash at any tick of a handover" {
     clicks: clicked.map(((time, display_id)) => { Click { time, id: "c{time}", display_id } }),
   }
 
-  expect_one_right_verdict_each(plan, run(plan, Conditions { latency: 2 }, (_, _) => {}))
+  expect_one_right_verdict_each(plan, run(plan, Conditions { latency: 2 }, (_, _) => {}).verdicts)
 }
 
 // The generated tests would pass without showing much if their scenarios were all quiet.
@@ -548,7 +548,7 @@ test "the generated scenarios reach the hard cases" {
       :crashed(_, unsaved) => if unsaved > 0 { counts.increment("input lost in a crash") }
       :skipped(_, _, _) => counts.increment("repeat")
       :lost(_, _) => counts.increment("loss")
-      :restarted(_) | :cut(_, _, _) | :retired(_, _) => {}
+      :restarted(_) | :cut(_, _, _) | :retired(_) => {}
     })
   }
 
@@ -583,11 +583,11 @@ fn history_of(plan: Scenario, conditions: Conditions) -> History {
 // Returns the tick at which each worker is retired, and checks the report on the way.
 fn retirement_ticks(plan: Scenario, conditions: Conditions) -> Map<Text, Int> {
   var ticks = Map<Text, Int>()
-  verdicts = run(plan, conditions, (tick, note) => {
-    if note is :retired(worker, _) { expect ticks.put(worker.name(), tick) is none }
+  results = run(plan, conditions, (tick, note) => {
+    if note is :retired(worker) { expect ticks.put(worker.name(), tick) is none }
   })
 
-  expect_one_right_verdict_each(plan, verdicts)
+  expect_one_right_verdict_each(plan, results.verdicts)
   ticks
 }
 
@@ -605,7 +605,7 @@ test "a retired worker never sends, receives, crashes or restarts" (seed: u32) {
     (sender, others): (Address?, List<Address>) = match note {
       :received(from, to, _) | :skipped(from, to, _) => (from, [to])
       :lost(from, _) => (from, [])
-      :crashed(node, _) | :restarted(node) | :retired(node, _) => (none, [node])
+      :crashed(node, _) | :restarted(node) | :retired(node) => (none, [node])
       :cut(one, other, _) => (none, [one, other])
     }
 
@@ -616,7 +616,7 @@ test "a retired worker never sends, receives, crashes or restarts" (seed: u32) {
       expect tick <= since + 10 * conditions.latency and note is not :received(_, _, _)
     }
 
-    if note is :retired(worker, _) { retired_at[worker] = tick }
+    if note is :retired(worker) { retired_at[worker] = tick }
   }
 }
 
@@ -624,7 +624,7 @@ test "until the first worker is retired, the run is as it would be without them"
   plan = retiring_scenario(seed)
   history = history_of(plan, some_conditions(seed))
   plain = history_of(Scenario { ..plan, retirements: Map() }, some_conditions(seed))
-  first = history.find_where(((_, note)) => note is :retired(_, _)) else return
+  first = history.find_where(((_, note)) => note is :retired(_)) else return
   expect history[..first] == plain[..first]
   expect plain[first..].all(((tick, _)) => tick >= history[first].0)
 }
@@ -646,7 +646,7 @@ fn Host.has_partition_for(self, name: Text) -> Bool {
 }
 
 // Returns the nodes that would lack one of this worker's messages if they crashed now, or none if
-// it still has work to do. It looks at the nodes themselves, and shares no code with a Drain.
+// it still has work to do. It looks at the nodes themselves, and shares no code with a Retirement.
 fn Simulation.holdouts(self, name: Text, node: Node) -> List<Address>? {
   :worker(worker) = node.state.role else panic("that's its role")
   is_busy = not worker.tenures.is_empty() or @hosts.any((peer, host) => {
@@ -705,9 +705,12 @@ test "a retirement is blamed on the collector just if nothing else was left when
       }
     }
 
-    _ = simulation.step((_, note) => {
-      if note is :retired(worker, holdup) { expect holdup == expected[worker] }
-    })
+    _ = simulation.step((_, _) => {})
+  }
+
+  expect simulation.departures.size == plan.retirements.size
+  for departure in simulation.departures {
+    expect departure.holdup == expected[:worker(departure.worker)]
   }
 }
 
@@ -824,7 +827,7 @@ fn steady_scenario(pairs: Size, keep: Ticks?) -> Scenario {
 // Unlike the time that a run takes, this is the same on every machine.
 fn bytes_to_run(plan: Scenario, conditions: Conditions) -> Int {
   sim.bytes_allocated(() => {
-    expect run(plan, conditions, (_, _) => {}).size == plan.clicks.size
+    expect run(plan, conditions, (_, _) => {}).verdicts.size == plan.clicks.size
   })
 }
 

@@ -1,5 +1,4 @@
 // Describes what happens during a run, for an operator who wants to watch it.
-import ./drain { Holdup }
 import ./feed { end_marker, has_wait }
 import ./matching { Window }
 import ./messages { Address, Message, TenureId }
@@ -13,7 +12,7 @@ pub type Note =
   | crashed(Address, unsaved: Int)
   | restarted(Address)
   | cut(Address, Address, until: Int)
-  | retired(Address, Holdup?)  // With what held it up when it was due, if anything did.
+  | retired(Address)
 
 // Returns a line for each message in the note, or one line if it has none.
 pub fn Note.lines(self, tick: Int, window: Window) -> Text {
@@ -34,7 +33,7 @@ pub fn Note.lines(self, tick: Int, window: Window) -> Text {
     }
     :restarted(node) => "{tick} {node.name()} restarts\n"
     :cut(one, other, until) => "{tick} {one.name()} is cut off from {other.name()} until {until}\n"
-    :retired(worker, _) => "{tick} {worker.name()} is retired\n"
+    :retired(worker) => "{tick} {worker.name()} is retired\n"
   }
 }
 
