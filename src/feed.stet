@@ -1,6 +1,6 @@
 // Turns a scenario into the log that each source reads: its records as they arrive, its progress
 // markers, and the worker changes.
-import ./matching { Click, Ticks, Timing, Window, max_ticks }
+import ./matching { Click, Rule, Ticks, Timing, max_ticks }
 import ./scenario { Change, Scenario, in_order }
 import ./source { Entry }
 import ./tenure { Marker, Stream }
@@ -18,10 +18,10 @@ type Arrival { timing: Timing, entry: Entry }
     :progress(_) | :change(_) => false
   }
 
-pub fn has_wait(window: Window, stream: Stream) -> Bool {
+pub fn has_wait(rule: Rule, stream: Stream) -> Bool {
   match stream {
-    :displays => window.wait_for_displays is not none
-    :clicks => window.wait_for_clicks is not none
+    :displays => rule.wait_for_displays is not none
+    :clicks => rule.wait_for_clicks is not none
   }
 }
 
@@ -46,10 +46,10 @@ pub spec fn as_entries(changes: [Change]) -> [Entry] {
 }
 
 // Says that no record comes after a marker that has passed it.
-pub spec fn has_safe_markers(log: [Timed], window: Window) -> Bool {
+pub spec fn has_safe_markers(log: [Timed], rule: Rule) -> Bool {
   every later in 0..log.size {
     every at in 0..later {
-      if log[at].entry is :progress(marker) { not log[later].entry.is_before(marker, window) }
+      if log[at].entry is :progress(marker) { not log[later].entry.is_before(marker, rule) }
     }
   }
 }
@@ -62,18 +62,18 @@ pub spec fn keeps_time(log: [Timed], ticks: [Int]) -> Bool {
 }
 
 // Returns a marker of the displays' that lets the click be given up on.
-pub fn settling_marker(window: Window, click: Click) -> Marker {
-  claim result > window.due(click.timing())
+pub fn settling_marker(rule: Rule, click: Click) -> Marker {
+  claim result > rule.due(click.timing())
 
-  if window.click_deadline(click.timing()) is some(deadline) { deadline + 1 } else { end_marker }
+  if rule.click_deadline(click.timing()) is some(deadline) { deadline + 1 } else { end_marker }
 }
 
 pub fn log_of(scenario: Scenario, stream: Stream) -> List<Timed> {
-  claim has_safe_markers(result, scenario.window)
+  claim has_safe_markers(result, scenario.rule)
 
   // A stream either ends, or passes each of the other's deadlines and never gets ahead of the
   // clock.
-  claim if has_wait(scenario.window, stream) {
+  claim if has_wait(scenario.rule, stream) {
     keeps_time(result, ticks_past_deadlines(scenario, stream))
   } else {
     times_logged(result, :progress(end_marker)) > 0
@@ -82,7 +82,7 @@ pub fn log_of(scenario: Scenario, stream: Stream) -> List<Timed> {
   // So no click waits for ever.
   claim if stream == :displays {
     every click in scenario.clicks {
-      times_logged(result, :progress(settling_marker(scenario.window, click))) > 0
+      times_logged(result, :progress(settling_marker(scenario.rule, click))) > 0
     }
   }
 
@@ -96,7 +96,7 @@ pub fn log_of(scenario: Scenario, stream: Stream) -> List<Timed> {
   claim entries_of(changes_in(result)) == as_entries(in_order(scenario.changes))
 
   records = arrivals(scenario, stream)
-  marked = if has_wait(scenario.window, stream) {
+  marked = if has_wait(scenario.rule, stream) {
     with_clock(records, ticks_past_deadlines(scenario, stream))
   } else {
     with_markers(records)
@@ -110,8 +110,8 @@ pub fn log_of(scenario: Scenario, stream: Stream) -> List<Timed> {
 fn merged(changes: [Timed], take others: List<Timed>) -> List<Timed> {
   proved require every timed in changes { timed.entry is :change(_) }
   proved require every timed in others { timed.entry is not :change(_) }
-  claim every window: Window {
-    if has_safe_markers(others, window) { has_safe_markers(result, window) }
+  claim every rule: Rule {
+    if has_safe_markers(others, rule) { has_safe_markers(result, rule) }
   }
 
   claim changes_in(result) == changes
@@ -177,10 +177,10 @@ fn arrivals(scenario: Scenario, stream: Stream) -> List<Arrival> {
 
 // Returns the tick after each deadline of the other stream's records, which wait for this one.
 pub fn ticks_past_deadlines(scenario: Scenario, stream: Stream) -> List<Int> {
-  window = scenario.window
+  rule = scenario.rule
   deadlines = match stream {
-    :displays => scenario.clicks.filter_map(click => window.click_deadline(click.timing()))
-    :clicks => scenario.displays.filter_map(display => window.display_deadline(display.timing()))
+    :displays => scenario.clicks.filter_map(click => rule.click_deadline(click.timing()))
+    :clicks => scenario.displays.filter_map(display => rule.display_deadline(display.timing()))
   }
 
   deadlines.map(deadline => deadline + 1)
@@ -190,9 +190,9 @@ pub fn ticks_past_deadlines(scenario: Scenario, stream: Stream) -> List<Int> {
 // send one at every tick. Only those that pass a deadline change anything, so the rest are left
 // out, and a long wait passes in one step.
 fn with_clock(take records: List<Arrival>, ticks: [Int]) -> List<Timed> {
-  claim every window: Window {
-    if (every record in records { not record.entry.is_before(record.timing.arrival(), window) }) {
-      has_safe_markers(result, window)
+  claim every rule: Rule {
+    if (every record in records { not record.entry.is_before(record.timing.arrival(), rule) }) {
+      has_safe_markers(result, rule)
     }
   }
 
@@ -218,7 +218,7 @@ fn with_clock(take records: List<Arrival>, ticks: [Int]) -> List<Timed> {
 
 // Puts the records in order of arrival, with a marker after each tick that lets it advance.
 fn with_markers(take records: List<Arrival>) -> List<Timed> {
-  claim every window: Window { has_safe_markers(result, window) }
+  claim every rule: Rule { has_safe_markers(result, rule) }
   claim times_logged(result, :progress(end_marker)) > 0
   claim every timed in result { timed.entry is not :change(_) }
   claim every entry: Entry {

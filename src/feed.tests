@@ -1,6 +1,6 @@
-import ./matching { Click, Display, Window }
+import ./matching { Click, Display, Rule }
 
-const empty = Scenario { window: Window { length: 1 }, workers: ["ann"] }
+const empty = Scenario { rule: Rule { window: 1 }, workers: ["ann"] }
 
 test "a delayed record holds the marker back until it has arrived" {
   slow = Display { time: 10, id: "slow", delay: 15 }
@@ -75,8 +75,8 @@ test "a stream with a wait follows the clock, past a slow record and after its l
     Click { time, id: "c{time}+{delay}", display_id: "slow", delay }
   })
 
-  window = Window { length: 1, keep: 2, wait_for_displays: 5 }
-  expect log_of(Scenario { ..empty, window, displays: [slow], clicks }, :displays) == [
+  rule = Rule { window: 1, keep: 2, wait_for_displays: 5 }
+  expect log_of(Scenario { ..empty, rule, displays: [slow], clicks }, :displays) == [
     Timed { tick: 0, entry: :progress(0) },
     Timed { tick: 18, entry: :progress(18) },
     Timed { tick: 19, entry: :progress(19) },
@@ -93,7 +93,7 @@ test "a wait changes its own stream's markers, and not the other's" {
   }
 
   (keep, ticks) = each<(Ticks?, List<Int>)>((2, [0, 19]), (none, [0]))
-  waiting = Scenario { ..plan, window: Window { length: 1, keep, wait_for_clicks: 5 } }
+  waiting = Scenario { ..plan, rule: Rule { window: 1, keep, wait_for_clicks: 5 } }
   expect log_of(waiting, :displays) == log_of(plan, :displays)
   expect log_of(waiting, :clicks).filter(timed => timed.entry is :progress(_))
     == ticks.map(tick => Timed { tick, entry: :progress(tick) })

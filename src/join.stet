@@ -1,7 +1,7 @@
 // The records that a worker holds for one partition: displays that may yet be clicked, and clicks
 // that have no verdict. It's the caller who knows when it's safe to give up on either.
 import sorted { SortedMap }
-import ./matching { Click, Display, Timing, Verdict, Window }
+import ./matching { Click, Display, Rule, Timing, Verdict }
 import ./room { Room }
 
 // Clicks wait in the order in which they fall due.
@@ -14,7 +14,7 @@ type Expiring { expiry: Int, id: Text }
 type ClickIndex = Map<Text, Set<Click>>
 
 pub type Join {
-  pub readonly window: Window,
+  pub readonly rule: Rule,
   pub readonly displays: Map<Text, Timing> = Map(),
   pub readonly waiting: SortedMap<Waiting, ()> = SortedMap.new(),
   by_display: ClickIndex = Map(),  // the same clicks
@@ -28,12 +28,12 @@ pub type Join {
   claim @waiting.is_valid()
   claim every entry: Waiting {
     if @waiting.has(entry) {
-      entry == Waiting.of(entry.click, @window) and is_listed(@by_display, entry.click)
+      entry == Waiting.of(entry.click, @rule) and is_listed(@by_display, entry.click)
     }
   }
 
-fn Waiting.of(click: Click, window: Window) -> Waiting {
-  Waiting { due: window.due(click.timing()), click }
+fn Waiting.of(click: Click, rule: Rule) -> Waiting {
+  Waiting { due: rule.due(click.timing()), click }
 }
 
 fn expires_sooner(a: Expiring, b: Expiring) -> Bool { a.expiry < b.expiry }
@@ -42,29 +42,29 @@ spec fn is_listed(index: ClickIndex, click: Click) -> Bool {
   index.get(click.display_id) is some(clicks) and clicks.has(click)
 }
 
-pub fn Join.new(window: Window) -> Join { Join { window } }
+pub fn Join.new(rule: Rule) -> Join { Join { rule } }
 
 // Counts the verdicts on a click.
 pub spec fn times_judged(verdicts: [Verdict], click: Click) -> Int {
   verdicts.count(verdict => verdict.click == click)
 }
 
-pub spec fn Join.holds(self, click: Click) -> Bool { @waiting.has(Waiting.of(click, @window)) }
+pub spec fn Join.holds(self, click: Click) -> Bool { @waiting.has(Waiting.of(click, @rule)) }
 
 pub spec fn Join.times_held(self, click: Click) -> Int {
   if @holds(click) { 1 } else { 0 }
 }
 
 // Says whether a verdict is what the matching rule gives for these displays.
-pub spec fn is_fair(verdict: Verdict, window: Window, displays: Map<Text, Timing>) -> Bool {
-  verdict.outcome == window.judge(verdict.click.timing(), displays.get(verdict.click.display_id))
+pub spec fn is_fair(verdict: Verdict, rule: Rule, displays: Map<Text, Timing>) -> Bool {
+  verdict.outcome == rule.judge(verdict.click.timing(), displays.get(verdict.click.display_id))
 }
 
 // Matches the click if it can, and otherwise keeps it.
 pub fn Join.add_click(edit self, click: Click) -> List<Verdict> {
-  claim @window == old @window and identical(@displays, old @displays)
+  claim @rule == old @rule and identical(@displays, old @displays)
   claim every verdict in result {
-    verdict.outcome == :matched and is_fair(verdict, @window, @displays)
+    verdict.outcome == :matched and is_fair(verdict, @rule, @displays)
   }
 
   claim if not (old self).holds(click) { times_judged(result, click) + @times_held(click) == 1 }
@@ -74,26 +74,26 @@ pub fn Join.add_click(edit self, click: Click) -> List<Verdict> {
   }
 
   shown = @displays.get(click.display_id)
-  if @window.judge(click.timing(), shown) == :matched {
+  if @rule.judge(click.timing(), shown) == :matched {
     return [Verdict { click, outcome: :matched }]
   }
 
   @room.add_entry()
   @by_display.get_or_insert(click.display_id, Set()).add(click)
-  _ = @waiting.put(Waiting.of(click, @window), ())
+  _ = @waiting.put(Waiting.of(click, @rule), ())
   []
 }
 
 // Keeps the display, and matches the clicks that were waiting for it.
 pub fn Join.add_display(edit self, display: Display) -> List<Verdict> {
-  claim @window == old @window
+  claim @rule == old @rule
   claim every id: Text {
     @displays.get(id)
       == if id == display.id { some(display.timing()) } else { (old @displays).get(id) }
   }
 
   claim every verdict in result {
-    verdict.outcome == :matched and is_fair(verdict, @window, @displays)
+    verdict.outcome == :matched and is_fair(verdict, @rule, @displays)
   }
 
   claim every click: Click {
@@ -107,8 +107,8 @@ pub fn Join.add_display(edit self, display: Display) -> List<Verdict> {
   var verdicts = List<Verdict>()
   clicks = @by_display.get(display.id)?.keys() else return verdicts
   for click in take clicks {
-    outcome = @window.judge(click.timing(), @displays.get(click.display_id))
-    if outcome == :matched and @waiting.remove(Waiting.of(click, @window)) is not none {
+    outcome = @rule.judge(click.timing(), @displays.get(click.display_id))
+    if outcome == :matched and @waiting.remove(Waiting.of(click, @rule)) is not none {
       remove_from_index(edit @by_display, click)
       verdicts.push(Verdict { click, outcome })
     }
@@ -118,16 +118,14 @@ pub fn Join.add_display(edit self, display: Display) -> List<Verdict> {
 }
 
 fn Join.queue_expiry(edit self, id: Text, shown: Timing) {
-  if @window.expiry(shown) is some(expiry) {
-    @expiring.push(Expiring { expiry, id }, expires_sooner)
-  }
+  if @rule.expiry(shown) is some(expiry) { @expiring.push(Expiring { expiry, id }, expires_sooner) }
 }
 
 // Gives a verdict on each waiting click that was due before `marker`.
 pub fn Join.judge_clicks_before(edit self, marker: Int) -> List<Verdict> {
-  claim @window == old @window and identical(@displays, old @displays)
+  claim @rule == old @rule and identical(@displays, old @displays)
   claim every verdict in result {
-    @window.due(verdict.click.timing()) < marker and is_fair(verdict, @window, @displays)
+    @rule.due(verdict.click.timing()) < marker and is_fair(verdict, @rule, @displays)
   }
 
   claim every click: Click {
@@ -135,7 +133,7 @@ pub fn Join.judge_clicks_before(edit self, marker: Int) -> List<Verdict> {
   }
 
   claim every click: Click {
-    if @holds(click) { @window.due(click.timing()) >= marker }
+    if @holds(click) { @rule.due(click.timing()) >= marker }
   }
 
   var verdicts = List<Verdict>()
@@ -149,7 +147,7 @@ pub fn Join.judge_clicks_before(edit self, marker: Int) -> List<Verdict> {
       @queue_expiry(click.display_id, kept)
     }
 
-    verdicts.push(Verdict { click, outcome: @window.judge(click.timing(), shown) })
+    verdicts.push(Verdict { click, outcome: @rule.judge(click.timing(), shown) })
   }
 
   verdicts
@@ -167,19 +165,19 @@ fn remove_from_index(edit index: ClickIndex, click: Click) {
 
 // Drops the displays that mean nothing to a click at `marker` or later, or to one that's waiting.
 pub fn Join.forget_displays(edit self, marker: Int) {
-  claim @window == old @window and identical(@waiting, old @waiting)
+  claim @rule == old @rule and identical(@waiting, old @waiting)
   claim every id, shown in @displays { (old @displays).get(id) == shown }
-  claim every id, shown in old @displays { @displays.has(id) or @window.has_expired(shown, marker) }
+  claim every id, shown in old @displays { @displays.has(id) or @rule.has_expired(shown, marker) }
   claim every click: Click {
     if @holds(click) and (old @displays).get(click.display_id) is some(shown) {
-      @displays.has(click.display_id) or not @window.could_use(click.timing(), shown)
+      @displays.has(click.display_id) or not @rule.could_use(click.timing(), shown)
     }
   }
 
   while @expiring.peek() is some(first) {
     shown = @displays.get(first.id) else panic("the index only lists displays that are held")
-    if not @window.has_expired(shown, marker) { return }
-    if last_user(@by_display, @window, first.id, shown) is some(click) {
+    if not @rule.has_expired(shown, marker) { return }
+    if last_user(@by_display, @rule, first.id, shown) is some(click) {
       @last_users.add(click)
     } else {
       @displays.swap_remove(first.id)
@@ -190,25 +188,25 @@ pub fn Join.forget_displays(edit self, marker: Int) {
 }
 
 // Of the clicks that could use this display, returns the one that will be judged last.
-fn last_user(index: ClickIndex, window: Window, id: Text, shown: Timing) -> Click? {
+fn last_user(index: ClickIndex, rule: Rule, id: Text, shown: Timing) -> Click? {
   claim every click: Click {
     if click.display_id == id
         and is_listed(index, click)
-        and window.could_use(click.timing(), shown) {
+        and rule.could_use(click.timing(), shown) {
       result is not none
     }
   }
 
   clicks = try index.get(id)
-  users = clicks.keys().filter(click => window.could_use(click.timing(), shown))
-  users.max_by(click => window.due(click.timing()))
+  users = clicks.keys().filter(click => rule.could_use(click.timing(), shown))
+  users.max_by(click => rule.due(click.timing()))
 }
 
 pub fn Join.record_count(self) -> Int { @displays.size + @waiting.size }
 
 // Gives back the room of the records that have gone, once they're most of it.
 pub fn Join.shrink(edit self) {
-  claim @window == old @window and identical(@waiting, old @waiting)
+  claim @rule == old @rule and identical(@waiting, old @waiting)
   claim every id: Text { @displays.get(id) == (old @displays).get(id) }
 
   if not @room.reclaim(@record_count()) { return }
@@ -221,7 +219,7 @@ pub fn Join.shrink(edit self) {
 // Removes all the displays, so that they can be handed over. It frees their room too, as `clear`
 // wouldn't, since any number of old tenures may be left waiting for the other stream.
 pub fn Join.take_displays(edit self) -> Map<Text, Timing> {
-  claim @window == old @window and identical(@waiting, old @waiting)
+  claim @rule == old @rule and identical(@waiting, old @waiting)
   claim identical(result, old @displays) and @displays.is_empty()
 
   @expiring = Heap.of([], expires_sooner)
@@ -231,7 +229,7 @@ pub fn Join.take_displays(edit self) -> Map<Text, Timing> {
 
 // The same for the waiting clicks.
 pub fn Join.take_clicks(edit self) -> List<Click> {
-  claim @window == old @window and identical(@displays, old @displays)
+  claim @rule == old @rule and identical(@displays, old @displays)
   claim every click: Click {
     not @holds(click) and result.count(each => each == click) == (old self).times_held(click)
   }

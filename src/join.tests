@@ -1,7 +1,7 @@
 import sim
 import ./matching { Ticks }
 
-const window = Window { length: 30, keep: 10 }
+const rule = Rule { window: 30, keep: 10 }
 const display = Display { time: 100, id: "d" }
 
 fn click_at(time: Ticks) -> Click { Click { time, id: "c{time}", display_id: "d" } }
@@ -9,18 +9,18 @@ fn click_at(time: Ticks) -> Click { Click { time, id: "c{time}", display_id: "d"
 test "a click matches as soon as both records are there, whichever came first" {
   matched = Verdict { click: click_at(110), outcome: :matched }
 
-  var display_first = Join(window)
+  var display_first = Join(rule)
   expect display_first.add_display(display) == []
   expect display_first.add_click(click_at(110)) == [matched]
 
-  var click_first = Join(window)
+  var click_first = Join(rule)
   expect click_first.add_click(click_at(110)) == []
   expect click_first.add_display(display) == [matched]
   expect click_first.judge_clicks_before(999) == []
 }
 
 test "any other verdict waits until the marker has passed the click" {
-  var join = Join(window)
+  var join = Join(rule)
   for time in [135, 90] { expect join.add_click(click_at(time)) == [] }
   expect join.add_display(display) == []
   expect join.judge_clicks_before(90) == []
@@ -29,7 +29,7 @@ test "any other verdict waits until the marker has passed the click" {
 }
 
 test "nothing is left once the markers have passed" {
-  var join = Join(window)
+  var join = Join(rule)
   _ = join.add_click(Click { time: 5, id: "stray", display_id: "other" })
   _ = join.add_display(display)
   _ = join.judge_clicks_before(140)
@@ -41,7 +41,7 @@ test "nothing is left once the markers have passed" {
   expect join.waiting.is_empty() and join.by_display.is_empty()
 }
 
-const impatient = Window { ..window, wait_for_displays: 20, wait_for_clicks: 5 }
+const impatient = Rule { ..rule, wait_for_displays: 20, wait_for_clicks: 5 }
 
 test "clicks are given up on in order of their deadlines, and not of their times" {
   slow = Click { ..click_at(101), delay: 70 }
@@ -92,7 +92,7 @@ fn Join.bytes_to_fill(edit self) -> Int {
 
 // If it had kept any room, it would need less the second time.
 test "records that have been handed over leave no memory behind" {
-  var join = Join(window)
+  var join = Join(rule)
   first = join.bytes_to_fill()
   _ = join.take_clicks()
   _ = join.take_displays()

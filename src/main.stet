@@ -60,10 +60,10 @@ fn checked_report(plan: Scenario, take verdicts: List<Verdict>) -> Report? {
   // Its outcome follows the matching rule, for the display that it names.
   claim if result is some(checked) {
     shown = matching.display_times(plan.displays)
-    every verdict in checked.verdicts { is_fair(verdict, plan.window, shown) }
+    every verdict in checked.verdicts { is_fair(verdict, plan.rule, shown) }
   }
 
-  expected = Report(matching.join_on_one_worker(plan.window, plan.displays, plan.clicks))
+  expected = Report(matching.join_on_one_worker(plan.rule, plan.displays, plan.clicks))
   actual = Report(verdicts)
   if actual == expected { actual } else { none }
 }
@@ -89,7 +89,7 @@ fn simulate_and_trace(plan: Scenario, options: Options) -> Results {
   var results = Results { verdicts: [], departures: [] }
   io.with_stdout(print => {
     results = simulation.run(plan, options.conditions(), (tick, note) => {
-      if options.trace { print(note.lines(tick, plan.window)) }
+      if options.trace { print(note.lines(tick, plan.rule)) }
     })
   })
 

@@ -1,6 +1,6 @@
 // These tests run the real main on a simulated machine.
 import server/scenarios { CommandResult, run_command }
-import ./matching { Click, Display, Window }
+import ./matching { Click, Display, Rule }
 
 const setup = "window 30\nworkers ann,bo\n108 workers bo,cy click-lag 20\n"
 const displays = "100 display d1\n105 display d2 delay 40\n"
@@ -186,7 +186,7 @@ test "the check on every run refuses a verdict that's missing, repeated, wrong o
   hit = Verdict { click: Click { time: 110, id: "c1", display_id: "d" }, outcome: :matched }
   miss = Verdict { click: Click { time: 140, id: "c2", display_id: "d" }, outcome: :late }
   plan = Scenario {
-    window: Window { length: 30 },
+    rule: Rule { window: 30 },
     workers: ["ann"],
     displays: [Display { time: 100, id: "d" }],
     clicks: [hit, miss].map(verdict => verdict.click),

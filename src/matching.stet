@@ -23,21 +23,22 @@ pub fn Display.of(id: Text, shown: Timing) -> Display {
   Display { time: shown.time, id, delay: shown.delay }
 }
 
-// A click matches for `length` ticks after its display. For `keep` ticks more, or for ever if
-// that's none, the display is remembered so that a click on it can be called late.
-// The waits limit how long each kind of record is waited for, and there's no limit if one is none.
-pub data Window {
-  length: Ticks,
+// The matching rule, as the scenario sets it. A click matches for `window` ticks after its display.
+// For `keep` ticks more, or for ever if that's none, the display is remembered so that a click on
+// it can be called late. The waits limit how long each kind of record is waited for, and there's no
+// limit if one is none.
+pub data Rule {
+  window: Ticks,
   keep: Ticks? = none,
   wait_for_displays: Ticks? = none,
   wait_for_clicks: Ticks? = none,
 }
 
-pub fn Window.has_wait(self) -> Bool {
+pub fn Rule.has_wait(self) -> Bool {
   @wait_for_displays is not none or @wait_for_clicks is not none
 }
 
-pub fn Window.without_waits(self) -> Window { Window { length: @length, keep: @keep } }
+pub fn Rule.without_waits(self) -> Rule { Rule { window: @window, keep: @keep } }
 
 pub table Outcome | word: Str {
   matched         | "matched"
@@ -48,20 +49,20 @@ pub table Outcome | word: Str {
 pub data Verdict { click: Click, outcome: Outcome }
 
 // Returns true if a display that was shown at `shown` means nothing to a click at `time` or later.
-fn Window.has_forgotten(self, shown: Ticks, time: Int) -> Bool {
-  @keep is some(keep) and time > shown + @length + keep
+fn Rule.has_forgotten(self, shown: Ticks, time: Int) -> Bool {
+  @keep is some(keep) and time > shown + @window + keep
 }
 
 // Returns the last tick at which a display may arrive and still meet the click.
-pub fn Window.click_deadline(self, clicked: Timing) -> Int? {
+pub fn Rule.click_deadline(self, clicked: Timing) -> Int? {
   max(clicked.time + try @wait_for_displays, clicked.arrival())
 }
 
 // Returns the last tick at which a click may arrive and still meet the display.
-pub fn Window.display_deadline(self, shown: Timing) -> Int? {
+pub fn Rule.display_deadline(self, shown: Timing) -> Int? {
   keep = try @keep
   wait = try @wait_for_clicks
-  max(shown.time + @length + keep + wait, shown.arrival())
+  max(shown.time + @window + keep + wait, shown.arrival())
 }
 
 fn Timing.arrives_after(self, deadline: Int?) -> Bool {
@@ -69,14 +70,14 @@ fn Timing.arrives_after(self, deadline: Int?) -> Bool {
 }
 
 // Says that each record either arrives first, or arrives within the other's wait.
-spec fn Window.meet(self, clicked: Timing, shown: Timing) -> Bool {
+spec fn Rule.meet(self, clicked: Timing, shown: Timing) -> Bool {
   click_arrival = clicked.time + clicked.delay
   display_arrival = shown.time + shown.delay
   if display_arrival > click_arrival {
     if @wait_for_displays is some(wait) { display_arrival <= clicked.time + wait }
   } else if click_arrival > display_arrival {
     if @keep is some(keep) and @wait_for_clicks is some(wait) {
-      click_arrival <= shown.time + @length + keep + wait
+      click_arrival <= shown.time + @window + keep + wait
     }
   } else {
     true
@@ -84,7 +85,7 @@ spec fn Window.meet(self, clicked: Timing, shown: Timing) -> Bool {
 }
 
 // Decides a click's outcome. `shown` is for the display that it names, if there is one.
-pub fn Window.judge(self, clicked: Timing, shown: Timing?) -> Outcome {
+pub fn Rule.judge(self, clicked: Timing, shown: Timing?) -> Outcome {
   claim result
     == if shown is some(display) and @meet(clicked, display) {
       @judge_by_time(clicked.time, display.time)
@@ -102,30 +103,30 @@ pub fn Window.judge(self, clicked: Timing, shown: Timing?) -> Outcome {
 }
 
 // Decides it for records that meet.
-fn Window.judge_by_time(self, clicked: Ticks, shown: Ticks?) -> Outcome {
-  claim (result == :matched) == (shown is some(time) and time <= clicked <= time + @length)
+fn Rule.judge_by_time(self, clicked: Ticks, shown: Ticks?) -> Outcome {
+  claim (result == :matched) == (shown is some(time) and time <= clicked <= time + @window)
   claim (result == :late)
     == (shown is some(time)
-      and clicked > time + @length
-      and (if @keep is some(keep) { clicked <= time + @length + keep }))
+      and clicked > time + @window
+      and (if @keep is some(keep) { clicked <= time + @window + keep }))
 
   time = shown else return :no_display
   if clicked < time or @has_forgotten(time, clicked) { return :no_display }
-  if clicked - time <= @length { :matched } else { :late }
+  if clicked - time <= @window { :matched } else { :late }
 }
 
 // A stream's markers count in the records' times, or in their arrivals if the stream has a wait.
 // These two return a record's place on that scale.
-pub fn Window.display_mark(self, shown: Timing) -> Int {
+pub fn Rule.display_mark(self, shown: Timing) -> Int {
   if @wait_for_displays is none { shown.time } else { shown.arrival() }
 }
 
-pub fn Window.click_mark(self, clicked: Timing) -> Int {
+pub fn Rule.click_mark(self, clicked: Timing) -> Int {
   if @wait_for_clicks is none { clicked.time } else { clicked.arrival() }
 }
 
 // Returns what the displays' marker has to pass before the click can be given up on.
-pub fn Window.due(self, clicked: Timing) -> Int {
+pub fn Rule.due(self, clicked: Timing) -> Int {
   claim result
     == clicked.time + if @wait_for_displays is some(wait) { max(wait, clicked.delay) } else { 0 }
 
@@ -133,34 +134,34 @@ pub fn Window.due(self, clicked: Timing) -> Int {
 }
 
 // Returns what the clicks' marker has to pass before the display can be forgotten, if it ever can.
-pub fn Window.expiry(self, shown: Timing) -> Int? {
+pub fn Rule.expiry(self, shown: Timing) -> Int? {
   keep = try @keep
-  @display_deadline(shown) else (shown.time + @length + keep)
+  @display_deadline(shown) else (shown.time + @window + keep)
 }
 
-pub fn Window.has_expired(self, shown: Timing, marker: Int) -> Bool {
+pub fn Rule.has_expired(self, shown: Timing, marker: Int) -> Bool {
   @expiry(shown) is some(expiry) and expiry < marker
 }
 
 // Returns false if the click is too far along its stream for the display to matter.
-pub fn Window.could_use(self, clicked: Timing, shown: Timing) -> Bool {
+pub fn Rule.could_use(self, clicked: Timing, shown: Timing) -> Bool {
   claim result or @judge(clicked, shown) == :no_display
 
   not @has_expired(shown, @click_mark(clicked))
 }
 
 // Forgetting a display does no harm: no click from then on can tell that it's gone.
-pub proof fn forgetting_is_harmless(window: Window, shown: Timing, marker: Int, clicked: Timing) {
-  require window.has_expired(shown, marker), window.click_mark(clicked) >= marker
+pub proof fn forgetting_is_harmless(rule: Rule, shown: Timing, marker: Int, clicked: Timing) {
+  require rule.has_expired(shown, marker), rule.click_mark(clicked) >= marker
 
-  claim window.judge(clicked, shown) == window.judge(clicked, none)
+  claim rule.judge(clicked, shown) == rule.judge(clicked, none)
 }
 
 // Nor does giving up on one: a display that comes after a click is due can't change its outcome.
-pub proof fn later_display_is_irrelevant(window: Window, shown: Timing, clicked: Timing) {
-  require window.display_mark(shown) > window.due(clicked)
+pub proof fn later_display_is_irrelevant(rule: Rule, shown: Timing, clicked: Timing) {
+  require rule.display_mark(shown) > rule.due(clicked)
 
-  claim window.judge(clicked, shown) == window.judge(clicked, none)
+  claim rule.judge(clicked, shown) == rule.judge(clicked, none)
 }
 
 // No wait at all is the longest.
@@ -169,12 +170,7 @@ spec fn is_at_least(wait: Ticks?, ticks: Ticks?) -> Bool {
 }
 
 // A longer wait never loses a match, or a late click. So a wait never makes one up either.
-pub proof fn longer_wait_loses_nothing(
-  short: Window,
-  long: Window,
-  clicked: Timing,
-  shown: Timing,
-) {
+pub proof fn longer_wait_loses_nothing(short: Rule, long: Rule, clicked: Timing, shown: Timing) {
   require long.without_waits() == short.without_waits()
   require is_at_least(long.wait_for_displays, short.wait_for_displays)
   require is_at_least(long.wait_for_clicks, short.wait_for_clicks)
@@ -184,11 +180,11 @@ pub proof fn longer_wait_loses_nothing(
 }
 
 // Waits that cover the delays leave the outcome to the records' times, as having none does.
-pub proof fn covering_waits_cost_nothing(window: Window, clicked: Timing, shown: Timing) {
-  require is_at_least(window.wait_for_displays, shown.delay)
-  require is_at_least(window.wait_for_clicks, clicked.delay)
+pub proof fn covering_waits_cost_nothing(rule: Rule, clicked: Timing, shown: Timing) {
+  require is_at_least(rule.wait_for_displays, shown.delay)
+  require is_at_least(rule.wait_for_clicks, clicked.delay)
 
-  claim window.judge(clicked, shown) == window.judge_by_time(clicked.time, shown.time)
+  claim rule.judge(clicked, shown) == rule.judge_by_time(clicked.time, shown.time)
 }
 
 pub spec fn have_unique_ids(displays: [Display]) -> Bool {
@@ -208,17 +204,17 @@ pub fn display_times(displays: [Display]) -> Map<Text, Timing> {
 }
 
 // Joins the two streams in one place, with all of their records at hand.
-pub fn join_on_one_worker(window: Window, displays: [Display], clicks: [Click]) -> List<Verdict> {
+pub fn join_on_one_worker(rule: Rule, displays: [Display], clicks: [Click]) -> List<Verdict> {
   claim result.size == clicks.size
   claim every at, click in clicks {
     result[at].click == click
       and result[at].outcome
-        == window.judge(click.timing(), display_times(displays).get(click.display_id))
+        == rule.judge(click.timing(), display_times(displays).get(click.display_id))
   }
 
   shown = display_times(displays)
   clicks.map(click => Verdict {
     click,
-    outcome: window.judge(click.timing(), shown.get(click.display_id)),
+    outcome: rule.judge(click.timing(), shown.get(click.display_id)),
   })
 }

@@ -1,5 +1,5 @@
 // What the waits cost. This is hindsight, so it uses the whole scenario, as no node could.
-import ./matching { Click, Ticks, Timing, Window, display_times }
+import ./matching { Click, Rule, Ticks, Timing, display_times }
 import ./scenario { Scenario }
 import ./tenure { Stream }
 
@@ -7,46 +7,45 @@ import ./tenure { Stream }
 // it.
 pub data Miss { click: Click, stream: Stream, wait: Ticks }
 
-spec fn with_wait(window: Window, stream: Stream, wait: Ticks) -> Window {
+spec fn with_wait(rule: Rule, stream: Stream, wait: Ticks) -> Rule {
   match stream {
-    :displays => Window { ..window, wait_for_displays: wait }
-    :clicks => Window { ..window, wait_for_clicks: wait }
+    :displays => Rule { ..rule, wait_for_displays: wait }
+    :clicks => Rule { ..rule, wait_for_clicks: wait }
   }
 }
 
-fn miss_of(window: Window, click: Click, shown: Timing?) -> Miss? {
+fn miss_of(rule: Rule, click: Click, shown: Timing?) -> Miss? {
   claim (result is not none)
-    == (Window { ..window, wait_for_displays: none, wait_for_clicks: none }.judge(
-      click.timing(),
-      shown,
-    ) == :matched and window.judge(click.timing(), shown) != :matched)
+    == (Rule { ..rule, wait_for_displays: none, wait_for_clicks: none }.judge(click.timing(), shown)
+        == :matched
+      and rule.judge(click.timing(), shown) != :matched)
 
   // Changing that one setting saves the match, and no shorter wait does.
   claim if result is some(miss) {
     miss.click == click and every wait: Ticks {
-      (with_wait(window, miss.stream, wait).judge(click.timing(), shown) == :matched)
+      (with_wait(rule, miss.stream, wait).judge(click.timing(), shown) == :matched)
         == (wait >= miss.wait)
     }
   }
 
   clicked = click.timing()
   display = try shown
-  if window.without_waits().judge(clicked, display) != :matched { return none }
-  if window.judge(clicked, display) == :matched { return none }
+  if rule.without_waits().judge(clicked, display) != :matched { return none }
+  if rule.judge(clicked, display) == :matched { return none }
 
   // Only the record that arrived second can have missed a deadline.
   if display.arrival() > clicked.arrival() {
     return Miss { click, stream: :displays, wait: display.arrival() - clicked.time }
   }
 
-  keep = window.keep else panic("a display only has a deadline with keep")
-  Miss { click, stream: :clicks, wait: clicked.arrival() - (display.time + window.length + keep) }
+  keep = rule.keep else panic("a display only has a deadline with keep")
+  Miss { click, stream: :clicks, wait: clicked.arrival() - (display.time + rule.window + keep) }
 }
 
 // Returns the misses in order of their clicks' times, and then their ids.
 pub fn misses_in(plan: Scenario) -> List<Miss> {
   claim is_permutation(result, plan.clicks.filter_map(click => {
-    miss_of(plan.window, click, display_times(plan.displays).get(click.display_id))
+    miss_of(plan.rule, click, display_times(plan.displays).get(click.display_id))
   }))
 
   claim every at in 1..result.size {
@@ -56,7 +55,7 @@ pub fn misses_in(plan: Scenario) -> List<Miss> {
 
   shown = display_times(plan.displays)
   var misses =
-    plan.clicks.filter_map(click => miss_of(plan.window, click, shown.get(click.display_id)))
+    plan.clicks.filter_map(click => miss_of(plan.rule, click, shown.get(click.display_id)))
   misses.sort_by(miss => (miss.click.time, miss.click.id[..]))
   misses
 }

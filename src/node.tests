@@ -1,5 +1,5 @@
 import sim
-import ./matching { Click, Display, Verdict, Window }
+import ./matching { Click, Display, Rule, Verdict }
 import ./source { Source }
 import ./tenure { Stream }
 import ./worker { Worker }
@@ -7,7 +7,7 @@ import ./worker { Worker }
 const click = Click { time: 110, id: "c", display_id: "d" }
 
 fn source_node() -> Node { Node(:source(:clicks), :source(Source(:clicks, 1, ["ann"]))) }
-fn worker_node() -> Node { Node(:worker("ann"), :worker(Worker(Window { length: 30 }))) }
+fn worker_node() -> Node { Node(:worker("ann"), :worker(Worker(Rule { window: 30 }))) }
 
 fn Node.flush_to(edit self, peer: Address) -> Envelope {
   envelopes = @flush()
@@ -76,7 +76,7 @@ test "the proof's pair takes a message again after a crash, but not after a save
 type Cluster { nodes: Map<Address, Node> }
 
 fn Cluster.new() -> Cluster {
-  bo = Node(:worker("bo"), :worker(Worker(Window { length: 30 })))
+  bo = Node(:worker("bo"), :worker(Worker(Rule { window: 30 })))
   displays = Node(:source(:displays), :source(Source(:displays, 1, ["ann"])))
   nodes = [displays, source_node(), worker_node(), bo]
   Cluster { nodes: Map.of(nodes, node => (node.address, node)) }

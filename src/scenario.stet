@@ -1,5 +1,5 @@
 // Reads what the operator supplies. README.md describes the format.
-import ./matching { Click, Display, Ticks, Window, max_ticks }
+import ./matching { Click, Display, Rule, Ticks, max_ticks }
 import ./messages { Address }
 import ./placement { PartitionCount, Workers, max_partitions }
 
@@ -25,7 +25,7 @@ pub fn Fault.nodes(self) -> List<Address> {
 pub type Retirements = Map<Text, Ticks>
 
 pub data Scenario {
-  window: Window,
+  rule: Rule,
   workers: Workers,
   partitions: PartitionCount = default_partitions,
   changes: List<Change> = [],
@@ -59,7 +59,7 @@ fn invalid(message: Str) -> Invalid { Invalid { message } }
 
 // Collects a scenario's lines, which may come in any order and from several files.
 pub type Reader {
-  length: Ticks? = none,
+  window: Ticks? = none,
   keep: Ticks? = none,
   wait_for_displays: Ticks? = none,
   wait_for_clicks: Ticks? = none,
@@ -83,7 +83,7 @@ pub fn Reader.add_line(edit self, line: [u8]) {
   words = words_of(line)
   match words {
     [] => {}
-    ["window", length] => set_once(edit @length, "window", parse_ticks(length))
+    ["window", window] => set_once(edit @window, "window", parse_ticks(window))
     ["keep", keep] => set_once(edit @keep, "keep", parse_ticks(keep))
     ["wait-for-displays", wait] =>
       set_once(edit @wait_for_displays, "wait-for-displays", parse_ticks(wait))
@@ -120,11 +120,11 @@ pub fn Reader.add_line(edit self, line: [u8]) {
 pub fn Reader.finish(take self) -> Scenario {
   claim if succeeds { result.has_unique_ids() }
 
-  length = @length else fail invalid("the scenario needs a line such as: window 30")
+  window = @window else fail invalid("the scenario needs a line such as: window 30")
   workers = @workers else fail invalid("the scenario needs a line such as: workers ann,bo")
   scenario = Scenario {
-    window: Window {
-      length,
+    rule: Rule {
+      window,
       keep: @keep,
       wait_for_displays: @wait_for_displays,
       wait_for_clicks: @wait_for_clicks,

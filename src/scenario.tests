@@ -11,7 +11,7 @@ fn problem(text: Str) -> Text {
 
 test "reads settings and records in any order, and skips comments" {
   scenario = parse("7 click c#1 d1 delay 2 # why\n\n  keep\t5\n3 display d1\nworkers a\nwindow 30")
-  expect scenario.window == Window { length: 30, keep: 5 }
+  expect scenario.rule == Rule { window: 30, keep: 5 }
   expect scenario.displays == [Display { time: 3, id: "d1" }]
   expect scenario.clicks == [Click { time: 7, id: "c#1", display_id: "d1", delay: 2 }]
 }
@@ -60,10 +60,10 @@ test problem {
 }
 
 test "reads each wait" {
-  expect parse("window 1\nworkers a\nwait-for-displays 0").window
-    == Window { length: 1, wait_for_displays: 0 }
-  expect parse("window 1\nworkers a\nwait-for-clicks 7").window
-    == Window { length: 1, wait_for_clicks: 7 }
+  expect parse("window 1\nworkers a\nwait-for-displays 0").rule
+    == Rule { window: 1, wait_for_displays: 0 }
+  expect parse("window 1\nworkers a\nwait-for-clicks 7").rule
+    == Rule { window: 1, wait_for_clicks: 7 }
 }
 
 test "a wait is refused for the same mistakes as keep" {
@@ -169,7 +169,7 @@ test "every line that's written is read, whatever comments and line ends are bet
   lines: [(Ticks, Line, Bool)],
 ) {
   ending = each("\n", "\r\n", "\r\r\n", "\r")
-  var plan = Scenario { window: Window { length: 1 }, workers: ["a"] }
+  var plan = Scenario { rule: Rule { window: 1 }, workers: ["a"] }
   var text = "window 1\nworkers a\n"
   for at, (time, line, has_comment) in lines {
     text.add(line.write(time, "{at}", edit plan))

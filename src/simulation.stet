@@ -77,7 +77,7 @@ fn Simulation.new(scenario: Scenario, conditions: Conditions) -> Simulation {
 
   simulation.add_host(:collector, :collector([]))
   for name in scenario.worker_names() {
-    simulation.add_host(:worker(name), :worker(Worker(scenario.window)))
+    simulation.add_host(:worker(name), :worker(Worker(scenario.rule)))
   }
 
   for stream in Stream.all {

@@ -1,6 +1,6 @@
 import random
 import sim
-import ./matching { Click, Display, Outcome, Ticks, Window }
+import ./matching { Click, Display, Outcome, Rule, Ticks }
 import ./messages { Message, TenureId }
 import ./model/inputs { chain_for }
 import ./placement { owner_of, partition_of }
@@ -15,8 +15,8 @@ fn busy_scenario(seed: Int) -> Scenario {
   var rng = random.new(seed)
   span = rng.between(10, 300)
   var plan = Scenario {
-    window: Window {
-      length: rng.below(span / 2),
+    rule: Rule {
+      window: rng.below(span / 2),
       keep: if rng.chance(0.7) { some_ticks(edit rng, span / 4) } else { none },
     },
     workers: some_workers(edit rng),
@@ -71,8 +71,8 @@ fn busy_scenario(seed: Int) -> Scenario {
 fn waiting_scenario(seed: Int) -> Scenario {
   var plan = busy_scenario(seed), rng = random.stream(seed, 3)
   choice = rng.below(4)
-  if choice != 0 { plan.window.wait_for_displays = some_wait(edit rng) }
-  if choice != 1 { plan.window.wait_for_clicks = some_wait(edit rng) }
+  if choice != 0 { plan.rule.wait_for_displays = some_wait(edit rng) }
+  if choice != 1 { plan.rule.wait_for_clicks = some_wait(edit rng) }
   plan
 }
 
@@ -124,8 +124,8 @@ fn expected_outcome(plan: Scenario, click: Click) -> Outcome {
     if display.id != click.display_id or gap < 0 { continue }
     if display.time + display.delay > (plan.deadline_of_click(click) else never_due) { continue }
     if click.time + click.delay > (plan.deadline_of_display(display) else never_due) { continue }
-    if gap <= plan.window.length { return :matched }
-    if gap - plan.window.length <= (plan.window.keep else gap) { return :late }
+    if gap <= plan.rule.window { return :matched }
+    if gap - plan.rule.window <= (plan.rule.keep else gap) { return :late }
   }
 
   :no_display
@@ -134,12 +134,12 @@ fn expected_outcome(plan: Scenario, click: Click) -> Outcome {
 const never_due = Int.max_value()
 
 fn Scenario.deadline_of_click(self, click: Click) -> Int? {
-  @window.wait_for_displays.map(wait => click.time + max(wait, click.delay))
+  @rule.wait_for_displays.map(wait => click.time + max(wait, click.delay))
 }
 
 fn Scenario.deadline_of_display(self, display: Display) -> Int? {
-  (some(keep), some(wait)) = (@window.keep, @window.wait_for_clicks) else return none
-  display.time + max(@window.length + keep + wait, display.delay)
+  (some(keep), some(wait)) = (@rule.keep, @rule.wait_for_clicks) else return none
+  display.time + max(@rule.window + keep + wait, display.delay)
 }
 
 // Says that the click mustn't be given up on while this display is on its way.
@@ -166,7 +166,7 @@ fn Simulation.expect_nothing_left_over(self, plan: Scenario) {
   }
 
   expect partitions.sorted() == List.filled_by(plan.partitions, partition => partition)
-  expect records == if plan.window.keep is none { plan.displays.size } else { 0 }
+  expect records == if plan.rule.keep is none { plan.displays.size } else { 0 }
 }
 
 test "each click gets the one verdict that a single worker would give" (seed: u32) {
@@ -200,7 +200,7 @@ test "the proof's chains come to rest with those verdicts too, in any order of s
 // This looks only at the messages between the nodes, and not at their markers.
 test "a worker gives up on a click only after it was sent every earlier display" (seed: u32) {
   var plan = some_scenario(seed, has_waits: each(false, true))
-  plan.window.keep = none  // Otherwise an earlier owner may rightly have forgotten a display.
+  plan.rule.keep = none  // Otherwise an earlier owner may rightly have forgotten a display.
 
   var seen = Set<(Address, Text)>()
   _ = run(plan, some_conditions(seed), (_, note) => {
@@ -305,7 +305,7 @@ fn Census.expect_useful_displays_kept(self, plan: Scenario) {
   gone = plan.displays.filter(display => not @displays.has(display))
   expect @displays.size + gone.size == plan.displays.size
   for display in gone {
-    if plan.window.has_wait() {
+    if plan.rule.has_wait() {
       for click in plan.clicks.filter(click => click.display_id == display.id) {
         expect @clicks[click] is :judged(_) or expected_outcome(plan, click) == :no_display
       }
@@ -313,8 +313,8 @@ fn Census.expect_useful_displays_kept(self, plan: Scenario) {
       continue
     }
 
-    expect plan.window.keep is some(keep)
-      and display.time + plan.window.length + keep
+    expect plan.rule.keep is some(keep)
+      and display.time + plan.rule.window + keep
         < earliest[partition_of(display.id, plan.partitions)]
   }
 }
@@ -363,7 +363,7 @@ const calm = Conditions { latency: 1 }
 
 test "no click is given up on before its deadline, or long after it in a calm run" (seed: u32) {
   var plan = waiting_scenario(seed)
-  plan.window.wait_for_displays = plan.window.wait_for_displays else 1000
+  plan.rule.wait_for_displays = plan.rule.wait_for_displays else 1000
   is_calm = each(false, true)
   if is_calm { plan = Scenario { ..plan, changes: [], outages: [] } }
   _ = run(plan, if is_calm { calm } else { some_conditions(seed) }, (tick, note) => {
@@ -387,9 +387,9 @@ test "with keep and both waits, a display is forgotten on time, however slow oth
   seed: u32,
 ) {
   var plan = Scenario { ..waiting_scenario(seed), changes: [], outages: [] }
-  plan.window.keep = plan.window.keep else 0
-  plan.window.wait_for_displays = plan.window.wait_for_displays else 1000
-  plan.window.wait_for_clicks = plan.window.wait_for_clicks else 1000
+  plan.rule.keep = plan.rule.keep else 0
+  plan.rule.wait_for_displays = plan.rule.wait_for_displays else 1000
+  plan.rule.wait_for_clicks = plan.rule.wait_for_clicks else 1000
   plan.displays.push(Display { time: 0, id: "slow", delay: 9000 })
   plan.clicks.push(Click { time: 0, id: "slow", display_id: "d0", delay: 9000 })
 
@@ -415,7 +415,7 @@ test "a stream with a wait never gets ahead of the clock" (seed: u32) {
     :received(_, _, receipt) = note else return
     for message in receipt.new_messages() {
       if message is :progress(_, stream, marker) | :event(_, :handed_over(stream, marker)) {
-        expect marker <= tick or not feed.has_wait(plan.window, stream)
+        expect marker <= tick or not feed.has_wait(plan.rule, stream)
       }
     }
   })
@@ -435,12 +435,7 @@ fn verdict_tick(plan: Scenario) -> Int {
 test "an unmatched click waits for a slow display or handover, and not for the stream's end" {
   click = Click { time: 100, id: "c", display_id: "absent" }
   last = Display { time: 9000, id: "last" }
-  plan = Scenario {
-    window: Window { length: 30 },
-    workers: ["ann"],
-    displays: [last],
-    clicks: [click],
-  }
+  plan = Scenario { rule: Rule { window: 30 }, workers: ["ann"], displays: [last], clicks: [click] }
 
   expect 100 < verdict_tick(plan) < 120
 
@@ -460,7 +455,7 @@ test "crashes or cuts that overlap last until the later end" {
   )
   (first, second) = each((500, 50), (100, 450))
   plan = Scenario {
-    window: Window { length: 30 },
+    rule: Rule { window: 30 },
     workers: ["ann"],
     outages: [
       Outage { time: 0, fault, duration: first },
@@ -475,7 +470,7 @@ test "crashes or cuts that overlap last until the later end" {
 test "a short crash doesn't end a longer one" {
   crash = Outage { time: 0, fault: :crash(:worker("ann")), duration: 500 }
   plan = Scenario {
-    window: Window { length: 30 },
+    rule: Rule { window: 30 },
     workers: ["ann"],
     outages: [crash, Outage { ..crash, time: 50, duration: 50 }],
   }
@@ -492,7 +487,7 @@ test "a short crash doesn't end a longer one" {
 test "a crash destroys a message that wasn't saved yet, and no other" {
   crash_tick = each(104..110)  // The click arrives at 103, and is saved at the end of 105.
   plan = Scenario {
-    window: Window { length: 30 },
+    rule: Rule { window: 30 },
     workers: ["ann"],
     outages: [Outage { time: crash_tick, fault: :crash(:worker("ann")), duration: 0 }],
     clicks: [Click { time: 100, id: "c", display_id: "absent" }],
@@ -511,7 +506,7 @@ test "any node can crash at any tick of a handover" {
   shown = [(10, "d1", 0), (12, "d2", 20)]
   clicked = [(14, "d2"), (22, "d1"), (24, "d3"), (31, "d1")]
   plan = Scenario {
-    window: Window { length: 15, keep: 10 },
+    rule: Rule { window: 15, keep: 10 },
     workers: ["ann"],
     partitions: 1,
     changes: [
@@ -738,7 +733,7 @@ test "the generated scenarios have retirements that are on time, and ones that a
 // In a calm run, ann sends the display at 25. It reaches bo at 26, who saves it at 28.
 fn handover_retiring_at(time: Int) -> Scenario {
   Scenario {
-    window: Window { length: 30 },
+    rule: Rule { window: 30 },
     workers: ["ann"],
     partitions: 1,
     changes: [Change { time: 20, workers: ["bo"] }],
@@ -812,7 +807,7 @@ test "a worker can be retired at any tick of a handover, while any node crashes"
 // A display every 10 ticks, and a click on each 3 ticks later.
 fn steady_scenario(pairs: Size, keep: Ticks?) -> Scenario {
   Scenario {
-    window: Window { length: 30, keep },
+    rule: Rule { window: 30, keep },
     workers: ["ann"],
     partitions: 1,
     displays: List.filled_by(pairs, at => Display { time: 10 * at, id: "d{at}" }),

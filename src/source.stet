@@ -1,6 +1,6 @@
 // The rules of a source, which sends one stream's records to the workers. The two sources are given
 // the same worker changes in the same order, but never wait for each other.
-import ./matching { Click, Display, Window }
+import ./matching { Click, Display, Rule }
 import ./messages { Outgoing, TenureId, TenureIds, times_sent }
 import ./placement { PartitionCount, Workers, owner_of, partition_of }
 import ./tenure { Event, Marker, Stream }
@@ -8,10 +8,10 @@ import ./tenure { Event, Marker, Stream }
 // An entry in the log that a source reads.
 pub type Entry = display(Display) | click(Click) | progress(Marker) | change(Workers)
 
-pub spec fn Entry.is_before(self, marker: Int, window: Window) -> Bool {
+pub spec fn Entry.is_before(self, marker: Int, rule: Rule) -> Bool {
   match self {
-    :display(display) => window.display_mark(display.timing()) < marker
-    :click(click) => window.click_mark(click.timing()) < marker
+    :display(display) => rule.display_mark(display.timing()) < marker
+    :click(click) => rule.click_mark(click.timing()) < marker
     :progress(_) | :change(_) => false
   }
 }

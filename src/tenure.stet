@@ -5,7 +5,7 @@
 // So the displays may be several owners ahead of the clicks, or behind them. A match is final
 // wherever the two records meet, but a tenure gives up on a record only while it has both streams.
 import ./join { Join, is_fair, times_judged }
-import ./matching { Click, Display, Timing, Verdict, Window }
+import ./matching { Click, Display, Rule, Timing, Verdict }
 
 pub type Stream = displays | clicks
 
@@ -51,16 +51,16 @@ pub type Tenure {
   pub readonly click_lane: Lane,
 }
 
-pub fn Tenure.new(window: Window, is_first: Bool) -> Tenure {
-  claim result.is_new(window, is_first)
+pub fn Tenure.new(rule: Rule, is_first: Bool) -> Tenure {
+  claim result.is_new(rule, is_first)
 
   lane = Lane { is_inherited: is_first }
-  Tenure { join: Join(window), display_lane: lane, click_lane: lane }
+  Tenure { join: Join(rule), display_lane: lane, click_lane: lane }
 }
 
-pub spec fn Tenure.is_new(self, window: Window, is_first: Bool) -> Bool {
+pub spec fn Tenure.is_new(self, rule: Rule, is_first: Bool) -> Bool {
   lane = Lane { is_inherited: is_first, marker: 0, next_owner: none }
-  @join.window == window
+  @join.rule == rule
     and @display_lane == lane
     and @click_lane == lane
     and @holds_none_of(:displays)
@@ -124,9 +124,9 @@ spec fn Effects.hands_over_when_due(self, stream: Stream, before: Lane, after: L
 }
 
 pub fn Tenure.handle(edit self, event: Event) -> Effects {
-  spec window = old @join.window
+  spec rule = old @join.rule
 
-  claim @join.window == window
+  claim @join.rule == rule
   claim @display_lane == (old @display_lane).after(:displays, event)
   claim @click_lane == (old @click_lane).after(:clicks, event)
 
@@ -143,19 +143,19 @@ pub fn Tenure.handle(edit self, event: Event) -> Effects {
   // A verdict follows the matching rule, for the displays that this tenure has.
   claim every verdict in result.verdicts {
     shown = (old self).shown(event, verdict.click.display_id)
-    verdict.outcome == window.judge(verdict.click.timing(), shown)
+    verdict.outcome == rule.judge(verdict.click.timing(), shown)
   }
 
   // No click is given up on while a handover is pending or its display could still come.
   claim every verdict in result.verdicts {
     verdict.outcome == :matched
-      or (@has_both_streams() and window.due(verdict.click.timing()) < @display_lane.marker)
+      or (@has_both_streams() and rule.due(verdict.click.timing()) < @display_lane.marker)
   }
 
   // After that, it doesn't wait.
   claim every click: Click {
     if @has_both_streams() and @join.holds(click) {
-      window.due(click.timing()) >= @display_lane.marker
+      rule.due(click.timing()) >= @display_lane.marker
     }
   }
 
@@ -165,10 +165,10 @@ pub fn Tenure.handle(edit self, event: Event) -> Effects {
       @join.displays.get(id) == shown
         or (result.handover is some(handover) and handover.displays.get(id) == shown)
         or (@has_both_streams()
-          and window.has_expired(shown, @click_lane.marker)
+          and rule.has_expired(shown, @click_lane.marker)
           and every click: Click {
-            if @join.holds(click) and (click.display_id == id or not window.has_wait()) {
-              not window.could_use(click.timing(), shown)
+            if @join.holds(click) and (click.display_id == id or not rule.has_wait()) {
+              not rule.could_use(click.timing(), shown)
             }
           })
     }
@@ -224,7 +224,7 @@ pub fn Tenure.handle(edit self, event: Event) -> Effects {
 // marker is left out, since it may be held up by a slow display, or count in other terms than the
 // clicks'.
 fn Tenure.forgetting_marker(self) -> Int {
-  if @join.window.has_wait() {
+  if @join.rule.has_wait() {
     @click_lane.marker
   } else {
     min(@display_lane.marker, @click_lane.marker)

@@ -1,4 +1,4 @@
-const window = Window { length: 30, keep: 0 }
+const rule = Rule { window: 30, keep: 0 }
 const display = Display { time: 100, id: "d" }
 const click = Click { time: 110, id: "c", display_id: "d" }
 
@@ -21,7 +21,7 @@ fn Tenure.handover_after(edit self, event: Event) -> List<Event> {
 }
 
 test "a click waits for a display that's in a slow handover, whatever the markers say" {
-  var ann = Tenure(window, true), bo = Tenure(window, false)
+  var ann = Tenure(rule, true), bo = Tenure(rule, false)
   expect ann.outcomes([:display(display)]) == []
   displays = ann.handover_after(:switched(:displays, "bo"))
   clicks = ann.handover_after(:switched(:clicks, "bo"))
@@ -32,7 +32,7 @@ test "a click waits for a display that's in a slow handover, whatever the marker
 }
 
 test "a display waits for a click that's in a slow handover, whatever the markers say" {
-  var ann = Tenure(window, true), bo = Tenure(window, false)
+  var ann = Tenure(rule, true), bo = Tenure(rule, false)
   expect bo.outcomes(ann.handover_after(:switched(:displays, "bo"))) == []
   expect bo.outcomes([:display(display), :progress(:displays, 999), :progress(:clicks, 999)]) == []
 
@@ -42,7 +42,7 @@ test "a display waits for a click that's in a slow handover, whatever the marker
 }
 
 test "an owner whose displays have left doesn't give up on the clicks that it's still sent" {
-  var ann = Tenure(window, true)
+  var ann = Tenure(rule, true)
   expect ann.outcomes([:display(display), :progress(:displays, 999)]) == []
   _ = ann.handover_after(:switched(:displays, "bo"))
   expect ann.outcomes([:click(click), :progress(:clicks, 120)]) == []
@@ -50,7 +50,7 @@ test "an owner whose displays have left doesn't give up on the clicks that it's 
 }
 
 test "an owner that's replaced before its handover arrives passes that on, with the marker" {
-  var bo = Tenure(window, false)
+  var bo = Tenure(rule, false)
   expect bo.outcomes([:progress(:displays, 120), :switched(:displays, "cy"), :display(display)])
     == []
   expect bo.handover_after(:handed_over(:displays, 101))
@@ -58,13 +58,13 @@ test "an owner that's replaced before its handover arrives passes that on, with 
 }
 
 test "the marker in a handover settles a click when the source has nothing more to say" {
-  var bo = Tenure(window, false)
+  var bo = Tenure(rule, false)
   expect bo.outcomes([:click(click), :handed_over(:displays, 111)]) == []
   expect bo.outcomes([:handed_over(:clicks, 0)]) == ["no-display"]
 }
 
 test "a late click keeps its display through a handover, long after the display's deadline" {
-  patient = Window { length: 5, keep: 10, wait_for_displays: 1000, wait_for_clicks: 0 }
+  patient = Rule { window: 5, keep: 10, wait_for_displays: 1000, wait_for_clicks: 0 }
   var ann = Tenure(patient, true), bo = Tenure(patient, false)
   unused = Display { time: 100, id: "unused" }
   expect ann.outcomes([:display(display), :display(unused), :click(click), :progress(:clicks, 116)])

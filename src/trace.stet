@@ -1,6 +1,6 @@
 // Describes what happens during a run, for an operator who wants to watch it.
 import ./feed { end_marker, has_wait }
-import ./matching { Window }
+import ./matching { Rule }
 import ./messages { Address, Message, TenureId }
 import ./node { Receipt }
 import ./tenure { Event, Marker, Stream }
@@ -15,11 +15,11 @@ pub type Note =
   | retired(Address)
 
 // Returns a line for each message in the note, or one line if it has none.
-pub fn Note.lines(self, tick: Int, window: Window) -> Text {
+pub fn Note.lines(self, tick: Int, rule: Rule) -> Text {
   match self {
     :received(from, to, receipt) => {
       receipt.new_messages()
-        .map(message => "{tick} {from.name()} > {to.name()}: {describe(message, window)}\n")
+        .map(message => "{tick} {from.name()} > {to.name()}: {describe(message, rule)}\n")
         .join("")
     }
     :skipped(from, to, repeats) => {
@@ -37,28 +37,28 @@ pub fn Note.lines(self, tick: Int, window: Window) -> Text {
   }
 }
 
-fn describe(message: Message, window: Window) -> Text {
+fn describe(message: Message, rule: Rule) -> Text {
   match message {
-    :event(tenure, event) => "{describe_event(event, window)} [{label(tenure)}]"
+    :event(tenure, event) => "{describe_event(event, rule)} [{label(tenure)}]"
     :progress(tenures, stream, marker) => {
-      "{describe_progress(stream, marker, window)} [{tenures.map(tenure => label(tenure)).join(" ")}]"
+      "{describe_progress(stream, marker, rule)} [{tenures.map(tenure => label(tenure)).join(" ")}]"
     }
     :verdict(verdict) => "{verdict.outcome.word} {verdict.click.id} {verdict.click.display_id}"
   }
 }
 
-fn describe_event(event: Event, window: Window) -> Text {
+fn describe_event(event: Event, rule: Rule) -> Text {
   match event {
     :display(display) => "display {display.id} at {display.time}"
     :click(click) => "click {click.id} on {click.display_id} at {click.time}"
-    :progress(stream, marker) => describe_progress(stream, marker, window)
+    :progress(stream, marker) => describe_progress(stream, marker, rule)
     :switched(stream, next) => "{stream.name} switch to {next}"
-    :handed_over(stream, marker) => "handover done, {describe_progress(stream, marker, window)}"
+    :handed_over(stream, marker) => "handover done, {describe_progress(stream, marker, rule)}"
   }
 }
 
-fn describe_progress(stream: Stream, marker: Marker, window: Window) -> Text {
-  if marker == end_marker and not has_wait(window, stream) {
+fn describe_progress(stream: Stream, marker: Marker, rule: Rule) -> Text {
+  if marker == end_marker and not has_wait(rule, stream) {
     "{stream.name} have ended"
   } else {
     "{stream.name} have reached {marker}"

@@ -1,19 +1,19 @@
 // The rules of a worker, which runs a tenure for each partition that it owns or is handing over.
-import ./matching { Window }
+import ./matching { Rule }
 import ./messages { Message, Outgoing, TenureId }
 import ./room { Room }
 import ./tenure { Effects, Event, Tenure }
 
 pub type Worker {
-  window: Window,
+  rule: Rule,
   pub readonly tenures: Map<TenureId, Tenure> = Map(),
   room: Room = Room(),
 }
 
-pub fn Worker.new(window: Window) -> Worker {
-  claim result.window == window and result.tenures.is_empty()
+pub fn Worker.new(rule: Rule) -> Worker {
+  claim result.rule == rule and result.tenures.is_empty()
 
-  Worker { window }
+  Worker { rule }
 }
 
 // Counts the displays and clicks that it holds.
@@ -23,20 +23,20 @@ pub fn Worker.record_count(self) -> Int {
 
 // For the claims: what an event does to the tenure with this id, and what that then sends. A tenure
 // that isn't there yet is started, and only a partition's first has no handovers to wait for.
-fn step(window: Window, held: Tenure?, id: TenureId, event: Event) -> (Tenure, List<Outgoing>)? {
-  var tenure = held else Tenure(window, is_first: id.term == 0)
+fn step(rule: Rule, held: Tenure?, id: TenureId, event: Event) -> (Tenure, List<Outgoing>)? {
+  var tenure = held else Tenure(rule, is_first: id.term == 0)
   effects = tenure.handle(event)
   (tenure, addressed(effects, id))
 }
 
 // Says that this tenure has handled the event, and is kept unless that ended it.
 spec fn Worker.has_stepped(self, before: Worker, id: TenureId, event: Event) -> Bool {
-  (tenure, _) = step(before.window, before.tenures.get(id), id, event) else return false
+  (tenure, _) = step(before.rule, before.tenures.get(id), id, event) else return false
   if tenure.is_over() { not @tenures.has(id) } else { identical(@tenures.get(id), some(tenure)) }
 }
 
 spec fn Worker.replies(self, id: TenureId, event: Event) -> [Outgoing] {
-  (_, outgoing) = step(@window, @tenures.get(id), id, event) else return []
+  (_, outgoing) = step(@rule, @tenures.get(id), id, event) else return []
   outgoing
 }
 
@@ -58,7 +58,7 @@ spec fn are_distinct(ids: [TenureId]) -> Bool {
 }
 
 pub fn Worker.handle(edit self, message: Message) -> List<Outgoing> {
-  claim @window == old @window
+  claim @rule == old @rule
   claim if message is :event(id, event) {
     @has_stepped(old self, id, event) and result == (old self).replies(id, event)
   }
@@ -80,7 +80,7 @@ pub fn Worker.handle(edit self, message: Message) -> List<Outgoing> {
 }
 
 fn Worker.handle_for_each(edit self, ids: [TenureId], event: Event) -> List<Outgoing> {
-  claim @window == old @window
+  claim @rule == old @rule
   claim every id: TenureId {
     ids.has(id) or identical(@tenures.get(id), (old @tenures).get(id))
   }
@@ -100,7 +100,7 @@ fn Worker.handle_for_each(edit self, ids: [TenureId], event: Event) -> List<Outg
 }
 
 fn Worker.handle_event(edit self, id: TenureId, event: Event) -> List<Outgoing> {
-  claim @window == old @window
+  claim @rule == old @rule
   claim @has_stepped(old self, id, event) and result == (old self).replies(id, event)
   claim every other: TenureId {
     other == id or identical(@tenures.get(other), (old @tenures).get(other))
@@ -108,7 +108,7 @@ fn Worker.handle_event(edit self, id: TenureId, event: Event) -> List<Outgoing> 
 
   if not @tenures.has(id) {
     @room.add_entry()
-    @tenures[id] = Tenure(@window, is_first: id.term == 0)
+    @tenures[id] = Tenure(@rule, is_first: id.term == 0)
   }
 
   edit tenure = @tenures[id]

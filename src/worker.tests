@@ -12,7 +12,7 @@ fn to_bo(event: Event) -> Outgoing {
 }
 
 test "a tenure's records go to the next term, and then it's dropped" {
-  var ann = Worker(Window { length: 30 })
+  var ann = Worker(Rule { window: 30 })
   expect ann.handle(:event(term(0), :display(display))) == []
   expect ann.handle(:progress(Frozen.of([term(0)]), :displays, 101)) == []
   expect ann.handle(:event(term(0), :switched(:displays, "bo")))
@@ -23,7 +23,7 @@ test "a tenure's records go to the next term, and then it's dropped" {
 }
 
 test "a worker that gets a partition back doesn't mistake its old tenure for the new one" {
-  var ann = Worker(Window { length: 30 })
+  var ann = Worker(Rule { window: 30 })
   expect ann.handle(:event(term(0), :display(display))) == []
   expect ann.handle(:event(term(2), :click(click))) == []
   expect ann.handle(:progress(Frozen.of([term(2)]), :displays, 999)) == []
@@ -75,7 +75,7 @@ test "what it costs to copy a worker depends on what it holds, and not on what i
 ) {
   set_time_limit(120s)
   var ann =
-    Worker(Window { length: 30, keep: 10, wait_for_displays: if has_wait { 50 } else { none } })
+    Worker(Rule { window: 30, keep: 10, wait_for_displays: if has_wait { 50 } else { none } })
   for round, crowd in crowds {
     time = 1000 * round
     members = List.filled_by(3000, number => {

@@ -8,11 +8,11 @@
 import ../feed { settling_marker }
 import ./flow { Flow, Sender, is_log, switch_count }
 import ../join { is_fair, times_judged }
-import ../matching { Click, Display, Timing, Verdict, Window }
+import ../matching { Click, Display, Rule, Timing, Verdict }
 import ../tenure { Event, Stream, Tenure }
 
 // All the displays, as a single worker would have them, and one partition's clicks.
-pub data Records { window: Window, shown: Map<Text, Timing>, clicks: Set<Click> }
+pub data Records { rule: Rule, shown: Map<Text, Timing>, clicks: Set<Click> }
 
 pub type Chain {
   pub readonly records: Records,
@@ -22,7 +22,7 @@ pub type Chain {
   clicks: Flow,
 }
   // Each verdict is the one that a single worker would give.
-  claim every verdict in @verdicts { is_fair(verdict, @records.window, @records.shown) }
+  claim every verdict in @verdicts { is_fair(verdict, @records.rule, @records.shown) }
 
   // Each click is in just one place: it has been judged, it's held, or it's on its way.
   claim every click: Click {
@@ -39,8 +39,8 @@ pub type Chain {
   }
 
   // The rest is what it takes to carry those three from one step to the next.
-  claim @tenure.join.window == @records.window
-  claim @displays.window == @records.window and @clicks.window == @records.window
+  claim @tenure.join.rule == @records.rule
+  claim @displays.rule == @records.rule and @clicks.rule == @records.rule
   claim every id: Text {
     if @tenure.join.displays.get(id) is some(shown) { @records.shown.get(id) == shown }
   }
@@ -55,12 +55,12 @@ pub type Chain {
   // These keep a click from waiting for ever.
   claim @displays.terms_left(@tenure.display_lane) == @clicks.terms_left(@tenure.click_lane)
   claim every click in @records.clicks {
-    @displays.will_reach(@tenure.display_lane, :displays, settling_marker(@records.window, click))
+    @displays.will_reach(@tenure.display_lane, :displays, settling_marker(@records.rule, click))
   }
 
   claim every click: Click {
     if @tenure.has_both_streams() and @tenure.join.holds(click) {
-      @records.window.due(click.timing()) >= @tenure.display_lane.marker
+      @records.rule.due(click.timing()) >= @tenure.display_lane.marker
     }
   }
 
@@ -68,13 +68,13 @@ pub type Chain {
 spec fn Chain.could_use(self, click: Click, shown: Timing) -> Bool {
   @records.clicks.has(click)
     and times_judged(@verdicts, click) == 0
-    and @records.window.could_use(click.timing(), shown)
+    and @records.rule.could_use(click.timing(), shown)
 }
 
 // `displays` and `clicks` are all that the two sources will say about the partition.
 pub fn Chain.new(records: Records, displays: [Event], clicks: [Event]) -> Chain {
-  proved require is_log(displays, :displays, records.shown, records.window)
-  proved require is_log(clicks, :clicks, records.shown, records.window)
+  proved require is_log(displays, :displays, records.shown, records.rule)
+  proved require is_log(clicks, :clicks, records.shown, records.rule)
   proved require every click in records.clicks {
     id = click.display_id
     if records.shown.get(id) is some(shown) { displays.has(:display(Display.of(id, shown))) }
@@ -86,16 +86,16 @@ pub fn Chain.new(records: Records, displays: [Event], clicks: [Event]) -> Chain 
 
   proved require switch_count(displays) == switch_count(clicks)
   proved require every click in records.clicks {
-    displays.has(:progress(:displays, settling_marker(records.window, click)))
+    displays.has(:progress(:displays, settling_marker(records.rule, click)))
   }
 
   claim identical(result.records, records)
 
   Chain {
     records,
-    tenure: Tenure(records.window, is_first: true),
-    displays: Flow { window: records.window, log: displays },
-    clicks: Flow { window: records.window, log: clicks },
+    tenure: Tenure(records.rule, is_first: true),
+    displays: Flow { rule: records.rule, log: displays },
+    clicks: Flow { rule: records.rule, log: clicks },
   }
 }
 
@@ -115,13 +115,13 @@ pub fn Chain.deliver(edit self, stream: Stream, sender: Sender) {
   }
 
   // If the tenure gave up on a click, a display that matters would be behind the displays' marker.
-  prove every verdict in effects.verdicts { is_fair(verdict, @records.window, @records.shown) } by {
+  prove every verdict in effects.verdicts { is_fair(verdict, @records.rule, @records.shown) } by {
     click = verdict.click
     prove times_judged(effects.verdicts, click) > 0
     prove @records.clicks.has(click) and times_judged(@verdicts, click) == 0
     if verdict.outcome != :matched
         and @records.shown.get(click.display_id) is some(shown)
-        and @records.window.display_mark(shown) <= @records.window.due(click.timing()) {
+        and @records.rule.display_mark(shown) <= @records.rule.due(click.timing()) {
       display = Display.of(click.display_id, shown)
       prove not @displays.log.has(:display(display))
       prove @displays.copies(:display(display)) == 0
@@ -140,7 +140,7 @@ pub fn Chain.deliver(edit self, stream: Stream, sender: Sender) {
     if @records.shown.get(click.display_id) is some(shown) {
       prove (old self).could_use(click, shown)
       if @tenure.has_both_streams()
-          and @records.window.has_expired(shown, @tenure.click_lane.marker) {
+          and @records.rule.has_expired(shown, @tenure.click_lane.marker) {
         prove not @clicks.log.has(:click(click))
         prove @tenure.join.holds(click)
       }
@@ -157,7 +157,7 @@ pub fn Chain.start_next_term(edit self) {
   claim identical(@records, old @records)
 
   if not @tenure.is_over() { return }
-  @tenure = Tenure(@records.window, is_first: false)
+  @tenure = Tenure(@records.rule, is_first: false)
   @displays.incoming = replace(edit @displays.outgoing, [])
   @clicks.incoming = replace(edit @clicks.outgoing, [])
 }
@@ -187,7 +187,7 @@ pub proof fn nothing_is_pending(chain: Chain, click: Click) {
 
   claim if chain.records.shown.get(click.display_id) is some(shown)
       and chain.could_use(click, shown)
-      and chain.records.window.display_mark(shown) < chain.tenure.display_lane.marker {
+      and chain.records.rule.display_mark(shown) < chain.tenure.display_lane.marker {
     chain.tenure.join.displays.get(click.display_id) == shown
   }
 }

@@ -26,7 +26,7 @@ test "a chain comes to rest, whichever steps it takes first" (steps: List<Step>)
   slow = Click { time: 135, id: "slow", display_id: "d" }
   var chain = Chain(
     Records {
-      window: Window { length: 30, keep: 10 },
+      rule: Rule { window: 30, keep: 10 },
       shown: Map.of_pairs([("d", Timing { time: 100 })]),
       clicks: Set.of([stray, prompt, slow]),
     },

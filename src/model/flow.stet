@@ -1,5 +1,5 @@
 // One stream's events on their way to and from a tenure, for the proof in chain.stet.
-import ../matching { Timing, Window }
+import ../matching { Rule, Timing }
 import ../tenure { Event, Lane, Marker, Stream }
 
 pub type Sender = source | previous_owner
@@ -8,7 +8,7 @@ pub type Sender = source | previous_owner
 type DisplayTimes = Map<Text, Timing>
 
 pub data Flow {
-  window: Window,              // which says what the markers count in
+  rule: Rule,                  // which says what the markers count in
   log: List<Event>,            // from the source, to this tenure and then the later ones
   incoming: List<Event> = [],  // from the previous tenure
   outgoing: List<Event> = [],  // to the next one
@@ -30,25 +30,25 @@ spec fn ends_handover(event: Event, stream: Stream) -> Bool {
   event is :handed_over(of, _) and of == stream
 }
 
-spec fn is_before(event: Event, marker: Int, window: Window) -> Bool {
+spec fn is_before(event: Event, marker: Int, rule: Rule) -> Bool {
   match event {
-    :display(display) => window.display_mark(display.timing()) < marker
-    :click(click) => window.click_mark(click.timing()) < marker
+    :display(display) => rule.display_mark(display.timing()) < marker
+    :click(click) => rule.click_mark(click.timing()) < marker
     else => false
   }
 }
 
 // Says that no record comes after a marker that has passed it.
-pub spec fn has_safe_markers(log: [Event], window: Window) -> Bool {
+pub spec fn has_safe_markers(log: [Event], rule: Rule) -> Bool {
   every later in 0..log.size {
     every at in 0..later {
-      if log[at] is :progress(_, marker) { not is_before(log[later], marker, window) }
+      if log[at] is :progress(_, marker) { not is_before(log[later], marker, rule) }
     }
   }
 }
 
-pub spec fn is_log(log: [Event], stream: Stream, shown: DisplayTimes, window: Window) -> Bool {
-  has_safe_markers(log, window) and every event in log { is_from_source(event, stream, shown) }
+pub spec fn is_log(log: [Event], stream: Stream, shown: DisplayTimes, rule: Rule) -> Bool {
+  has_safe_markers(log, rule) and every event in log { is_from_source(event, stream, shown) }
 }
 
 spec fn is_handover(events: [Event], stream: Stream, shown: DisplayTimes) -> Bool {
@@ -70,13 +70,13 @@ spec fn Flow.marker(self, lane: Lane) -> Int {
 
 // Says that the lane is right about what's still to come to it.
 pub spec fn Flow.feeds(self, lane: Lane, stream: Stream, shown: DisplayTimes) -> Bool {
-  is_log(@log, stream, shown, @window)
+  is_log(@log, stream, shown, @rule)
     and (if lane.is_inherited {
       @incoming.is_empty()
     } else {
       is_handover(@incoming, stream, shown)
     })
-    and every event in @log { not is_before(event, @marker(lane), @window) }
+    and every event in @log { not is_before(event, @marker(lane), @rule) }
 }
 
 // Says that a handover has left, with the lane's marker, if and only if the lane is over.
@@ -116,7 +116,7 @@ pub fn Flow.next_event(
   shown: DisplayTimes,
 ) -> Event? {
   proved require @feeds(lane, stream, shown)
-  claim @window == old @window and @outgoing == old @outgoing
+  claim @rule == old @rule and @outgoing == old @outgoing
   claim every event: Event {
     @copies(event) + Int(result == event) == (old self).copies(event)
   }

@@ -86,10 +86,10 @@ spec fn is_genuine(event: Event, scenario: Scenario, stream: Stream) -> Bool {
 fn events_for(scenario: Scenario, stream: Stream, partition: Size) -> List<Event> {
   require partition < scenario.partitions
 
-  claim has_safe_markers(result, scenario.window)
+  claim has_safe_markers(result, scenario.rule)
   claim if stream == :displays {
     every click in scenario.clicks {
-      result.has(:progress(stream, settling_marker(scenario.window, click)))
+      result.has(:progress(stream, settling_marker(scenario.rule, click)))
     }
   }
 
@@ -130,11 +130,11 @@ fn events_for(scenario: Scenario, stream: Stream, partition: Size) -> List<Event
     invariant every event in events { is_genuine(event, scenario, stream) }
     invariant every event in events {
       if event is :progress(_, marker) {
-        every later in at..log.size { not log[later].entry.is_before(marker, scenario.window) }
+        every later in at..log.size { not log[later].entry.is_before(marker, scenario.rule) }
       }
     }
 
-    invariant has_safe_markers(events, scenario.window)
+    invariant has_safe_markers(events, scenario.rule)
     invariant every marker: Marker {
       events.count_of(:progress(stream, marker)) == times_logged(log[..at], :progress(marker))
     }
@@ -166,7 +166,7 @@ fn events_for(scenario: Scenario, stream: Stream, partition: Size) -> List<Event
 pub fn chain_for(scenario: Scenario, partition: Size) -> Chain {
   require partition < scenario.partitions
   proved require scenario.has_unique_ids()
-  claim result.records.window == scenario.window
+  claim result.records.rule == scenario.rule
   claim every display: Display {
     (result.records.shown.get(display.id) == display.timing()) == scenario.displays.has(display)
   }
@@ -180,7 +180,7 @@ pub fn chain_for(scenario: Scenario, partition: Size) -> Chain {
     click => partition_of(click.display_id, scenario.partitions) == partition
   )
   records = Records {
-    window: scenario.window,
+    rule: scenario.rule,
     shown: display_times(scenario.displays),
     clicks: Set.of(clicks),
   }
