@@ -18,7 +18,7 @@ type Arrival { timing: Timing, entry: Entry }
     :progress(_) | :change(_) => false
   }
 
-pub fn has_wait(rule: Rule, stream: Stream) -> Bool {
+pub fn has_wait_for(rule: Rule, stream: Stream) -> Bool {
   match stream {
     :displays => rule.wait_for_displays is not none
     :clicks => rule.wait_for_clicks is not none
@@ -73,7 +73,7 @@ pub fn log_of(scenario: Scenario, stream: Stream) -> List<Timed> {
 
   // A stream either ends, or passes each of the other's deadlines and never gets ahead of the
   // clock.
-  claim if has_wait(scenario.rule, stream) {
+  claim if has_wait_for(scenario.rule, stream) {
     keeps_time(result, ticks_past_deadlines(scenario, stream))
   } else {
     times_logged(result, :progress(end_marker)) > 0
@@ -96,7 +96,7 @@ pub fn log_of(scenario: Scenario, stream: Stream) -> List<Timed> {
   claim entries_of(changes_in(result)) == as_entries(in_order(scenario.changes))
 
   records = arrivals(scenario, stream)
-  marked = if has_wait(scenario.rule, stream) {
+  marked = if has_wait_for(scenario.rule, stream) {
     with_clock(records, ticks_past_deadlines(scenario, stream))
   } else {
     with_markers(records)

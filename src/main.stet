@@ -59,7 +59,7 @@ fn checked_report(plan: Scenario, take verdicts: List<Verdict>) -> Report? {
 
   // Its outcome follows the matching rule, for the display that it names.
   claim if result is some(checked) {
-    shown = matching.display_times(plan.displays)
+    shown = matching.display_timings(plan.displays)
     every verdict in checked.verdicts { is_fair(verdict, plan.rule, shown) }
   }
 

@@ -34,7 +34,7 @@ pub data Rule {
   wait_for_clicks: Ticks? = none,
 }
 
-pub fn Rule.has_wait(self) -> Bool {
+pub fn Rule.has_any_wait(self) -> Bool {
   @wait_for_displays is not none or @wait_for_clicks is not none
 }
 
@@ -103,16 +103,14 @@ pub fn Rule.judge(self, clicked: Timing, shown: Timing?) -> Outcome {
 }
 
 // Decides it for records that meet.
-fn Rule.judge_by_time(self, clicked: Ticks, shown: Ticks?) -> Outcome {
-  claim (result == :matched) == (shown is some(time) and time <= clicked <= time + @window)
+fn Rule.judge_by_time(self, clicked: Ticks, shown: Ticks) -> Outcome {
+  claim (result == :matched) == (shown <= clicked <= shown + @window)
   claim (result == :late)
-    == (shown is some(time)
-      and clicked > time + @window
-      and (if @keep is some(keep) { clicked <= time + @window + keep }))
+    == (clicked > shown + @window
+      and (if @keep is some(keep) { clicked <= shown + @window + keep }))
 
-  time = shown else return :no_display
-  if clicked < time or @has_forgotten(time, clicked) { return :no_display }
-  if clicked - time <= @window { :matched } else { :late }
+  if clicked < shown or @has_forgotten(shown, clicked) { return :no_display }
+  if clicked - shown <= @window { :matched } else { :late }
 }
 
 // A stream's markers count in the records' times, or in their arrivals if the stream has a wait.
@@ -194,7 +192,7 @@ pub spec fn have_unique_ids(displays: [Display]) -> Bool {
 }
 
 // Returns each display's timing, by its id.
-pub fn display_times(displays: [Display]) -> Map<Text, Timing> {
+pub fn display_timings(displays: [Display]) -> Map<Text, Timing> {
   claim every id, shown in result { displays.has(Display.of(id, shown)) }
   claim if have_unique_ids(displays) {
     every display in displays { result.get(display.id) == display.timing() }
@@ -209,10 +207,10 @@ pub fn join_on_one_worker(rule: Rule, displays: [Display], clicks: [Click]) -> L
   claim every at, click in clicks {
     result[at].click == click
       and result[at].outcome
-        == rule.judge(click.timing(), display_times(displays).get(click.display_id))
+        == rule.judge(click.timing(), display_timings(displays).get(click.display_id))
   }
 
-  shown = display_times(displays)
+  shown = display_timings(displays)
   clicks.map(click => Verdict {
     click,
     outcome: rule.judge(click.timing(), shown.get(click.display_id)),

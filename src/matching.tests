@@ -5,7 +5,7 @@ test "both ends of the window match" {
   expect rule.judge_by_time(130, 100) == :matched
   expect rule.judge_by_time(131, 100) == :late
   expect rule.judge_by_time(max_ticks, 100) == :late
-  expect rule.judge_by_time(100, none) == :no_display
+  expect rule.judge(Timing { time: 100 }, none) == :no_display
 }
 
 test "a click is late only while its display is kept" {

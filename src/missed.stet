@@ -1,5 +1,5 @@
 // What the waits cost. This is hindsight, so it uses the whole scenario, as no node could.
-import ./matching { Click, Rule, Ticks, Timing, display_times }
+import ./matching { Click, Rule, Ticks, Timing, display_timings }
 import ./scenario { Scenario }
 import ./tenure { Stream }
 
@@ -45,7 +45,7 @@ fn miss_of(rule: Rule, click: Click, shown: Timing?) -> Miss? {
 // Returns the misses in order of their clicks' times, and then their ids.
 pub fn misses_in(plan: Scenario) -> List<Miss> {
   claim is_permutation(result, plan.clicks.filter_map(click => {
-    miss_of(plan.rule, click, display_times(plan.displays).get(click.display_id))
+    miss_of(plan.rule, click, display_timings(plan.displays).get(click.display_id))
   }))
 
   claim every at in 1..result.size {
@@ -53,7 +53,7 @@ pub fn misses_in(plan: Scenario) -> List<Miss> {
     a.time < b.time or (a.time == b.time and a.id <= b.id)
   }
 
-  shown = display_times(plan.displays)
+  shown = display_timings(plan.displays)
   var misses =
     plan.clicks.filter_map(click => miss_of(plan.rule, click, shown.get(click.display_id)))
   misses.sort_by(miss => (miss.click.time, miss.click.id[..]))

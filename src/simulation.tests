@@ -305,7 +305,7 @@ fn Census.expect_useful_displays_kept(self, plan: Scenario) {
   gone = plan.displays.filter(display => not @displays.has(display))
   expect @displays.size + gone.size == plan.displays.size
   for display in gone {
-    if plan.rule.has_wait() {
+    if plan.rule.has_any_wait() {
       for click in plan.clicks.filter(click => click.display_id == display.id) {
         expect @clicks[click] is :judged(_) or expected_outcome(plan, click) == :no_display
       }
@@ -415,7 +415,7 @@ test "a stream with a wait never gets ahead of the clock" (seed: u32) {
     :received(_, _, receipt) = note else return
     for message in receipt.new_messages() {
       if message is :progress(_, stream, marker) | :event(_, :handed_over(stream, marker)) {
-        expect marker <= tick or not feed.has_wait(plan.rule, stream)
+        expect marker <= tick or not feed.has_wait_for(plan.rule, stream)
       }
     }
   })

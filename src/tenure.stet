@@ -167,7 +167,7 @@ pub fn Tenure.handle(edit self, event: Event) -> Effects {
         or (@has_both_streams()
           and rule.has_expired(shown, @click_lane.marker)
           and every click: Click {
-            if @join.holds(click) and (click.display_id == id or not rule.has_wait()) {
+            if @join.holds(click) and (click.display_id == id or not rule.has_any_wait()) {
               not rule.could_use(click.timing(), shown)
             }
           })
@@ -224,7 +224,7 @@ pub fn Tenure.handle(edit self, event: Event) -> Effects {
 // marker is left out, since it may be held up by a slow display, or count in other terms than the
 // clicks'.
 fn Tenure.forgetting_marker(self) -> Int {
-  if @join.rule.has_wait() {
+  if @join.rule.has_any_wait() {
     @click_lane.marker
   } else {
     min(@display_lane.marker, @click_lane.marker)

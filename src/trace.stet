@@ -1,5 +1,5 @@
 // Describes what happens during a run, for an operator who wants to watch it.
-import ./feed { end_marker, has_wait }
+import ./feed { end_marker, has_wait_for }
 import ./matching { Rule }
 import ./messages { Address, Message, TenureId }
 import ./node { Receipt }
@@ -58,7 +58,7 @@ fn describe_event(event: Event, rule: Rule) -> Text {
 }
 
 fn describe_progress(stream: Stream, marker: Marker, rule: Rule) -> Text {
-  if marker == end_marker and not has_wait(rule, stream) {
+  if marker == end_marker and not has_wait_for(rule, stream) {
     "{stream.name} have ended"
   } else {
     "{stream.name} have reached {marker}"

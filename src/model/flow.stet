@@ -5,7 +5,7 @@ import ../tenure { Event, Lane, Marker, Stream }
 pub type Sender = source | previous_owner
 
 // The timing of each of the partition's displays, by its id.
-type DisplayTimes = Map<Text, Timing>
+type DisplayTimings = Map<Text, Timing>
 
 pub data Flow {
   rule: Rule,                  // which says what the markers count in
@@ -14,7 +14,7 @@ pub data Flow {
   outgoing: List<Event> = [],  // to the next one
 }
 
-spec fn is_record(event: Event, stream: Stream, shown: DisplayTimes) -> Bool {
+spec fn is_record(event: Event, stream: Stream, shown: DisplayTimings) -> Bool {
   match event {
     :display(display) => stream == :displays and shown.get(display.id) == display.timing()
     :click(_) => stream == :clicks
@@ -22,7 +22,7 @@ spec fn is_record(event: Event, stream: Stream, shown: DisplayTimes) -> Bool {
   }
 }
 
-spec fn is_from_source(event: Event, stream: Stream, shown: DisplayTimes) -> Bool {
+spec fn is_from_source(event: Event, stream: Stream, shown: DisplayTimings) -> Bool {
   is_record(event, stream, shown) or (event is :progress(of, _) | :switched(of, _) and of == stream)
 }
 
@@ -47,11 +47,11 @@ pub spec fn has_safe_markers(log: [Event], rule: Rule) -> Bool {
   }
 }
 
-pub spec fn is_log(log: [Event], stream: Stream, shown: DisplayTimes, rule: Rule) -> Bool {
+pub spec fn is_log(log: [Event], stream: Stream, shown: DisplayTimings, rule: Rule) -> Bool {
   has_safe_markers(log, rule) and every event in log { is_from_source(event, stream, shown) }
 }
 
-spec fn is_handover(events: [Event], stream: Stream, shown: DisplayTimes) -> Bool {
+spec fn is_handover(events: [Event], stream: Stream, shown: DisplayTimings) -> Bool {
   events.size > 0
     and ends_handover(events[events.size - 1], stream)
     and every at in 0..events.size - 1 { is_record(events[at], stream, shown) }
@@ -69,7 +69,7 @@ spec fn Flow.marker(self, lane: Lane) -> Int {
 }
 
 // Says that the lane is right about what's still to come to it.
-pub spec fn Flow.feeds(self, lane: Lane, stream: Stream, shown: DisplayTimes) -> Bool {
+pub spec fn Flow.feeds(self, lane: Lane, stream: Stream, shown: DisplayTimings) -> Bool {
   is_log(@log, stream, shown, @rule)
     and (if lane.is_inherited {
       @incoming.is_empty()
@@ -80,7 +80,7 @@ pub spec fn Flow.feeds(self, lane: Lane, stream: Stream, shown: DisplayTimes) ->
 }
 
 // Says that a handover has left, with the lane's marker, if and only if the lane is over.
-pub spec fn Flow.drains(self, lane: Lane, stream: Stream, shown: DisplayTimes) -> Bool {
+pub spec fn Flow.drains(self, lane: Lane, stream: Stream, shown: DisplayTimings) -> Bool {
   if lane.is_over() {
     is_handover(@outgoing, stream, shown) and @outgoing.last() == :handed_over(stream, lane.marker)
   } else {
@@ -113,7 +113,7 @@ pub fn Flow.next_event(
   sender: Sender,
   lane: Lane,
   stream: Stream,
-  shown: DisplayTimes,
+  shown: DisplayTimings,
 ) -> Event? {
   proved require @feeds(lane, stream, shown)
   claim @rule == old @rule and @outgoing == old @outgoing

@@ -2,7 +2,7 @@
 import ../feed {
   Timed, as_entries, changes_in, entries_of, settling_marker, times_given, times_logged,
 }
-import ../matching { Click, Display, display_times }
+import ../matching { Click, Display, display_timings }
 import ../messages { Outgoing, TenureId, times_sent }
 import ../placement { owner_of, partition_of }
 import ../scenario { Scenario, in_order }
@@ -181,7 +181,7 @@ pub fn chain_for(scenario: Scenario, partition: Size) -> Chain {
   )
   records = Records {
     rule: scenario.rule,
-    shown: display_times(scenario.displays),
+    shown: display_timings(scenario.displays),
     clicks: Set.of(clicks),
   }
 
