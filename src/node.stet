@@ -63,7 +63,7 @@ pub fn Node.new(address: Address, role: Role) -> Node {
 pub fn Node.next_entry(self) -> Size { @state.entries_read + @unsaved_entries }
 
 // The number of the first message that it doesn't have from this peer, saved or unsaved.
-fn Node.next_number_from(self, peer: Address) -> Size {
+fn Node.next_number_from(self, peer: Address) -> Int {
   @state.received_from(peer) + (@unsaved_messages.get(peer) else 0)
 }
 
