@@ -5,156 +5,14 @@ import ./messages { Message, TenureId }
 import ./model/inputs { chain_for }
 import ./placement { owner_of, partition_of }
 import ./retirement { Holdup }
+import ./runs/generators {
+  busy_scenario, calm, retiring_scenario, some_conditions, some_scenario, waiting_scenario,
+}
+import ./runs/plain_join {
+  deadline_of_click, deadline_of_display, expect_one_right_verdict_each, expected_outcome,
+  waits_for,
+}
 import ./scenario { Change, Fault }
-
-const names = ["ann", "bo", "cy", "di"]
-
-// Makes a scenario in which records, windows and changes are close enough to get in each other's
-// way.
-fn busy_scenario(seed: Int) -> Scenario {
-  var rng = random.new(seed)
-  span = rng.between(10, 300)
-  var plan = Scenario {
-    rule: Rule {
-      window: rng.below(span / 2),
-      keep: if rng.chance(0.7) { some_ticks(edit rng, span / 4) } else { none },
-    },
-    workers: some_workers(edit rng),
-    partitions: rng.between(1, 5),
-  }
-
-  for _ in 0..rng.below(7) {
-    plan.changes.push(Change {
-      time: rng.below(span),
-      workers: some_workers(edit rng),
-      display_lag: some_ticks(edit rng, span),
-      click_lag: some_ticks(edit rng, span),
-    })
-  }
-
-  nodes = (plan.worker_names().keys() + ["displays", "clicks", "collector"]).map(
-    name => Address.of_name(name)
-  )
-  for _ in 0..rng.below(20) {
-    pair = rng.sample(nodes, 2)
-    fault: Fault = if rng.chance(0.7) { :crash(pair[0]) } else { :cut(pair[0], pair[1]) }
-    plan.outages.push(Outage {
-      time: rng.below(2 * span),
-      fault,
-      duration: some_ticks(edit rng, span),
-    })
-  }
-
-  ids = rng.between(1, 20)
-  for number in 0..ids {
-    if rng.chance(0.2) { continue }
-    plan.displays.push(Display {
-      time: rng.below(span),
-      id: "d{number}",
-      delay: some_ticks(edit rng, span),
-    })
-  }
-
-  for number in 0..rng.below(40) {
-    plan.clicks.push(Click {
-      time: rng.below(span),
-      id: "c{number}",
-      display_id: "d{rng.below(ids)}",
-      delay: some_ticks(edit rng, span),
-    })
-  }
-
-  plan
-}
-
-// The same scenario, with one wait or both.
-fn waiting_scenario(seed: Int) -> Scenario {
-  var plan = busy_scenario(seed), rng = random.stream(seed, 3)
-  choice = rng.below(4)
-  if choice != 0 { plan.rule.wait_for_displays = some_wait(edit rng) }
-  if choice != 1 { plan.rule.wait_for_clicks = some_wait(edit rng) }
-  plan
-}
-
-fn some_wait(edit rng: random.Rng) -> Int {
-  rng.below(if rng.chance(0.7) { 10 } else { 200 })
-}
-
-fn some_scenario(seed: Int, has_waits: Bool) -> Scenario {
-  if has_waits { waiting_scenario(seed) } else { busy_scenario(seed) }
-}
-
-// A scenario that also retires each worker that leaves, often before it can have handed over.
-fn retiring_scenario(seed: Int) -> Scenario {
-  var rng = random.stream(seed, 4)
-  var plan = some_scenario(seed, has_waits: rng.chance(0.5))
-  for name in plan.worker_names() {
-    var left_at: Int? = none, was_listed = plan.workers.has(name)
-    for change in plan.changes.sorted_by(change => change.time) {
-      if was_listed { left_at = change.time }
-      was_listed = change.workers.has(name)
-    }
-
-    if not was_listed and left_at is some(time) {
-      plan.retirements[name] = time + rng.below(if rng.chance(0.5) { 30 } else { 1500 })
-    }
-  }
-
-  plan
-}
-
-fn some_ticks(edit rng: random.Rng, limit: Int) -> Int {
-  if rng.chance(0.6) { 0 } else { rng.below(limit) }
-}
-
-fn some_workers(edit rng: random.Rng) -> List<Text> {
-  count = rng.between(1, 3)
-  rng.sample(names, count).map(name => "{name}")
-}
-
-fn some_conditions(seed: Int) -> Conditions {
-  var rng = random.stream(seed, 1)
-  Conditions { seed, latency: rng.between(1, 30), loss: rng.below(60), repeat: rng.below(101) }
-}
-
-// The model: a single worker that looks through every display. It shares no code with the program.
-fn expected_outcome(plan: Scenario, click: Click) -> Outcome {
-  for display in plan.displays {
-    gap = click.time - display.time
-    if display.id != click.display_id or gap < 0 { continue }
-    if display.time + display.delay > (plan.deadline_of_click(click) else never_due) { continue }
-    if click.time + click.delay > (plan.deadline_of_display(display) else never_due) { continue }
-    if gap <= plan.rule.window { return :matched }
-    if gap - plan.rule.window <= (plan.rule.keep else gap) { return :late }
-  }
-
-  :no_display
-}
-
-const never_due = Int.max_value()
-
-fn Scenario.deadline_of_click(self, click: Click) -> Int? {
-  @rule.wait_for_displays.map(wait => click.time + max(wait, click.delay))
-}
-
-fn Scenario.deadline_of_display(self, display: Display) -> Int? {
-  (some(keep), some(wait)) = (@rule.keep, @rule.wait_for_clicks) else return none
-  display.time + max(@rule.window + keep + wait, display.delay)
-}
-
-// Says that the click mustn't be given up on while this display is on its way.
-fn Scenario.waits_for(self, click: Click, display: Display) -> Bool {
-  deadline = @deadline_of_click(click) else return display.time <= click.time
-  display.time + display.delay <= deadline
-}
-
-fn expect_one_right_verdict_each(plan: Scenario, verdicts: [Verdict]) {
-  expect verdicts.size == plan.clicks.size
-  for click in plan.clicks {
-    expect verdicts.filter(verdict => verdict.click.id == click.id)
-      == [Verdict { click, outcome: expected_outcome(plan, click) }]
-  }
-}
 
 // At the end, each partition has one tenure, and it holds only displays that are kept for ever.
 fn Simulation.expect_nothing_left_over(self, plan: Scenario) {
@@ -211,7 +69,7 @@ test "a worker gives up on a click only after it was sent every earlier display"
         partition = partition_of(verdict.click.display_id, plan.partitions)
         for display in plan.displays {
           is_relevant = partition_of(display.id, plan.partitions) == partition
-            and plan.waits_for(verdict.click, display)
+            and waits_for(plan, verdict.click, display)
           if is_relevant { expect seen.has((from, display.id)) }
         }
       }
@@ -326,7 +184,7 @@ fn Census.expect_nothing_pending_for(self, click: Click, before: Census, plan: S
   expect not @awaiting_handover.has(judge)
   expect not @unfinished.any(id => id.partition == judge.partition and id.term < judge.term)
   for display, place in before.displays {
-    if not plan.waits_for(click, display)
+    if not waits_for(plan, click, display)
         or partition_of(display.id, plan.partitions) != judge.partition {
       continue
     }
@@ -359,8 +217,6 @@ fn Simulation.expect_every_action_safe(edit self, plan: Scenario) {
   }
 }
 
-const calm = Conditions { latency: 1 }
-
 test "no click is given up on before its deadline, or long after it in a calm run" (seed: u32) {
   var plan = waiting_scenario(seed)
   plan.rule.wait_for_displays = plan.rule.wait_for_displays else 1000
@@ -376,7 +232,7 @@ test "no click is given up on before its deadline, or long after it in a calm ru
         expect not is_calm
           or tick <= max(click.time + click.delay, display.time + display.delay) + 30
       } else {
-        deadline = plan.deadline_of_click(click) else panic("there's a wait")
+        deadline = deadline_of_click(plan, click) else panic("there's a wait")
         expect deadline < tick and (not is_calm or tick <= deadline + 30)
       }
     }
@@ -397,11 +253,11 @@ test "with keep and both waits, a display is forgotten on time, however slow oth
   while simulation.step((_, _) => {}) {
     for display, place in before.displays {
       if place is not :held_by(_) { continue }
-      deadline = plan.deadline_of_display(display) else panic("there's a wait")
+      deadline = deadline_of_display(plan, display) else panic("there's a wait")
       in_time = plan.clicks.filter(
         click => click.display_id == display.id and click.time + click.delay <= deadline
       )
-      last = in_time.filter_map(click => plan.deadline_of_click(click)).max() else deadline
+      last = in_time.filter_map(click => deadline_of_click(plan, click)).max() else deadline
       expect simulation.now <= max(deadline, last) + 30
     }
 
@@ -424,7 +280,7 @@ test "a stream with a wait never gets ahead of the clock" (seed: u32) {
 // Returns the tick at which the collector hears of the one click.
 fn verdict_tick(plan: Scenario) -> Int {
   var ticks = List<Int>()
-  _ = run(plan, Conditions { latency: 1 }, (tick, note) => {
+  _ = run(plan, calm, (tick, note) => {
     if note is :received(_, :collector, _) { ticks.push(tick) }
   })
 
@@ -494,7 +350,7 @@ test "a crash destroys a message that wasn't saved yet, and no other" {
   }
 
   var arrivals = 0
-  _ = run(plan, Conditions { latency: 1 }, (_, note) => {
+  _ = run(plan, calm, (_, note) => {
     :received(_, _, receipt) = note else return
     arrivals += receipt.new_messages().count(message => message is :event(_, :click(_)))
   })
@@ -558,7 +414,7 @@ test "each of the generated waits costs matches and late clicks" {
       outcome = expected_outcome(busy_scenario(seed), click)
       if expected_outcome(plan, click) == outcome { continue }
       is_display_slow = plan.displays.any(
-        display => display.id == click.display_id and not plan.waits_for(click, display)
+        display => display.id == click.display_id and not waits_for(plan, click, display)
       )
       counts.increment((outcome, is_display_slow))
     }
