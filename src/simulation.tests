@@ -5,6 +5,7 @@ import ./messages { Message, TenureId }
 import ./model/inputs { chain_for }
 import ./placement { owner_of, partition_of }
 import ./retirement { Holdup }
+import ./runs/census { Census, expect_every_action_safe, expect_nothing_left_over }
 import ./runs/generators {
   busy_scenario, calm, retiring_scenario, some_conditions, some_scenario, waiting_scenario,
 }
@@ -14,25 +15,43 @@ import ./runs/plain_join {
 }
 import ./scenario { Change, Fault }
 
-// At the end, each partition has one tenure, and it holds only displays that are kept for ever.
-fn Simulation.expect_nothing_left_over(self, plan: Scenario) {
-  var partitions = List<Int>(), records = 0
-  for _, host in @hosts {
-    :worker(worker) = host.node.state.role else continue
-    for id, _ in worker.tenures { partitions.push(id.partition) }
-    records += worker.record_count()
-  }
+// A run that a test takes one action at a time, so that it can look at the nodes in between.
+pub type Probe { simulation: Simulation }
 
-  expect partitions.sorted() == List.filled_by(plan.partitions, partition => partition)
-  expect records == if plan.rule.keep is none { plan.displays.size } else { 0 }
+pub fn Probe.new(plan: Scenario, conditions: Conditions) -> Probe {
+  Probe { simulation: Simulation(plan, conditions) }
+}
+
+pub fn Probe.step(edit self) -> Bool {
+  @simulation.step((_, _) => {})
+}
+
+pub fn Probe.now(self) -> Int { @simulation.now }
+pub fn Probe.verdicts(self) -> List<Verdict> { @simulation.verdicts() }
+pub fn Probe.departures(self) -> [Departure] { @simulation.departures }
+
+// These leave out the workers that have been retired.
+pub fn Probe.addresses(self) -> List<Address> { @simulation.hosts.keys() }
+pub fn Probe.node(self, address: Address) -> read Node { @simulation.hosts[address].node }
+pub fn Probe.is_retired(self, address: Address) -> Bool { @simulation.is_retired(address) }
+
+// Returns the part of a node's log that it hasn't acted on.
+pub fn Probe.unread(self, address: Address) -> [Timed] {
+  host = @simulation.hosts[address]
+  host.log[host.node.state.entries_read..]
+}
+
+// Returns the worker that the next action is about, if that's the start of its booked tick.
+pub fn Probe.retiring_next(self) -> Address? {
+  if @simulation.agenda.peek()?.action is some(:retire(worker)) { worker } else { none }
 }
 
 test "each click gets the one verdict that a single worker would give" (seed: u32) {
   plan = some_scenario(seed, has_waits: each(false, true))
-  var simulation = Simulation(plan, some_conditions(seed))
-  simulation.run_to_end((_, _) => {})
-  expect_one_right_verdict_each(plan, simulation.verdicts())
-  simulation.expect_nothing_left_over(plan)
+  var probe = Probe(plan, some_conditions(seed))
+  while probe.step() {}
+  expect_one_right_verdict_each(plan, probe.verdicts())
+  expect_nothing_left_over(probe, plan)
 }
 
 // The proof's chain and the simulation are put together separately, from the same parts.
@@ -77,146 +96,6 @@ test "a worker gives up on a click only after it was sent every earlier display"
   })
 }
 
-type Place = unread | sent_to(TenureId) | held_by(TenureId) | judged(Outcome)
-
-// Where everything is between two actions. It reads no marker, so it can't share their mistakes.
-type Census {
-  displays: Map<Display, Place> = Map(),
-  clicks: Map<Click, Place> = Map(),
-  unfinished: Set<TenureId> = Set(),  // running, or with events still to come
-  awaiting_handover: Set<TenureId> = Set(),
-}
-
-fn Census.add_display(edit self, display: Display, place: Place) {
-  expect @displays.put(display, place) is none
-}
-
-fn Census.add_click(edit self, click: Click, place: Place) {
-  expect @clicks.put(click, place) is none
-}
-
-fn Census.add_role(edit self, role: Role) {
-  match role {
-    :source(source) => for route in source.routes { @unfinished.add(route.tenure) }
-    :worker(worker) => for id, tenure in worker.tenures {
-      @unfinished.add(id)
-      for name, shown in tenure.join.displays {
-        @add_display(Display.of(name, shown), :held_by(id))
-      }
-
-      for entry in tenure.join.waiting.keys() { @add_click(entry.click, :held_by(id)) }
-    }
-    :collector(verdicts) => for verdict in verdicts {
-      @add_click(verdict.click, :judged(verdict.outcome))
-    }
-  }
-}
-
-fn Census.add_message(edit self, from: Address, message: Message) {
-  match message {
-    :event(id, event) => {
-      @unfinished.add(id)
-      if from is :worker(_) { @awaiting_handover.add(id) }
-      if event is :display(display) { @add_display(display, :sent_to(id)) }
-      if event is :click(click) { @add_click(click, :sent_to(id)) }
-    }
-    :progress(_, _, _) => {}
-    :verdict(verdict) => @add_click(verdict.click, :judged(verdict.outcome))
-  }
-}
-
-fn Simulation.census(self) -> Census {
-  var census = Census {}
-  for address, host in @hosts {
-    state = host.node.state
-    census.add_role(state.role)
-    for timed in host.log[state.entries_read..] {
-      if timed.entry is :display(display) { census.add_display(display, :unread) }
-      if timed.entry is :click(click) { census.add_click(click, :unread) }
-    }
-
-    for peer, link in state.links {
-      if @is_retired(peer) { continue }  // What it didn't take is then missing from the census.
-      received = @hosts[peer].node.state.links.get(address)?.received else 0
-      for message in link.unacknowledged.after(received - link.acknowledged) {
-        census.add_message(address, message)
-      }
-    }
-  }
-
-  census
-}
-
-// A display may only be gone once it's too old for every click that could yet reach its partition,
-// whichever display that click names. With a wait, it's once no such click needs it.
-fn Census.expect_useful_displays_kept(self, plan: Scenario) {
-  var earliest = List.filled(plan.partitions, Int.max_value())
-  for click, place in @clicks {
-    match place {
-      :unread => for edit time in earliest { time = min(time, click.time) }
-      :sent_to(id) | :held_by(id) =>
-        earliest[id.partition] = min(earliest[id.partition], click.time)
-      :judged(_) => {}
-    }
-  }
-
-  gone = plan.displays.filter(display => not @displays.has(display))
-  expect @displays.size + gone.size == plan.displays.size
-  for display in gone {
-    if plan.rule.has_any_wait() {
-      for click in plan.clicks.filter(click => click.display_id == display.id) {
-        expect @clicks[click] is :judged(_) or expected_outcome(plan, click) == :no_display
-      }
-
-      continue
-    }
-
-    expect plan.rule.keep is some(keep)
-      and display.time + plan.rule.window + keep
-        < earliest[partition_of(display.id, plan.partitions)]
-  }
-}
-
-// The action since `before` has given up on this click, so no handover or display may be pending.
-fn Census.expect_nothing_pending_for(self, click: Click, before: Census, plan: Scenario) {
-  (:sent_to(judge) | :held_by(judge)) =
-    before.clicks[click] else panic("only a tenure judges a click")
-  expect not @awaiting_handover.has(judge)
-  expect not @unfinished.any(id => id.partition == judge.partition and id.term < judge.term)
-  for display, place in before.displays {
-    if not waits_for(plan, click, display)
-        or partition_of(display.id, plan.partitions) != judge.partition {
-      continue
-    }
-
-    expect place == :held_by(judge)
-      or (place == :sent_to(judge) and @displays.get(display) != place)
-  }
-}
-
-test "after every action, no record is lost or doubled, or given up on too soon" (seed: u32) {
-  set_time_limit(120s)
-  plan = some_scenario(seed, has_waits: each(false, true))
-  var simulation = Simulation(plan, some_conditions(seed))
-  simulation.expect_every_action_safe(plan)
-}
-
-fn Simulation.expect_every_action_safe(edit self, plan: Scenario) {
-  var before = @census()
-  while @step((_, _) => {}) {
-    now = @census()
-    expect now.clicks.size == plan.clicks.size and plan.clicks.all(click => now.clicks.has(click))
-    now.expect_useful_displays_kept(plan)
-    for click, place in now.clicks {
-      if place is :judged(:late | :no_display) and before.clicks[click] != place {
-        now.expect_nothing_pending_for(click, before, plan)
-      }
-    }
-
-    before = now
-  }
-}
-
 test "no click is given up on before its deadline, or long after it in a calm run" (seed: u32) {
   var plan = waiting_scenario(seed)
   plan.rule.wait_for_displays = plan.rule.wait_for_displays else 1000
@@ -249,8 +128,8 @@ test "with keep and both waits, a display is forgotten on time, however slow oth
   plan.displays.push(Display { time: 0, id: "slow", delay: 9000 })
   plan.clicks.push(Click { time: 0, id: "slow", display_id: "d0", delay: 9000 })
 
-  var simulation = Simulation(plan, calm), before = simulation.census()
-  while simulation.step((_, _) => {}) {
+  var probe = Probe(plan, calm), before = Census.of(probe)
+  while probe.step() {
     for display, place in before.displays {
       if place is not :held_by(_) { continue }
       deadline = deadline_of_display(plan, display) else panic("there's a wait")
@@ -258,10 +137,10 @@ test "with keep and both waits, a display is forgotten on time, however slow oth
         click => click.display_id == display.id and click.time + click.delay <= deadline
       )
       last = in_time.filter_map(click => deadline_of_click(plan, click)).max() else deadline
-      expect simulation.now <= max(deadline, last) + 30
+      expect probe.now() <= max(deadline, last) + 30
     }
 
-    before = simulation.census()
+    before = Census.of(probe)
   }
 }
 
@@ -488,9 +367,9 @@ fn count_sent(from: Node, to: Address) -> Int {
 fn count_received(to: Node, from: Address) -> Int { to.state.links.get(from)?.received else 0 }
 
 // Whether this source has a partition with the worker, or will have.
-fn Host.has_partition_for(self, name: Text) -> Bool {
-  :source(source) = @node.state.role else return false
-  source.routes.any(route => route.owner == name) or @log[@node.state.entries_read..].any(timed => {
+fn has_partition_for(probe: Probe, address: Address, name: Text) -> Bool {
+  :source(source) = probe.node(address).state.role else return false
+  source.routes.any(route => route.owner == name) or probe.unread(address).any(timed => {
     timed.entry is :change(workers)
       and source.routes.any(route => owner_of(route.tenure.partition, workers) == name)
   })
@@ -498,17 +377,17 @@ fn Host.has_partition_for(self, name: Text) -> Bool {
 
 // Returns the nodes that would lack one of this worker's messages if they crashed now, or none if
 // it still has work to do. It looks at the nodes themselves, and shares no code with a Retirement.
-fn Simulation.holdouts(self, name: Text, node: Node) -> List<Address>? {
+fn holdouts(probe: Probe, name: Text, node: Node) -> List<Address>? {
   :worker(worker) = node.state.role else panic("that's its role")
-  is_busy = not worker.tenures.is_empty() or @hosts.any((peer, host) => {
-    host.has_partition_for(name)
-      or count_sent(host.node, :worker(name)) > count_received(node, peer)
+  is_busy = not worker.tenures.is_empty() or probe.addresses().any(peer => {
+    has_partition_for(probe, peer, name)
+      or count_sent(probe.node(peer), :worker(name)) > count_received(node, peer)
   })
 
   if is_busy { return none }
 
-  @hosts.keys().filter(peer => {
-    var restarted = copy @hosts[peer].node
+  probe.addresses().filter(peer => {
+    var restarted = copy probe.node(peer)
     restarted.crash()
     count_received(restarted, :worker(name)) < count_sent(node, peer)
   })
@@ -519,17 +398,17 @@ test "a worker is retired on time if it has finished, and otherwise just when it
   var plan = retiring_scenario(seed)
   if each(false, true) { plan.clicks.clear() }
 
-  var simulation = Simulation(plan, some_conditions(seed))
+  var probe = Probe(plan, some_conditions(seed))
   var running = Map<Text, Node>(), finished_at = Map<Text, Int>()
-  for name, _ in plan.retirements { running[name] = simulation.hosts[:worker(name)].node }
-  while simulation.step((_, _) => {}) {
+  for name, _ in plan.retirements { running[name] = probe.node(:worker(name)) }
+  while probe.step() {
     for name in running.keys() {
-      if simulation.hosts.get(:worker(name)) is some(host) { running[name] = host.node }
-      has_finished = simulation.holdouts(name, running[name])?.is_empty() == true
-      if has_finished and not finished_at.has(name) { finished_at[name] = simulation.now }
-      if simulation.is_retired(:worker(name)) {
+      if not probe.is_retired(:worker(name)) { running[name] = probe.node(:worker(name)) }
+      has_finished = holdouts(probe, name, running[name])?.is_empty() == true
+      if has_finished and not finished_at.has(name) { finished_at[name] = probe.now() }
+      if probe.is_retired(:worker(name)) {
         expect has_finished
-        expect simulation.now == max(plan.retirements[name], finished_at[name])
+        expect probe.now() == max(plan.retirements[name], finished_at[name])
         running.swap_remove(name)
       }
     }
@@ -546,21 +425,21 @@ test "a retirement is blamed on the collector just if nothing else was left when
     plan.outages.push(Outage { time: 0, fault: :crash(:collector), duration: 1000 })
   }
 
-  var simulation = Simulation(plan, some_conditions(seed)), expected = Map<Address, Holdup?>()
-  while simulation.agenda.peek() is some(next) {
-    if next.action is :retire(worker) {
-      expected[worker] = match simulation.holdouts(worker.name(), simulation.hosts[worker].node) {
+  var probe = Probe(plan, some_conditions(seed)), expected = Map<Address, Holdup?>()
+  loop {
+    if probe.retiring_next() is some(worker) {
+      expected[worker] = match holdouts(probe, worker.name(), probe.node(worker)) {
         some([]) => none
         some([:collector]) => :collector
         else => :handover
       }
     }
 
-    _ = simulation.step((_, _) => {})
+    if not probe.step() { break }
   }
 
-  expect simulation.departures.size == plan.retirements.size
-  for departure in simulation.departures {
+  expect probe.departures().size == plan.retirements.size
+  for departure in probe.departures() {
     expect departure.holdup == expected[:worker(departure.worker)]
   }
 }
@@ -568,10 +447,10 @@ test "a retirement is blamed on the collector just if nothing else was left when
 test "a worker that's retired takes no record with it, and leaves nothing stuck" (seed: u32) {
   set_time_limit(120s)
   plan = retiring_scenario(seed)
-  var simulation = Simulation(plan, some_conditions(seed))
-  simulation.expect_every_action_safe(plan)
-  simulation.expect_nothing_left_over(plan)
-  expect plan.retirements.all((name, _) => simulation.is_retired(:worker(name)))
+  var probe = Probe(plan, some_conditions(seed))
+  expect_every_action_safe(edit probe, plan)
+  expect_nothing_left_over(probe, plan)
+  expect plan.retirements.all((name, _) => probe.is_retired(:worker(name)))
 }
 
 test "the generated scenarios have retirements that are on time, and ones that are put off" {
