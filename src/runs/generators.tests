@@ -1,9 +1,11 @@
 // Scenarios and networks for the tests of whole runs, drawn from a seed.
 import random
-import ../matching { Click, Display, Rule }
+import ../matching { Click, Display, Outcome, Rule }
 import ../messages { Address }
 import ../network { Conditions }
 import ../scenario { Change, Fault, Outage, Scenario }
+import ../simulation { run }
+import ./plain_join { expected_outcome, waits_for }
 
 // Every packet arrives once, in the next tick.
 pub const calm = Conditions { latency: 1 }
@@ -116,4 +118,44 @@ fn some_workers(edit rng: random.Rng) -> List<Text> {
 pub fn some_conditions(seed: Int) -> Conditions {
   var rng = random.stream(seed, 1)
   Conditions { seed, latency: rng.between(1, 30), loss: rng.below(60), repeat: rng.below(101) }
+}
+
+// The generated tests would pass without showing much if their scenarios were all quiet.
+test "the generated scenarios reach the hard cases" {
+  var counts = Map<Text, Int>()
+  for seed in 0..50 {
+    _ = run(busy_scenario(seed), some_conditions(seed), (_, note) => match note {
+      :received(from, _, receipt) => for message in receipt.new_messages() {
+        match message {
+          :event(_, :display(_)) if from is :worker(_) => counts.increment("display handed over")
+          :event(_, :click(_)) if from is :worker(_) => counts.increment("click handed over")
+          :verdict(verdict) => counts.increment(verdict.outcome.word)
+          else => {}
+        }
+      }
+      :crashed(_, unsaved) => if unsaved > 0 { counts.increment("input lost in a crash") }
+      :skipped(_, _, _) => counts.increment("repeat")
+      :lost(_, _) => counts.increment("loss")
+      :restarted(_) | :cut(_, _, _) | :retired(_) => {}
+    })
+  }
+
+  expect counts.size == 8 and counts.all((_, count) => count >= 20)
+}
+
+test "each of the generated waits costs matches and late clicks" {
+  var counts = Map<(Outcome, Bool), Int>()
+  for seed in 0..300 {
+    plan = waiting_scenario(seed)
+    for click in plan.clicks {
+      outcome = expected_outcome(busy_scenario(seed), click)
+      if expected_outcome(plan, click) == outcome { continue }
+      is_display_slow = plan.displays.any(
+        display => display.id == click.display_id and not waits_for(plan, click, display)
+      )
+      counts.increment((outcome, is_display_slow))
+    }
+  }
+
+  expect counts.size == 4 and counts.all((_, count) => count >= 10)
 }
