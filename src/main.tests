@@ -5,62 +5,96 @@ import ./matching { Click, Display, Rule }
 const setup = "window 30\nworkers ann,bo\n108 workers bo,cy click-lag 20\n"
 const displays = "100 display d1\n105 display d2 delay 40\n"
 const clicks = "140 click c4 d1\n120 click c3 d9\n110 click c2 d2\n110 click c1 d1\n"
-const expected = "matched c1 d1\nmatched c2 d2\nlate c4 d1\nno-display c3 d9\n"
+const expected = "matched c1 d1\nmatched c2 d2\nlate c4 d1\nno-display c3 d9"
+
+const example: [u8] = embed "../examples/rebalance.txt"
+
+// Every packet arrives once, in the next tick.
+const calm = "--latency 1 --loss 0 --repeat 0"
+const calm_trace = "--trace {calm}"
+
+// The tests of retirement add their own lines to this scenario, in which ann hands over to bo.
+const handover = "window 1000\nworkers ann\npartitions 1\n10 display d1\n20 workers bo\n"
+const prompt_click = "35 click c1 d1\n"
+const slow_click = "35 click c1 d1 delay 200\n"
+
+// Its calm trace as far as ann's handover, if it also has `prompt_click` or `slow_click`.
+const until_handover = """
+  3 displays > ann: displays have reached 10 [0.0]
+  3 clicks > ann: clicks have reached 35 [0.0]
+  13 displays > ann: display d1 at 10 [0.0]
+  13 displays > ann: displays have ended [0.0]
+  23 clicks > ann: clicks switch to bo [0.0]
+  23 displays > ann: displays switch to bo [0.0]
+  26 ann > bo: handover done, clicks have reached 35 [0.1]
+  26 ann > bo: display d1 at 10 [0.1]
+  26 ann > bo: handover done, displays have ended [0.1]
+  """
+
+// The whole output, with these lines between the handover and the tick at which bo gets the click.
+fn handover_trace(between: Str, click_tick: Int = 238) -> Text {
+  """
+    {until_handover}
+    {between}
+    {click_tick} clicks > bo: click c1 on d1 at 35 [0.1]
+    {click_tick} clicks > bo: clicks have ended [0.1]
+    {click_tick + 3} bo > collector: matched c1 d1
+    matched c1 d1
+    """
+}
 
 fn with_tool(scene: fn()) {
   files = [("setup", setup), ("displays", displays), ("clicks", clicks)]
   scenarios.run(main, autostart: false, files: files.map(x => (x.0, x.1.bytes)), scene)
 }
 
-test "reads a scenario from several files, or from standard input" with scenarios {
+// Expects a run to succeed and print these lines, with nothing but the warning on standard error.
+fn expect_output(options: Str, input: [u8], lines: Str, warning: Str? = none) {
+  stderr = if warning is some(text) { "clickjoin: {text}\n" } else { "" }
   with_tool(() => {
-    expect run_command("setup displays clicks") == CommandResult { stdout: expected }
-    expect run_command("", input: clicks + displays + setup) == CommandResult { stdout: expected }
-    expect run_command("setup") == CommandResult {}
+    expect run_command(options, input: input) == CommandResult { stdout: "{lines}\n", stderr }
   })
 }
 
-test "says what's wrong with the input, and where" with scenarios {
+fn expect_refusal(options: Str, input: Str, message: Str, exit_code: u8 = 1) {
   with_tool(() => {
-    expect run_command("setup clicks clicks") == CommandResult {
-      exit_code: 1,
-      stderr: "clickjoin: clicks, line 1: there's already a click c4\n",
-    }
-
-    expect run_command("missing")
-      == CommandResult { exit_code: 2, stderr: "clickjoin: \"missing\": no such file or folder\n" }
+    expect run_command(options, input: input)
+      == CommandResult { exit_code, stderr: "clickjoin: {message}\n" }
   })
+}
+
+test "reads a scenario from several files, or from standard input" with scenarios {
+  expect_output("setup displays clicks", "", expected)
+  expect_output("", clicks + displays + setup, expected)
+  with_tool(() => { expect run_command("setup") == CommandResult {} })
+}
+
+test "says what's wrong with the input, and where" with scenarios {
+  expect_refusal("setup clicks clicks", "", "clicks, line 1: there's already a click c4")
+  expect_refusal("missing", "", "\"missing\": no such file or folder", exit_code: 2)
 }
 
 test "a file whose lines end in a bare CR is refused, and not taken for one comment"
     with scenarios {
-  with_tool(() => {
-    expect run_command("", input: setup + "# exported\r110 click c1 d1\r") == CommandResult {
-      exit_code: 1,
-      stderr: "clickjoin: standard input, line 4: a line has to end with LF or CR LF, and not CR\n",
-    }
-  })
+  input = setup + "# exported\r110 click c1 d1\r"
+  expect_refusal(
+    "",
+    input,
+    "standard input, line 4: a line has to end with LF or CR LF, and not CR",
+  )
 }
 
 test "the network's faults don't change the report" with scenarios {
-  with_tool(() => {
-    for options in [
-      "--loss 0 --repeat 0",
-      "--loss 90 --seed -7",
-      "--repeat 100 --latency 1000000000",
-    ] {
-      expect run_command("setup displays clicks {options}") == CommandResult { stdout: expected }
-    }
-
-    expect run_command("setup --loss 100").exit_code == 2
-  })
+  options = each("--loss 0 --repeat 0", "--loss 90 --seed -7", "--repeat 100 --latency 1000000000")
+  expect_output("setup displays clicks {options}", "", expected)
+  with_tool(() => { expect run_command("setup --loss 100").exit_code == 2 })
 }
 
 test "the options choose which faults a run has, and how long its packets take" with scenarios {
   with_tool(() => {
     command = "setup displays clicks --trace"
-    calm = run_command("{command} --loss 0 --repeat 0").stdout
-    expect not calm.contains("lost") and not calm.contains("skipped")
+    reliable = run_command("{command} --loss 0 --repeat 0").stdout
+    expect not reliable.contains("lost") and not reliable.contains("skipped")
     expect run_command("{command} --loss 50 --repeat 0").stdout.contains("a packet is lost")
 
     repeating = run_command("{command} --loss 0 --repeat 100").stdout
@@ -77,10 +111,7 @@ test "the longest outages don't change the report, or take long to run" with sce
     fault => "109 {fault} for {most}\n"
   )
   last = "{most} display d3 delay {most}\n{most} crash displays for {most}\n"
-  with_tool(() => {
-    expect run_command("", input: setup + displays + clicks + outages.join("") + last)
-      == CommandResult { stdout: expected }
-  })
+  expect_output("", setup + displays + clicks + outages.join("") + last, expected)
 }
 
 test "the trace follows a click and its display through separate handovers" with scenarios {
@@ -120,10 +151,7 @@ test "the trace follows a click and its display through separate handovers" with
     matched c2 d1
     no-display c1 d2
     """
-  with_tool(() => {
-    expect run_command("--trace --latency 1 --loss 0 --repeat 0", input: input)
-      == CommandResult { stdout: "{lines}\n" }
-  })
+  expect_output(calm_trace, input, lines)
 }
 
 test "the trace shows a click being given up on at its deadline, ahead of its display"
@@ -148,10 +176,7 @@ test "the trace shows a click being given up on at its deadline, ahead of its di
     1004 clicks > ann: clicks have reached 1001 [0.0]
     no-display c1 d1
     """
-  with_tool(() => {
-    expect run_command("--trace --latency 1 --loss 0 --repeat 0", input: input)
-      == CommandResult { stdout: "{lines}\n" }
-  })
+  expect_output(calm_trace, input, lines)
 }
 
 test "a clock that passes the last time isn't taken for the stream's end" with scenarios {
@@ -167,19 +192,14 @@ test "a seed repeats its run exactly, and another gives a different one" with sc
   with_tool(() => {
     command = "setup displays clicks --trace --repeat 50"
     first = run_command("{command} --seed 1")
-    expect first.stdout.contains("repeated message") and first.stdout.ends_with(expected)
+    expect first.stdout.contains("repeated message") and first.stdout.ends_with("{expected}\n")
     expect run_command("{command} --seed 1") == first
     expect run_command("{command} --seed 2") != first
   })
 }
 
-const example: [u8] = embed "../examples/rebalance.txt"
-
 test "the example in README.md" with scenarios {
-  with_tool(() => {
-    expect run_command("", input: example)
-      == CommandResult { stdout: "matched c1 d1\nmatched c2 d2\nlate c4 d3\nno-display c3 d9\n" }
-  })
+  expect_output("", example, "matched c1 d1\nmatched c2 d2\nlate c4 d3\nno-display c3 d9")
 }
 
 test "the check on every run refuses a verdict that's missing, repeated, wrong or made up" {
@@ -233,12 +253,6 @@ test "the printed report has each click once, in its group and in order" (
   lines = rows.sorted().map(row => row.2)
   with_tool(() => {
     expect run_command("", input: input) == CommandResult { stdout: lines.join("") }
-  })
-}
-
-fn expect_output(options: Str, input: Str, lines: Str) {
-  with_tool(() => {
-    expect run_command(options, input: input) == CommandResult { stdout: "{lines}\n" }
   })
 }
 
@@ -413,12 +427,7 @@ test "the longest waits take no longer to run" with scenarios {
 
 test "a wait that's given twice is refused" with scenarios {
   input = "window 10\nworkers ann\nwait-for-clicks 5\nwait-for-clicks 5\n1 click c1 d1\n"
-  with_tool(() => {
-    expect run_command("", input: input) == CommandResult {
-      exit_code: 1,
-      stderr: "clickjoin: standard input, line 4: wait-for-clicks is given twice\n",
-    }
-  })
+  expect_refusal("", input, "standard input, line 4: wait-for-clicks is given twice")
 }
 
 test "misses take both a wait and the option, and ties are in order of id" with scenarios {
@@ -453,39 +462,15 @@ test "a retirement that can't be made is refused, with no output" with scenarios
     ("5000 retire collector", "collector is retired at 5000, but is never a worker"),
     ("20 workers bo\n5000 retire ann for 10", "standard input, line 6: expected: TIME retire NAME"),
   )
-  with_tool(() => {
-    expect run_command("", input: start + lines)
-      == CommandResult { exit_code: 1, stderr: "clickjoin: {message}\n" }
-  })
-}
-
-const calm_trace = "--trace --latency 1 --loss 0 --repeat 0"
-
-const handing_over =
-  "window 30\nworkers ann\npartitions 1\n10 display d1\n20 workers bo\n35 click c1 d1 delay 200\n"
-
-// The trace of that scenario, with these lines between ann's handover and the click.
-fn trace_with(between: Str) -> Text {
-  """
-    3 displays > ann: displays have reached 10 [0.0]
-    3 clicks > ann: clicks have reached 35 [0.0]
-    13 displays > ann: display d1 at 10 [0.0]
-    13 displays > ann: displays have ended [0.0]
-    23 clicks > ann: clicks switch to bo [0.0]
-    23 displays > ann: displays switch to bo [0.0]
-    26 ann > bo: handover done, clicks have reached 35 [0.1]
-    26 ann > bo: display d1 at 10 [0.1]
-    26 ann > bo: handover done, displays have ended [0.1]
-    {between}
-    238 clicks > bo: click c1 on d1 at 35 [0.1]
-    238 clicks > bo: clicks have ended [0.1]
-    241 bo > collector: matched c1 d1
-    matched c1 d1
-    """
+  expect_refusal("", start + lines, message)
 }
 
 test "the trace shows a retirement once, at its tick" with scenarios {
-  expect_output(calm_trace, handing_over + "100 retire ann", trace_with("100 ann is retired"))
+  expect_output(
+    calm_trace,
+    handover + slow_click + "100 retire ann",
+    handover_trace("100 ann is retired"),
+  )
 }
 
 test "a retired worker doesn't restart, and later crashes and cuts that name it do nothing"
@@ -493,8 +478,8 @@ test "a retired worker doesn't restart, and later crashes and cuts that name it 
   faults = "80 crash ann for 50\n150 crash ann for 5\n160 cut bo ann for 500\n"
   expect_output(
     calm_trace,
-    "100 retire ann\n" + handing_over + faults,
-    trace_with("80 ann crashes, and loses 0 unsaved inputs\n100 ann is retired"),
+    "100 retire ann\n" + handover + slow_click + faults,
+    handover_trace("80 ann crashes, and loses 0 unsaved inputs\n100 ann is retired"),
   )
 }
 
@@ -502,22 +487,22 @@ test "a retirement comes before the restarts, crashes and cuts of its tick" with
   faults = "80 crash ann for 20\n100 crash ann for 5\n100 cut ann bo for 5\n"
   expect_output(
     calm_trace,
-    handing_over + faults + "100 retire ann",
-    trace_with("80 ann crashes, and loses 0 unsaved inputs\n100 ann is retired"),
+    handover + slow_click + faults + "100 retire ann",
+    handover_trace("80 ann crashes, and loses 0 unsaved inputs\n100 ann is retired"),
   )
 }
 
 test "a packet that reaches a retired worker is lost" with scenarios {
   expect_output(
     calm_trace,
-    handing_over + "28 retire ann",
-    trace_with("28 ann is retired\n29 bo > ann: a packet is lost"),
+    handover + slow_click + "28 retire ann",
+    handover_trace("28 ann is retired\n29 bo > ann: a packet is lost"),
   )
 }
 
 test "a source stops retrying once its worker is retired" with scenarios {
   // The cut loses ann's acknowledgment of the switch.
-  input = handing_over + "24 cut clicks ann for 500\n100 retire ann"
+  input = handover + slow_click + "24 cut clicks ann for 500\n100 retire ann"
   with_tool(() => {
     lines = run_command(calm_trace, input: input).stdout
     expect lines.contains("26 ann > clicks: a packet is lost\n")
@@ -560,23 +545,11 @@ test "several workers can be retired, also at one tick or at the last" with scen
 }
 
 test "a retirement that's put off is traced when it happens, and warned of" with scenarios {
-  input = handing_over + "20 retire ann"
-  stderr = "clickjoin: ann hadn't handed over at 20, so it ran until 28\n"
-  lines = trace_with("28 ann is retired\n29 bo > ann: a packet is lost")
-  with_tool(() => {
-    expect run_command(calm_trace, input: input) == CommandResult { stdout: "{lines}\n", stderr }
-    expect run_command("--latency 1 --loss 0 --repeat 0", input: input)
-      == CommandResult { stdout: "matched c1 d1\n", stderr }
-  })
-}
-
-const first_owner = "window 1000\nworkers ann\npartitions 1\n10 display d1\n20 workers bo\n"
-
-fn expect_warning(input: Str, lines: Str, warning: Str) {
-  with_tool(() => {
-    expect run_command(calm_trace, input: input)
-      == CommandResult { stdout: "{lines}\n", stderr: "clickjoin: {warning}\n" }
-  })
+  input = handover + slow_click + "20 retire ann"
+  warning = "ann hadn't handed over at 20, so it ran until 28"
+  lines = handover_trace("28 ann is retired\n29 bo > ann: a packet is lost")
+  expect_output(calm_trace, input, lines, warning)
+  expect_output(calm, input, "matched c1 d1", warning)
 }
 
 test "a worker hands over a display that nobody clicks before it's retired" with scenarios {
@@ -593,8 +566,9 @@ test "a worker hands over a display that nobody clicks before it's retired" with
     28 ann is retired
     29 bo > ann: a packet is lost
     """
-  expect_warning(
-    first_owner + "21 retire ann",
+  expect_output(
+    calm_trace,
+    handover + "21 retire ann",
     lines,
     "ann hadn't handed over at 21, so it ran until 28",
   )
@@ -631,24 +605,11 @@ test "a retirement waits for lagging streams, though no click needs what the wor
     186 bo > collector: matched c2 d2
     matched c2 d2
     """
-  expect_warning(input, lines, "ann hadn't handed over at 60, so it ran until 158")
+  expect_output(calm_trace, input, lines, "ann hadn't handed over at 60, so it ran until 158")
 }
 
-// The trace of `first_owner` with `35 click c1 d1`, as far as ann's handover.
-const until_handover = """
-  3 displays > ann: displays have reached 10 [0.0]
-  3 clicks > ann: clicks have reached 35 [0.0]
-  13 displays > ann: display d1 at 10 [0.0]
-  13 displays > ann: displays have ended [0.0]
-  23 clicks > ann: clicks switch to bo [0.0]
-  23 displays > ann: displays switch to bo [0.0]
-  26 ann > bo: handover done, clicks have reached 35 [0.1]
-  26 ann > bo: display d1 at 10 [0.1]
-  26 ann > bo: handover done, displays have ended [0.1]
-  """
-
 test "a retirement waits for a handover that comes after the last verdict" with scenarios {
-  input = first_owner + "35 click c1 d1\n70 workers cy display-lag 100000\n80 retire bo"
+  input = handover + prompt_click + "70 workers cy display-lag 100000\n80 retire bo"
   lines = """
     {until_handover}
     38 clicks > bo: click c1 on d1 at 35 [0.1]
@@ -663,29 +624,21 @@ test "a retirement waits for a handover that comes after the last verdict" with 
     100079 cy > bo: a packet is lost
     matched c1 d1
     """
-  expect_warning(input, lines, "bo hadn't handed over at 80, so it ran until 100078")
+  expect_output(calm_trace, input, lines, "bo hadn't handed over at 80, so it ran until 100078")
 }
 
 test "a retirement waits for a handover that has been sent, and not saved" with scenarios {
-  lines = """
-    {until_handover}
-    28 ann is retired
-    29 bo > ann: a packet is lost
-    38 clicks > bo: click c1 on d1 at 35 [0.1]
-    38 clicks > bo: clicks have ended [0.1]
-    41 bo > collector: matched c1 d1
-    matched c1 d1
-    """
-  expect_warning(
-    first_owner + "35 click c1 d1\n26 retire ann",
-    lines,
+  expect_output(
+    calm_trace,
+    handover + prompt_click + "26 retire ann",
+    handover_trace("28 ann is retired\n29 bo > ann: a packet is lost", click_tick: 38),
     "ann hadn't handed over at 26, so it ran until 28",
   )
 }
 
 test "a warning names the collector if that's all that the worker was waiting for" with scenarios {
   (time, reason) = each((100, "was waiting for the collector"), (21, "hadn't handed over"))
-  input = first_owner + "15 click c1 d1\n0 crash collector for 5000\n{time} retire ann"
+  input = handover + "15 click c1 d1\n0 crash collector for 5000\n{time} retire ann"
   lines = """
     0 collector crashes, and loses 0 unsaved inputs
     3 displays > ann: displays have reached 10 [0.0]
@@ -706,7 +659,7 @@ test "a warning names the collector if that's all that the worker was waiting fo
     5006 collector > ann: a packet is lost
     matched c1 d1
     """
-  expect_warning(input, lines, "ann {reason} at {time}, so it ran until 5005")
+  expect_output(calm_trace, input, lines, "ann {reason} at {time}, so it ran until 5005")
 }
 
 test "a node that restarts tries a peer that's down just once" with scenarios {
