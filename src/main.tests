@@ -63,6 +63,8 @@ fn expect_refusal(options: Str, input: Str, message: Str, exit_code: u8 = 1) {
   })
 }
 
+// Reading a scenario
+
 test "reads a scenario from several files, or from standard input" with scenarios {
   expect_output("setup displays clicks", "", expected)
   expect_output("", clicks + displays + setup, expected)
@@ -83,6 +85,13 @@ test "a file whose lines end in a bare CR is refused, and not taken for one comm
     "standard input, line 4: a line has to end with LF or CR LF, and not CR",
   )
 }
+
+test "a wait that's given twice is refused" with scenarios {
+  input = "window 10\nworkers ann\nwait-for-clicks 5\nwait-for-clicks 5\n1 click c1 d1\n"
+  expect_refusal("", input, "standard input, line 4: wait-for-clicks is given twice")
+}
+
+// The options and the faults
 
 test "the network's faults don't change the report" with scenarios {
   options = each("--loss 0 --repeat 0", "--loss 90 --seed -7", "--repeat 100 --latency 1000000000")
@@ -105,89 +114,6 @@ test "the options choose which faults a run has, and how long its packets take" 
   })
 }
 
-test "the longest outages don't change the report, or take long to run" with scenarios {
-  most = "1000000000000000000"
-  outages = ["crash bo", "crash clicks", "crash collector", "cut ann cy"].map(
-    fault => "109 {fault} for {most}\n"
-  )
-  last = "{most} display d3 delay {most}\n{most} crash displays for {most}\n"
-  expect_output("", setup + displays + clicks + outages.join("") + last, expected)
-}
-
-test "the trace follows a click and its display through separate handovers" with scenarios {
-  input = """
-    window 30
-    keep 60
-    partitions 1
-    workers ann
-    100 display d1
-    104 click c1 d2
-    105 workers bo click-lag 20
-    106 cut ann bo for 40
-    110 click c2 d1
-    126 crash bo for 5
-    """
-  lines = """
-    3 displays > ann: displays have reached 100 [0.0]
-    3 clicks > ann: clicks have reached 104 [0.0]
-    103 displays > ann: display d1 at 100 [0.0]
-    103 displays > ann: displays have ended [0.0]
-    106 ann is cut off from bo until 146
-    107 clicks > ann: click c1 on d2 at 104 [0.0]
-    107 clicks > ann: clicks have reached 110 [0.0]
-    108 displays > ann: displays switch to bo [0.0]
-    110 ann > collector: no-display c1 d2
-    110 ann > bo: a packet is lost
-    113 clicks > ann: click c2 on d1 at 110 [0.0]
-    113 clicks > ann: clicks have ended [0.0]
-    126 bo crashes, and loses 0 unsaved inputs
-    128 clicks > ann: clicks switch to bo [0.0]
-    131 bo restarts
-    149 ann > bo: display d1 at 100 [0.1]
-    149 ann > bo: handover done, displays have ended [0.1]
-    149 ann > bo: click c2 on d1 at 110 [0.1]
-    149 ann > bo: handover done, clicks have ended [0.1]
-    152 bo > collector: matched c2 d1
-    matched c2 d1
-    no-display c1 d2
-    """
-  expect_output(calm_trace, input, lines)
-}
-
-test "the trace shows a click being given up on at its deadline, ahead of its display"
-    with scenarios {
-  input = """
-    window 30
-    keep 0
-    wait-for-displays 10
-    wait-for-clicks 20
-    partitions 1
-    workers ann
-    100 display d1 delay 900
-    105 click c1 d1
-    """
-  lines = """
-    3 displays > ann: displays have reached 0 [0.0]
-    3 clicks > ann: clicks have reached 0 [0.0]
-    108 clicks > ann: click c1 on d1 at 105 [0.0]
-    119 displays > ann: displays have reached 116 [0.0]
-    122 ann > collector: no-display c1 d1
-    1003 displays > ann: display d1 at 100 [0.0]
-    1004 clicks > ann: clicks have reached 1001 [0.0]
-    no-display c1 d1
-    """
-  expect_output(calm_trace, input, lines)
-}
-
-test "a clock that passes the last time isn't taken for the stream's end" with scenarios {
-  input = "window 1\nworkers ann\nwait-for-displays 0\n1000000000000000000 click c d"
-  with_tool(() => {
-    lines = run_command("--trace", input: input).stdout
-    expect lines.contains("displays have reached 1000000000000000001")
-    expect lines.contains("clicks have ended") and not lines.contains("displays have ended")
-  })
-}
-
 test "a seed repeats its run exactly, and another gives a different one" with scenarios {
   with_tool(() => {
     command = "setup displays clicks --trace --repeat 50"
@@ -197,6 +123,50 @@ test "a seed repeats its run exactly, and another gives a different one" with sc
     expect run_command("{command} --seed 2") != first
   })
 }
+
+test "the longest outages don't change the report, or take long to run" with scenarios {
+  most = "1000000000000000000"
+  outages = ["crash bo", "crash clicks", "crash collector", "cut ann cy"].map(
+    fault => "109 {fault} for {most}\n"
+  )
+  last = "{most} display d3 delay {most}\n{most} crash displays for {most}\n"
+  expect_output("", setup + displays + clicks + outages.join("") + last, expected)
+}
+
+test "a slow click, flapping faults and an early retirement don't change the report"
+    with scenarios {
+  var input = "window 30\nkeep 30\nworkers ann,bo\n"
+  for at in 0..10 {
+    gap = [3, 30, 31, 60, 61][at % 5]
+    input.add("{100 * at} display d{at}\n{100 * at + gap} click c{at} d{at}\n")
+  }
+
+  input.add("0 click slow d0 delay 4000\n")
+  for time in 0..1000 by 100 { input.add("{time} cut displays ann for 98\n") }
+  for time in 0..1000 by 200 { input.add("{time} crash bo for 195\n") }
+  input.add("450 workers bo,cy\n460 retire ann\n")
+  lines = """
+    matched slow d0
+    matched c0 d0
+    matched c1 d1
+    matched c5 d5
+    matched c6 d6
+    late c2 d2
+    late c3 d3
+    late c7 d7
+    late c8 d8
+    no-display c4 d4
+    no-display c9 d9
+    """
+  with_tool(() => {
+    outcome = run_command("", input: input)
+    expect outcome.exit_code == 0 and outcome.stdout == "{lines}\n"
+    expect outcome.stderr.starts_with("clickjoin: ann hadn't handed over at 460, so it ran until ")
+    expect outcome.stderr.lines().size == 1
+  })
+}
+
+// The report
 
 test "the example in README.md" with scenarios {
   expect_output("", example, "matched c1 d1\nmatched c2 d2\nlate c4 d3\nno-display c3 d9")
@@ -255,6 +225,8 @@ test "the printed report has each click once, in its group and in order" (
     expect run_command("", input: input) == CommandResult { stdout: lines.join("") }
   })
 }
+
+// The waits
 
 test "a slow display misses some of its clicks, and matches another" with scenarios {
   input = """
@@ -425,11 +397,6 @@ test "the longest waits take no longer to run" with scenarios {
   expect_output("--missed", input, lines)
 }
 
-test "a wait that's given twice is refused" with scenarios {
-  input = "window 10\nworkers ann\nwait-for-clicks 5\nwait-for-clicks 5\n1 click c1 d1\n"
-  expect_refusal("", input, "standard input, line 4: wait-for-clicks is given twice")
-}
-
 test "misses take both a wait and the option, and ties are in order of id" with scenarios {
   input = "window 9\nworkers ann\n0 display d delay 7\n2 click c9 d\n2 click c10 d\n"
   expect_output("--missed", input, "matched c10 d\nmatched c9 d")
@@ -443,6 +410,100 @@ test "misses take both a wait and the option, and ties are in order of id" with 
     "{unmatched}\nmissed c10 d wait-for-displays 5\nmissed c9 d wait-for-displays 5",
   )
 }
+
+// The trace
+
+test "the trace follows a click and its display through separate handovers" with scenarios {
+  input = """
+    window 30
+    keep 60
+    partitions 1
+    workers ann
+    100 display d1
+    104 click c1 d2
+    105 workers bo click-lag 20
+    106 cut ann bo for 40
+    110 click c2 d1
+    126 crash bo for 5
+    """
+  lines = """
+    3 displays > ann: displays have reached 100 [0.0]
+    3 clicks > ann: clicks have reached 104 [0.0]
+    103 displays > ann: display d1 at 100 [0.0]
+    103 displays > ann: displays have ended [0.0]
+    106 ann is cut off from bo until 146
+    107 clicks > ann: click c1 on d2 at 104 [0.0]
+    107 clicks > ann: clicks have reached 110 [0.0]
+    108 displays > ann: displays switch to bo [0.0]
+    110 ann > collector: no-display c1 d2
+    110 ann > bo: a packet is lost
+    113 clicks > ann: click c2 on d1 at 110 [0.0]
+    113 clicks > ann: clicks have ended [0.0]
+    126 bo crashes, and loses 0 unsaved inputs
+    128 clicks > ann: clicks switch to bo [0.0]
+    131 bo restarts
+    149 ann > bo: display d1 at 100 [0.1]
+    149 ann > bo: handover done, displays have ended [0.1]
+    149 ann > bo: click c2 on d1 at 110 [0.1]
+    149 ann > bo: handover done, clicks have ended [0.1]
+    152 bo > collector: matched c2 d1
+    matched c2 d1
+    no-display c1 d2
+    """
+  expect_output(calm_trace, input, lines)
+}
+
+test "the trace shows a click being given up on at its deadline, ahead of its display"
+    with scenarios {
+  input = """
+    window 30
+    keep 0
+    wait-for-displays 10
+    wait-for-clicks 20
+    partitions 1
+    workers ann
+    100 display d1 delay 900
+    105 click c1 d1
+    """
+  lines = """
+    3 displays > ann: displays have reached 0 [0.0]
+    3 clicks > ann: clicks have reached 0 [0.0]
+    108 clicks > ann: click c1 on d1 at 105 [0.0]
+    119 displays > ann: displays have reached 116 [0.0]
+    122 ann > collector: no-display c1 d1
+    1003 displays > ann: display d1 at 100 [0.0]
+    1004 clicks > ann: clicks have reached 1001 [0.0]
+    no-display c1 d1
+    """
+  expect_output(calm_trace, input, lines)
+}
+
+test "a clock that passes the last time isn't taken for the stream's end" with scenarios {
+  input = "window 1\nworkers ann\nwait-for-displays 0\n1000000000000000000 click c d"
+  with_tool(() => {
+    lines = run_command("--trace", input: input).stdout
+    expect lines.contains("displays have reached 1000000000000000001")
+    expect lines.contains("clicks have ended") and not lines.contains("displays have ended")
+  })
+}
+
+test "a node that restarts tries a peer that's down just once" with scenarios {
+  input = "window 30\nworkers ann\npartitions 1\n0 crash ann for 1000\n500 crash displays for 5"
+  lines = """
+    0 ann crashes, and loses 0 unsaved inputs
+    3 displays > ann: a packet is lost
+    3 clicks > ann: a packet is lost
+    500 displays crashes, and loses 0 unsaved inputs
+    505 displays restarts
+    508 displays > ann: a packet is lost
+    1000 ann restarts
+    1003 clicks > ann: clicks have ended [0.0]
+    1003 displays > ann: displays have ended [0.0]
+    """
+  expect_output(calm_trace, input, lines)
+}
+
+// Retirements
 
 test "a retirement that can't be made is refused, with no output" with scenarios {
   start = "window 30\nworkers ann,bo\n10 display d1\n15 click c1 d1\n"
@@ -660,53 +721,4 @@ test "a warning names the collector if that's all that the worker was waiting fo
     matched c1 d1
     """
   expect_output(calm_trace, input, lines, "ann {reason} at {time}, so it ran until 5005")
-}
-
-test "a node that restarts tries a peer that's down just once" with scenarios {
-  input = "window 30\nworkers ann\npartitions 1\n0 crash ann for 1000\n500 crash displays for 5"
-  lines = """
-    0 ann crashes, and loses 0 unsaved inputs
-    3 displays > ann: a packet is lost
-    3 clicks > ann: a packet is lost
-    500 displays crashes, and loses 0 unsaved inputs
-    505 displays restarts
-    508 displays > ann: a packet is lost
-    1000 ann restarts
-    1003 clicks > ann: clicks have ended [0.0]
-    1003 displays > ann: displays have ended [0.0]
-    """
-  expect_output(calm_trace, input, lines)
-}
-
-test "a slow click, flapping faults and an early retirement don't change the report"
-    with scenarios {
-  var input = "window 30\nkeep 30\nworkers ann,bo\n"
-  for at in 0..10 {
-    gap = [3, 30, 31, 60, 61][at % 5]
-    input.add("{100 * at} display d{at}\n{100 * at + gap} click c{at} d{at}\n")
-  }
-
-  input.add("0 click slow d0 delay 4000\n")
-  for time in 0..1000 by 100 { input.add("{time} cut displays ann for 98\n") }
-  for time in 0..1000 by 200 { input.add("{time} crash bo for 195\n") }
-  input.add("450 workers bo,cy\n460 retire ann\n")
-  lines = """
-    matched slow d0
-    matched c0 d0
-    matched c1 d1
-    matched c5 d5
-    matched c6 d6
-    late c2 d2
-    late c3 d3
-    late c7 d7
-    late c8 d8
-    no-display c4 d4
-    no-display c9 d9
-    """
-  with_tool(() => {
-    outcome = run_command("", input: input)
-    expect outcome.exit_code == 0 and outcome.stdout == "{lines}\n"
-    expect outcome.stderr.starts_with("clickjoin: ann hadn't handed over at 460, so it ran until ")
-    expect outcome.stderr.lines().size == 1
-  })
 }
