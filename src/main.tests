@@ -7,6 +7,9 @@ const displays = "100 display d1\n105 display d2 delay 40\n"
 const clicks = "140 click c4 d1\n120 click c3 d9\n110 click c2 d2\n110 click c1 d1\n"
 const expected = "matched c1 d1\nmatched c2 d2\nlate c4 d1\nno-display c3 d9"
 
+type Files = List<(Text, Text)>
+
+const usual_files: Files = [("setup", setup), ("displays", displays), ("clicks", clicks)]
 const example: [u8] = embed "../examples/rebalance.txt"
 
 // Every packet arrives once, in the next tick.
@@ -43,21 +46,34 @@ fn handover_trace(between: Str, click_tick: Int = 238) -> Text {
     """
 }
 
-fn with_tool(scene: fn()) {
-  files = [("setup", setup), ("displays", displays), ("clicks", clicks)]
+fn with_tool(scene: fn()) { with_files(usual_files, scene) }
+
+fn with_files(files: Files, scene: fn()) {
   scenarios.run(main, autostart: false, files: files.map(x => (x.0, x.1.bytes)), scene)
 }
 
 // Expects a run to succeed and print these lines, with nothing but the warning on standard error.
-fn expect_output(options: Str, input: [u8], lines: Str, warning: Str? = none) {
+fn expect_output(
+  options: Str,
+  input: [u8],
+  lines: Str,
+  warning: Str? = none,
+  files: Files = usual_files,
+) {
   stderr = if warning is some(text) { "clickjoin: {text}\n" } else { "" }
-  with_tool(() => {
+  with_files(files, () => {
     expect run_command(options, input: input) == CommandResult { stdout: "{lines}\n", stderr }
   })
 }
 
-fn expect_refusal(options: Str, input: Str, message: Str, exit_code: u8 = 1) {
-  with_tool(() => {
+fn expect_refusal(
+  options: Str,
+  input: Str,
+  message: Str,
+  exit_code: u8 = 1,
+  files: Files = usual_files,
+) {
+  with_files(files, () => {
     expect run_command(options, input: input)
       == CommandResult { exit_code, stderr: "clickjoin: {message}\n" }
   })
@@ -71,9 +87,79 @@ test "reads a scenario from several files, or from standard input" with scenario
   with_tool(() => { expect run_command("setup") == CommandResult {} })
 }
 
+test "files may come in any order, with CR LF, tabs, comments or no last line end" with scenarios {
+  files: Files = [
+    (
+      "setup",
+      "# the plan\r\nwindow 30\r\nkeep 10\r\n\r\nworkers ann,bo\r\n"
+        + "108 workers cy click-lag 20 # clicks follow\r\n",
+    ),
+    ("displays", "100\tdisplay d#1 delay 50\n"),
+    (
+      "clicks",
+      """
+        141 click c5 d#1
+        140 click c4 d#1
+        131 click c3 d#1
+        130 click c2 d#1
+        100 click c1 d#1
+        99 click c0 d#1
+        """,
+    ),
+  ]
+  lines = """
+    matched c1 d#1
+    matched c2 d#1
+    late c3 d#1
+    late c4 d#1
+    no-display c0 d#1
+    no-display c5 d#1
+    """
+  expect_output("clicks setup displays", "", lines, files: files)
+}
+
+test "ids are compared and sorted byte for byte" with scenarios {
+  (composed, decomposed) = ("caf\u{e9}", "cafe\u{301}")
+  input = """
+    window 30
+    workers ann,bo
+    10 display d1
+    10 display {composed}
+    15 click c9 d1
+    15 click c10 d1
+    15 click c2 D1
+    15 click c3 {decomposed}
+    15 click c4 {composed}
+    """
+  lines = """
+    matched c10 d1
+    matched c4 {composed}
+    matched c9 d1
+    no-display c2 D1
+    no-display c3 {decomposed}
+    """
+  expect_output("", input, lines)
+}
+
 test "says what's wrong with the input, and where" with scenarios {
   expect_refusal("setup clicks clicks", "", "clicks, line 1: there's already a click c4")
   expect_refusal("missing", "", "\"missing\": no such file or folder", exit_code: 2)
+}
+
+test "a problem with a later file is blamed on that file, and nothing is reported" with scenarios {
+  files: Files = [
+    ("first", "window 30\nworkers ann\n10 display d1\n"),
+    ("second", "15 click c1 d1\n20 display d1\n"),
+    ("setup", "window 30\nworkers ann\n15 click c1 d1\n"),
+  ]
+  expect_refusal("first second", "", "second, line 2: there's already a display d1", files: files)
+  expect_refusal(
+    "setup absent",
+    "",
+    "\"absent\": no such file or folder",
+    exit_code: 2,
+    files: files,
+  )
 }
 
 test "a file whose lines end in a bare CR is refused, and not taken for one comment"
@@ -453,6 +539,41 @@ test "the trace follows a click and its display through separate handovers" with
   expect_output(calm_trace, input, lines)
 }
 
+test "a partition can come back to a worker before its clicks have left" with scenarios {
+  input = """
+    window 30
+    workers ann
+    partitions 1
+    10 display d1
+    20 workers bo click-lag 30
+    30 workers ann
+    25 click c1 d1
+    """
+  lines = """
+    3 displays > ann: displays have reached 10 [0.0]
+    3 clicks > ann: clicks have reached 25 [0.0]
+    13 displays > ann: display d1 at 10 [0.0]
+    13 displays > ann: displays have ended [0.0]
+    23 displays > ann: displays switch to bo [0.0]
+    26 ann > bo: display d1 at 10 [0.1]
+    26 ann > bo: handover done, displays have ended [0.1]
+    28 clicks > ann: click c1 on d1 at 25 [0.0]
+    28 clicks > ann: clicks have ended [0.0]
+    33 displays > bo: displays switch to ann [0.1]
+    36 bo > ann: display d1 at 10 [0.2]
+    36 bo > ann: handover done, displays have ended [0.2]
+    53 clicks > ann: clicks switch to bo [0.0]
+    53 clicks > bo: clicks switch to ann [0.1]
+    56 ann > bo: click c1 on d1 at 25 [0.1]
+    56 ann > bo: handover done, clicks have ended [0.1]
+    59 bo > ann: click c1 on d1 at 25 [0.2]
+    59 bo > ann: handover done, clicks have ended [0.2]
+    62 ann > collector: matched c1 d1
+    matched c1 d1
+    """
+  expect_output(calm_trace, input, lines)
+}
+
 test "the trace shows a click being given up on at its deadline, ahead of its display"
     with scenarios {
   input = """
@@ -485,6 +606,31 @@ test "a clock that passes the last time isn't taken for the stream's end" with s
     expect lines.contains("displays have reached 1000000000000000001")
     expect lines.contains("clicks have ended") and not lines.contains("displays have ended")
   })
+}
+
+test "the trace shows both of two crashes that overlap, and one restart" with scenarios {
+  input = """
+    window 30
+    workers ann
+    partitions 1
+    100 click c1 d9
+    104 crash ann for 10
+    110 crash ann for 2
+    """
+  lines = """
+    3 displays > ann: displays have ended [0.0]
+    3 clicks > ann: clicks have reached 100 [0.0]
+    103 clicks > ann: click c1 on d9 at 100 [0.0]
+    103 clicks > ann: clicks have ended [0.0]
+    104 ann crashes, and loses 1 unsaved input
+    110 ann crashes, and loses 0 unsaved inputs
+    114 ann restarts
+    117 clicks > ann: click c1 on d9 at 100 [0.0]
+    117 clicks > ann: clicks have ended [0.0]
+    120 ann > collector: no-display c1 d9
+    no-display c1 d9
+    """
+  expect_output(calm_trace, input, lines)
 }
 
 test "a node that restarts tries a peer that's down just once" with scenarios {
@@ -698,7 +844,13 @@ test "a retirement waits for a handover that has been sent, and not saved" with 
 }
 
 test "a warning names the collector if that's all that the worker was waiting for" with scenarios {
-  (time, reason) = each((100, "was waiting for the collector"), (21, "hadn't handed over"))
+  // bo saves the handover during tick 28, and a retirement comes first in its tick.
+  (time, reason) = each(
+    (21, "hadn't handed over"),
+    (28, "hadn't handed over"),
+    (29, "was waiting for the collector"),
+    (100, "was waiting for the collector"),
+  )
   input = handover + "15 click c1 d1\n0 crash collector for 5000\n{time} retire ann"
   lines = """
     0 collector crashes, and loses 0 unsaved inputs
@@ -720,5 +872,7 @@ test "a warning names the collector if that's all that the worker was waiting fo
     5006 collector > ann: a packet is lost
     matched c1 d1
     """
-  expect_output(calm_trace, input, lines, "ann {reason} at {time}, so it ran until 5005")
+  warning = "ann {reason} at {time}, so it ran until 5005"
+  expect_output(calm_trace, input, lines, warning)
+  expect_output(calm, input, "matched c1 d1", warning)
 }
