@@ -17,7 +17,6 @@
 
 ## Other rules
 Reading a scenario:
-- Ids are compared byte for byte.
 - Only ASCII white space divides words, and a line ends with LF or CR LF. One that has a CR in the
   middle is refused, even in its comment.
 - Two displays, or two clicks, with the same id are refused, and so is a setting that's given twice.

@@ -254,7 +254,20 @@ test "a slow click, flapping faults and an early retirement don't change the rep
 
 // The report
 
-test "the example in README.md" with scenarios {
+test "the first run in README.md" with scenarios {
+  input = """
+    window 30
+    workers ann
+    100 display d1
+    108 workers bo
+    110 click c1 d1
+    115 click c2 d9
+    150 click c3 d1
+    """
+  expect_output("", input, "matched c1 d1\nlate c3 d1\nno-display c2 d9")
+}
+
+test "the scenario in examples/" with scenarios {
   expect_output("", example, "matched c1 d1\nmatched c2 d2\nlate c4 d3\nno-display c3 d9")
 }
 
